@@ -77,5 +77,6 @@ pub fn Spot.meters_out(self) -> F64 { F64(@offset) * (half_width_meters / F64(ha
 
 // A sideways distance in the units of an Offset, limited so that it would fit inside the pipe.
 pub fn offset_of(meters: F64) -> Offset {
-  (meters * (F64(half_width) / half_width_meters)).to_int_clamped(1 - half_width, half_width - 1)
+  units = (meters * (F64(half_width) / half_width_meters) + 0.5).floor()
+  units.to_int_clamped(1 - half_width, half_width - 1)
 }

@@ -1,0 +1,80 @@
+// One particle's flight through the magnets.
+import ./pacer { Pacer }
+import ./pipe { Hit, Spot, segment_steps }
+import ./track { Track }
+
+// No number of badly timed pushes can stop a particle or turn it round.
+const slowest = 0.2
+
+// `slope` is meters outward for each meter forward. A new particle waits at the station until it
+// has covered `meters_to_go` of the feed pipe. `hue` and `sparkle`, from 0.0 to 1.0, only say how
+// it looks.
+pub data Particle {
+  spot: Spot,
+  slope: F64 = 0.0,
+  speed: F64 = 1.0,
+  meters_to_go: F64 = 0.0,
+  hue: F32 = 0.0,
+  sparkle: F32 = 0.0,
+}
+
+pub fn Particle.is_in_ring(self) -> Bool { @meters_to_go <= 0.0 }
+
+// A moment of the machine's time, which starts with the pacer here and lasts for `stride`.
+pub data Tick { pacer: Pacer, stride: F64, is_exit_open: Bool = false }
+
+// A delivered particle has gone `beyond` meters past the station by the end of the tick.
+pub type Fate = circulating | delivered(beyond: F64) | lost(Hit)
+
+// Flies for one tick, and adds a copy to `passing` if the particle passes the station.
+pub fn Particle.travel(edit self, track: Track, tick: Tick, edit passing: List<Particle>) -> Fate {
+  claim if result is :delivered(_) { tick.is_exit_open and @spot.along == 0 }
+
+  // A particle is lost exactly when one of its flights hits a wall, and it never flies on from
+  // there.
+  claim if result is :lost(hit) { last Spot.fly returned some(hit) }
+  claim if result is not :lost(_) { Spot.fly never returned some(_) }
+  claim before Spot.fly(_, _, _) { Spot.fly never returned some(_) }
+
+  var meters = tick.stride * @speed - @meters_to_go
+  @meters_to_go = max(-meters, 0.0)
+  while meters > 0.0 {
+    // The way round the outside of a bend is longer, so each step there takes more time.
+    node = track.shape.nodes[pipe.segment_of(@spot.along)]
+    step_meters = (node.length + node.turn * @spot.meters_out()) / F64(segment_steps)
+    to_node = segment_steps - @spot.along % segment_steps
+    steps = (meters / step_meters + 0.5).to_int_clamped(0, to_node)
+    sidestep = pipe.offset_of(@slope * node.length / F64(segment_steps))
+    if @spot.fly(steps, sidestep) is some(hit) { return :lost(hit) }
+    if steps < to_node { break }
+
+    meters -= F64(steps) * step_meters
+    @feel_kick(track, tick, meters)
+    if @spot.along != 0 { continue }
+
+    passing.push(self)
+    if tick.is_exit_open { return :delivered(meters) }
+  }
+
+  :circulating
+}
+
+// The particle has just reached a node, with `meters_left` to go in this tick.
+fn Particle.feel_kick(edit self, track: Track, tick: Tick, meters_left: F64) {
+  claim @spot == old @spot
+
+  here = pipe.segment_of(@spot.along)
+  (node, kick, x) = (track.shape.nodes[here], track.kicks[here], @spot.meters_out())
+
+  // The pipe turns whether or not the particle does, so one that's too fast for a bend swings wide.
+  bent = min(tick.pacer.speed, kick.top_speed) / @speed
+  @slope += node.turn * (1.0 - bent) + kick.nudge - kick.focus * x - kick.twist * x * x
+  if kick.push == 0.0 { return }
+
+  pacer_now = tick.pacer.after(track, tick.stride - meters_left / @speed)
+  faster = max(@speed + kick.push * pacer_now.swing(track, node.distance), slowest)
+
+  // The push is straight ahead, so it makes the slope shallower. That's why a faster beam is
+  // thinner.
+  (@slope, @speed) = (@slope * @speed / faster, faster)
+}

@@ -1,0 +1,92 @@
+import math { tau }
+import ./knobs { Knobs }
+import ./layout { Part }
+import ./optics { Optics }
+import ./samples { Edit }
+
+const flawless = Knobs { flaws: 0, timing: 0 }
+
+fn at_station(meters_out: F64, slope: F64 = 0.0, speed: F64 = 1.0) -> Particle {
+  Particle { spot: Spot { along: 0, offset: pipe.offset_of(meters_out) }, slope, speed }
+}
+
+// Returns how the particle ended up, and how it was each time that it passed the station.
+fn follow(start: Particle, track: Track, laps: Int, field: F64 = 1.0) -> (Fate, List<Particle>) {
+  var particle = copy start, passing = List<Particle>(), pacer = Pacer { speed: field }
+  while passing.size < laps {
+    fate = particle.travel(track, Tick { pacer, stride: 2.0 }, edit passing)
+    if fate is not :circulating { return (fate, passing) }
+    pacer = pacer.after(track, 2.0)
+  }
+
+  (:circulating, passing)
+}
+
+test "a particle that's aimed at a wall is lost where geometry says it should be" {
+  track = Track(samples.square(), knobs: flawless)
+  (slope, wall) = each((0.36, pipe.Wall.outer), (-0.36, pipe.Wall.inner))
+  (:lost(hit), _) = follow(at_station(0.0, slope: slope), track, 1) else panic("it wasn't lost")
+  expect hit.wall == wall and track.shape.distance_to(hit.along).is_near(2.0, 0.001)
+}
+
+test "a particle that's too fast for the bends hits the outer wall, and a slow one the inner" {
+  track = Track(samples.regular(50), knobs: flawless)
+  expect follow(at_station(0.0, speed: 1.5), track, 1).0 is :lost(Hit { wall: :outer, .. })
+  expect follow(at_station(0.0, speed: 0.7), track, 1).0 is :lost(Hit { wall: :inner, .. })
+}
+
+test "bends keep up with the beam until their top speed" {
+  track = Track(samples.square(), knobs: flawless)
+  expect follow(at_station(0.0, speed: 1.5), track, 3, field: 1.5).0 is :circulating
+  expect follow(at_station(0.0, speed: 1.7), track, 3, field: 1.7).0
+    is :lost(Hit { wall: :outer, .. })
+}
+
+test "a particle weaves at the tune that the lamp worked out" {
+  track = Track(samples.regular(each(20, 45, 70)), knobs: flawless)
+  :stable(weave) = Optics.of(track) else panic("the ring is unstable")
+  slope = -0.1 * weave.at_station.alpha / weave.at_station.beta
+  for lap, seen in follow(at_station(0.1, slope: slope), track, 20).1 {
+    expect seen.spot.meters_out().is_near(0.1 * (tau * weave.tune * F64(lap + 1)).cos(), 0.002)
+  }
+}
+
+test "in any ring of lenses, the lamp says whether a lone particle stays" (edits: List<Edit>) {
+  lenses = edits.filter(change => change.kind is not some(:twist | :push))
+  track = Track(samples.edited(samples.regular(40), lenses), knobs: flawless)
+  if track.top_speed() < 1.0 { return }
+
+  // It would take too long to tell with a ring that's on the very edge.
+  fate = follow(at_station(0.004, slope: 0.001), track, 60).0
+  match Optics.of(track) {
+    :stable(weave) => expect fate is :circulating or weave.betas.any(beta => beta > 100.0)
+    :unstable(growth) => expect fate is :lost(_) or growth < 1.2
+  }
+}
+
+test "the push brings a straggler back, where without it the straggler falls ever further behind" {
+  (has_push, least, most) = each((true, 0.0, 0.7), (false, 3.0, 7.0))
+  pushes: List<(layout.Socket, Part)> = if has_push { [(4, Part { kind: :push })] } else { [] }
+  track = Track(samples.regular(50, pushes), knobs: flawless)
+  var particle = at_station(0.0, speed: 0.98), pacer = Pacer {}, passing = List<Particle>()
+  var latest = 0.0
+  while pacer.laps < 25.0 {
+    expect particle.travel(track, Tick { pacer, stride: 1.0 }, edit passing) is :circulating
+    pacer = pacer.after(track, 1.0)
+    latest = max(latest, pacer.lateness(track, track.shape.distance_to(particle.spot.along)))
+  }
+
+  expect least < latest < most
+}
+
+test "a particle waits out the feed pipe, and leaves at the station once the exit is open" {
+  track = Track(samples.regular(50), knobs: flawless)
+  var particle = Particle { ..at_station(0.0), meters_to_go: 5.0 }, passing = List<Particle>()
+  tick = Tick { pacer: Pacer {}, stride: 4.0, is_exit_open: true }
+  expect particle.travel(track, tick, edit passing) is :circulating and not particle.is_in_ring()
+  expect particle.travel(track, tick, edit passing) is :circulating and particle.is_in_ring()
+  expect track.shape.distance_to(particle.spot.along).is_near(3.0, 0.001)
+
+  fate = particle.travel(track, Tick { ..tick, stride: track.shape.length }, edit passing)
+  expect fate is :delivered(beyond) and beyond.is_near(3.0, 0.001)
+}
