@@ -1,0 +1,90 @@
+// Every particle that has been injected, and what has become of it.
+import ./particle { Particle, Tick }
+import ./pipe { Hit, lap_steps }
+import ./track { Track }
+
+// Each wall is divided into patches, a few centimeters long, and the inner wall's come first.
+const patch_steps = 1000
+pub const patches_per_wall = lap_steps / patch_steps
+pub const patch_count = 2 * patches_per_wall
+
+pub fn patch_of(hit: Hit) -> Int {
+  claim (result >= patches_per_wall) == (hit.wall is :outer) and 0 <= result < patch_count
+  claim 0 <= hit.along - result % patches_per_wall * patch_steps < patch_steps
+
+  hit.along / patch_steps + (if hit.wall is :outer { patches_per_wall } else { 0 })
+}
+
+// `scars` counts the particles that have been lost on each patch of wall.
+pub type Beam {
+  pub readonly circulating: List<Particle> = [],
+  pub readonly injected: Int = 0,
+  pub readonly delivered: Int = 0,
+  pub readonly lost: Int = 0,
+  pub readonly scars: List<Int>,
+}
+  claim @circulating.size + @delivered + @lost == @injected
+  claim @delivered >= 0 and @lost >= 0
+  // Every loss has left one mark.
+  claim @scars.size == patch_count and @scars.sum() == @lost
+
+pub fn Beam.new() -> Beam {
+  claim result.injected == 0
+
+  Beam { scars: List.filled(patch_count, 0) }
+}
+
+pub fn Beam.inject(edit self, bunch: [Particle]) {
+  claim @injected == old @injected + bunch.size
+    and @circulating.size == old @circulating.size + bunch.size
+  claim @delivered == old @delivered and @scars == old @scars
+
+  @circulating.extend(bunch)
+  @injected += bunch.size
+}
+
+// What happened in one tick. `passing` has the particles that passed the station, as they were
+// then.
+pub data Report { hits: List<Hit> = [], leaving: List<Leaver> = [], passing: List<Particle> = [] }
+pub data Leaver { particle: Particle, meters_gone: F64 }
+
+pub fn Beam.advance(edit self, track: Track, tick: Tick) -> Report {
+  claim @injected == old @injected
+  claim @delivered == old @delivered + result.leaving.size and @lost == old @lost + result.hits.size
+  claim tick.is_exit_open or result.leaving.is_empty()
+
+  // Each hit marks its own patch of wall. Nothing else does, and no mark is ever taken away.
+  claim every patch in 0..patch_count {
+    @scars[patch] == old @scars[patch] + result.hits.count(hit => patch_of(hit) == patch)
+  }
+
+  var report = Report {}
+  for k in reverse 0..@circulating.size {
+    match @circulating[k].travel(track, tick, edit report.passing) {
+      :circulating => {}
+      :delivered(meters_gone) => {
+        report.leaving.push(Leaver { particle: @circulating.swap_remove(k), meters_gone })
+        @delivered += 1
+      }
+      :lost(hit) => {
+        _ = @circulating.swap_remove(k)
+        report.hits.push(hit)
+        @scars[patch_of(hit)] += 1
+        @lost += 1
+      }
+    }
+  }
+
+  report
+}
+
+// Changes each particle's slope and speed by the amounts that `change` gives for it. This is the
+// only way for a force to act on the beam, and it can't move a particle or take one away.
+pub fn Beam.deflect(edit self, change: fn(Particle) -> (F64, F64)) {
+  for edit particle in @circulating {
+    if not particle.is_in_ring() { continue }
+    (slope, speed) = change(particle)
+    particle.slope += slope
+    particle.speed += speed
+  }
+}
