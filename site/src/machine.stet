@@ -1,0 +1,63 @@
+// The whole accelerator. A run injects a bunch, speeds it up, and delivers whatever has survived.
+import random { Rng }
+import ./beam { Beam, Report }
+import ./optics { Optics }
+import ./pacer { Pacer }
+import ./particle { Tick }
+import ./repulsion
+import ./source
+import ./track { Track }
+
+// No bunch is injected if there would then be more particles than this in the ring.
+const capacity = 3 * source.bunch_size
+
+// How hard `nudge` knocks the beam sideways.
+const nudge_slope = 0.04
+
+// `delivered_before` and `lost_before` are the beam's counts when this run began.
+pub type Machine {
+  pub readonly track: Track,
+  pub readonly optics: Optics,
+  pub readonly beam: Beam = Beam(),
+  pub readonly pacer: Pacer = Pacer {},
+  rng: Rng = random.new(1),
+  delivered_before: Int = 0,
+  lost_before: Int = 0,
+}
+
+pub fn Machine.new(take track: Track) -> Machine { Machine { optics: Optics.of(track), track } }
+
+// The beam carries on through the new magnets.
+pub fn Machine.rebuild(edit self, take track: Track) {
+  @optics = Optics.of(track)
+  @track = track
+}
+
+pub fn Machine.is_empty(self) -> Bool { @beam.circulating.is_empty() }
+
+pub fn Machine.has_room(self) -> Bool { @beam.circulating.size + source.bunch_size <= capacity }
+
+// This turns the magnets down to suit the new bunch, which is hard on any that's already fast.
+pub fn Machine.inject(edit self, size: Size = source.bunch_size) {
+  if not @has_room() { return }
+  @beam.inject(source.bunch(size, @optics.ellipse(), edit @rng))
+  @pacer = Pacer { laps: -source.feed_meters / @track.shape.length }
+  (@delivered_before, @lost_before) = (@beam.delivered, @beam.lost)
+}
+
+pub fn Machine.nudge(edit self) { @beam.deflect(_ => (nudge_slope, 0.0)) }
+
+// `stride` is the meters that a particle at injection speed goes in this step.
+pub fn Machine.step(edit self, stride: F64) -> Report {
+  if @is_empty() { return Report {} }
+  repulsion.repel(edit @beam, @track, stride)
+  tick = Tick { pacer: @pacer, stride, is_exit_open: @pacer.is_at_full_speed() }
+  @pacer = @pacer.after(@track, stride)
+  @beam.advance(@track, tick)
+}
+
+// The percentage of this run's particles that have been delivered, rounded down.
+pub fn Machine.score(self) -> Int {
+  (delivered, lost) = (@beam.delivered - @delivered_before, @beam.lost - @lost_before)
+  delivered * 100 / max(delivered + lost + @beam.circulating.size, 1)
+}

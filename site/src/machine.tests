@@ -1,0 +1,54 @@
+import ./knobs
+import ./layout { Layout, Part }
+import ./samples { Edit }
+
+fn driven() -> Layout {
+  push = Part { kind: :push }
+  samples.regular(50, [(4, push), (20, push)])
+}
+
+fn run_until_empty(edit machine: Machine) {
+  while not machine.is_empty() and machine.pacer.laps < 200.0 { _ = machine.step(1.0) }
+}
+
+test "a sound ring brings a bunch to full speed, and delivers nothing before that" {
+  var machine = Machine(Track(driven()))
+  machine.inject(size: 100)
+  while not machine.pacer.is_at_full_speed() { expect machine.step(1.0).leaving.is_empty() }
+
+  expect machine.beam.circulating.all(particle => particle.speed.is_near(2.5, 0.15))
+  run_until_empty(edit machine)
+  expect machine.is_empty() and machine.beam.delivered >= 90
+}
+
+test "each run has its own score, and the counts carry on" {
+  var machine = Machine(Track(samples.square()))
+  machine.inject(size: 50)
+  machine.nudge()
+  run_until_empty(edit machine)
+  expect machine.score() == 0 and machine.beam.lost == 50
+
+  machine.rebuild(Track(driven()))
+  machine.inject(size: 50)
+  run_until_empty(edit machine)
+  expect machine.score() == machine.beam.delivered * 2 >= 90 and machine.beam.injected == 100
+}
+
+test "the ring holds three bunches and refuses a fourth" {
+  var machine = Machine(Track(driven()))
+  for _ in 0..4 { machine.inject() }
+  expect machine.beam.injected == 3 * source.bunch_size
+}
+
+test "no rebuilding under a running beam upsets its numbers" (
+  edits: List<Edit>,
+  dials: knobs.Knobs,
+) {
+  var machine = Machine(Track(driven()))
+  machine.inject(size: 8)
+  for change in edits {
+    machine.rebuild(Track(samples.edited(machine.track.layout, [change]), knobs: dials))
+    for _ in 0..20 { _ = machine.step(1.5) }
+    expect machine.beam.circulating.all(one => one.slope.is_finite() and 0.1 < one.speed < 10.0)
+  }
+}
