@@ -1,0 +1,23 @@
+import test_tabs { open_tab }
+import ./visitor { beside, brightness, color_at, draw_frames, open_with_gpu }
+
+with test_tabs
+
+test "the pipe and the parts are drawn where the layout has them" {
+  set_time_limit(3m)
+  (tab, ring) = (open_with_gpu(), challenges.grand_tour())
+  draw_frames(tab)
+
+  (wall, bore) = (color_at(tab, beside(ring, 3, 0.76)), color_at(tab, beside(ring, 3, 0.0)))
+  expect brightness(wall) > brightness(bore) + 100
+  bend = color_at(tab, beside(ring, 6, 1.08))
+  expect bend.b > 130 and bend.b > bend.r + 60
+  focus = color_at(tab, beside(ring, 8, 1.0))
+  expect focus.g > 130 and focus.g > focus.r + 60
+  push = color_at(tab, beside(ring, 9, 1.18))
+  expect push.r > 130 and push.r > push.b + 50
+}
+
+test "a browser with no GPU is told so" {
+  expect open_tab("/").is_visible("This page needs WebGPU.")
+}

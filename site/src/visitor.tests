@@ -1,0 +1,42 @@
+// What the page's tests share: ways to look at a place on the stage, and to touch it.
+import test_tabs { BrowserTab, TestColor, css, open_blank_tab, wait }
+import vectors { vec2 }
+import ./physics/layout { Layout, Socket }
+import ./physics/shape { Point, Shape }
+import ./scene/stage
+
+// The GPU is drawn in software, so it stays off until there's something to look at.
+pub fn open_with_gpu() -> BrowserTab {
+  tab = open_blank_tab()
+  tab.add_gpu()
+  tab.resize(980, 560)
+  tab.set_gpu_drawing(false)
+  tab.visit("/")
+  wait(100ms)
+  tab
+}
+
+pub fn draw_frames(tab: BrowserTab, time: Duration = 34ms) {
+  tab.set_gpu_drawing(true)
+  wait(time)
+  tab.set_gpu_drawing(false)
+}
+
+// Where a place on the stage is on the canvas.
+fn pixel_of(tab: BrowserTab, at: Point) -> Point {
+  box = tab.bounding_box(css("canvas"))
+  vec2(box.width, box.height) / 2.0 + at * min(box.width / stage.width, box.height / stage.height)
+}
+
+pub fn color_at(tab: BrowserTab, at: Point) -> TestColor {
+  pixel = pixel_of(tab, at)
+  tab.color_at(css("canvas"), pixel.x, pixel.y)
+}
+
+// The place that's this far out from the middle of the pipe, at a socket.
+pub fn beside(ring: Layout, socket: Socket, meters_out: F64) -> Point {
+  node = Shape.of(ring).socket(socket)
+  node.at + node.outward * meters_out
+}
+
+pub fn brightness(color: TestColor) -> Int { Int(color.r) + color.g + color.b }
