@@ -3,9 +3,8 @@ import browser
 import gpu
 import graphics
 import ./challenges
-import ./physics/machine { Machine }
+import ./exhibit { Exhibit }
 import ./physics/track { Track }
-import ./scene/scene { Scene }
 
 var screen: HTMLCanvasElement? = none
 var has_gpu: Bool? = none
@@ -26,14 +25,14 @@ task find_gpu {
 task play {
   run while @has_gpu == true and @screen is some(canvas)
 
-  machine = Machine(Track(challenges.grand_tour()))
-  var scene = Scene(), last_frame = await Window.next_frame()
+  var exhibit = Exhibit(Track(challenges.grand_tour()))
+  var last_frame = await Window.next_frame()
   loop {
     now = await Window.next_frame()
-    scene.age((now - last_frame) / 1000.0)
+    _ = exhibit.advance((now - last_frame) / 1000.0, :normal)
     last_frame = now
     graphics.resize_to_display(canvas)
-    scene.draw(canvas, machine)
+    exhibit.scene.draw(canvas, exhibit.machine)
   }
 }
 

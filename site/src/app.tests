@@ -1,4 +1,4 @@
-import test_tabs { open_tab }
+import test_tabs { open_tab, wait }
 import ./visitor { beside, brightness, color_at, draw_frames, open_with_gpu }
 
 with test_tabs
@@ -16,6 +16,19 @@ test "the pipe and the parts are drawn where the layout has them" {
   expect focus.g > 130 and focus.g > focus.r + 60
   push = color_at(tab, beside(ring, 9, 1.18))
   expect push.r > 130 and push.r > push.b + 50
+}
+
+// At 44 meters a second, the bunch takes 0.39 s to reach the station and 0.71 s more to socket 18.
+test "the bunch goes clockwise round the pipe, and leaves threads behind it" {
+  set_time_limit(3m)
+  (tab, ring) = (open_with_gpu(), challenges.grand_tour())
+  wait(750ms)
+  draw_frames(tab, time: 250ms)
+
+  behind = brightness(color_at(tab, beside(ring, 14, 0.0)))
+  bunch = brightness(color_at(tab, beside(ring, 18, 0.0)))
+  ahead = brightness(color_at(tab, beside(ring, 26, 0.0)))
+  expect bunch > 600 and bunch > behind + 100 and behind > ahead + 100
 }
 
 test "a browser with no GPU is told so" {

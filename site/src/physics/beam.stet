@@ -15,6 +15,15 @@ pub fn patch_of(hit: Hit) -> Int {
   hit.along / patch_steps + (if hit.wall is :outer { patches_per_wall } else { 0 })
 }
 
+// The middle of a patch, which is where its glow is drawn.
+pub fn middle_of(patch: Int) -> Hit {
+  require 0 <= patch < patch_count
+  claim patch_of(result) == patch
+
+  along = patch % patches_per_wall * patch_steps + patch_steps / 2
+  Hit { along, wall: if patch >= patches_per_wall { :outer } else { :inner } }
+}
+
 // `scars` counts the particles that have been lost on each patch of wall.
 pub type Beam {
   pub readonly circulating: List<Particle> = [],

@@ -2,32 +2,72 @@
 import browser
 import graphics { Frame }
 import shading { transparent }
+import ../physics/beam { Report }
 import ../physics/machine { Machine }
+import ./bunch
+import ./dots { Dot }
 import ./film
 import ./floor
 import ./magnets
+import ./scars { Heat }
+import ./sidings
+import ./sparks { Sparks }
 import ./stage { Viewport }
 import ./tube
 
 // The clock that animates the scene starts again after this long, since an F32 has so few digits.
 const clock_seconds = 600.0
 
-pub type Scene { time: F64 = 0.0 }
+// `meters_undrawn` is how far the bunch has gone since the last frame.
+pub type Scene {
+  heat: Heat = Heat(),
+  sparks: Sparks = Sparks(),
+  time: F64 = 0.0,
+  meters_undrawn: F64 = 0.0,
+}
 
 pub fn Scene.new() -> Scene { Scene {} }
 
-pub fn Scene.age(edit self, seconds: F64) { @time = (@time + seconds).floor_mod(clock_seconds) }
+pub fn Scene.record(edit self, report: Report, machine: Machine) {
+  for hit in report.hits {
+    @heat.add(hit)
+    @sparks.add_loss(hit, machine.track.shape)
+  }
 
-pub fn Scene.draw(self, canvas: HTMLCanvasElement, machine: Machine) {
+  for leaver in report.leaving { @sparks.add_delivery(leaver) }
+}
+
+// Moves on by this many seconds, in which the bunch has gone this many meters.
+pub fn Scene.age(edit self, seconds: F64, meters: F64) {
+  @time = (@time + seconds).floor_mod(clock_seconds)
+  @meters_undrawn += meters
+  @heat.cool(seconds)
+  @sparks.age(F32(seconds), meters)
+}
+
+pub fn Scene.draw(edit self, canvas: HTMLCanvasElement, machine: Machine) {
   var frame = Frame.new(canvas)
   viewport = Viewport.fitting(F64(frame.width), F64(frame.height))
   ring = tube.ribs(machine)
+  threads = bunch.threads(edit frame, machine, replace(edit @meters_undrawn, 0.0))
   picture = frame.render_to_texture(frame.width, frame.height, transparent, (edit pass) => {
     pass.camera = viewport.camera
     pass.fill(pixel => floor.color_at(pixel.position_2d(), viewport))
+    sidings.draw_pipes(edit pass, machine.track.shape, viewport)
     tube.draw(edit pass, ring, viewport)
+    bunch.draw_threads(edit pass, ring, threads)
     magnets.draw(edit pass, machine, F32(@time), viewport)
+    sidings.draw_buildings(edit pass, machine, viewport)
+    @heat.draw(edit pass, machine)
+    dots.draw(edit pass, @dots(machine), viewport)
   })
 
   film.develop(frame, picture)
+}
+
+fn Scene.dots(self, machine: Machine) -> List<Dot> {
+  var all = List<Dot>()
+  bunch.add_dots(edit all, machine)
+  @sparks.add_dots(edit all, machine.track.shape)
+  all
 }

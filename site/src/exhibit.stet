@@ -1,0 +1,59 @@
+// The machine and its picture, kept running in real time. When one run ends, the next soon starts.
+import ./physics/machine { Machine }
+import ./physics/track { Track }
+import ./scene/scene { Scene }
+
+// How fast a particle goes at injection speed, at the normal pace.
+const meters_per_second = 44.0
+
+// The repulsion is worked out at least this often.
+const longest_stride = 0.8
+
+// A hidden tab gets no frames, and the machine doesn't try to catch up afterward.
+const longest_frame_seconds = 0.05
+
+const rest_seconds = 3.0
+
+pub table Pace | label: Str | rate: F64 {
+  paused       | "Pause"    | 0.0
+  slow         | "Slow"     | 0.15
+  normal       | "Normal"   | 1.0
+  fast         | "Fast"     | 5.0
+}
+
+pub type Exhibit { pub machine: Machine, pub scene: Scene = Scene(), seconds_empty: F64 = 0.0 }
+
+pub fn Exhibit.new(take track: Track) -> Exhibit {
+  var machine = Machine(track)
+  machine.inject()
+  Exhibit { machine }
+}
+
+// Returns the run's score if it has just ended.
+pub fn Exhibit.advance(edit self, real_seconds: F64, pace: Pace) -> Int? {
+  if pace is :paused { return none }
+  seconds = min(real_seconds, longest_frame_seconds)
+  stride = seconds * pace.rate * meters_per_second
+
+  // Sparks are better not hurried.
+  @scene.age(seconds * min(pace.rate, 1.0), stride * @machine.pacer.speed)
+  if @machine.is_empty() {
+    @rest(seconds)
+    return none
+  }
+
+  steps = (stride / longest_stride).ceil()
+  for _ in 0..steps.to_int_clamped() {
+    report = @machine.step(stride / steps)
+    @scene.record(report, @machine)
+  }
+
+  if @machine.is_empty() { @machine.score() } else { none }
+}
+
+fn Exhibit.rest(edit self, seconds: F64) {
+  @seconds_empty += seconds
+  if @seconds_empty < rest_seconds { return }
+  @seconds_empty = 0.0
+  @machine.inject()
+}

@@ -1,0 +1,27 @@
+import ./physics/knobs { Knobs }
+import ./physics/samples
+
+fn laps_after_a_second(pace: Pace) -> F64 {
+  var exhibit = Exhibit(Track(samples.regular(50)))
+  start = exhibit.machine.pacer.laps
+  for _ in 0..25 { _ = exhibit.advance(0.04, pace) }
+  exhibit.machine.pacer.laps - start
+}
+
+test "the pace sets how far the bunch goes in a second" {
+  normal = laps_after_a_second(:normal)
+  expect 0.6 < normal < 0.8 and laps_after_a_second(:paused) == 0.0
+  expect laps_after_a_second(:fast).is_near(5.0 * normal, 1e-9)
+}
+
+test "a run's end is reported once, and another starts after a rest" {
+  var exhibit = Exhibit(Track(samples.regular(100), knobs: Knobs { focus: 1500 }))
+  while exhibit.advance(0.05, :fast) is none {}
+  injected = exhibit.machine.beam.injected
+  for _ in 0..55 {
+    expect exhibit.advance(0.05, :fast) is none and exhibit.machine.is_empty()
+  }
+
+  for _ in 0..10 { _ = exhibit.advance(0.05, :normal) }
+  expect exhibit.machine.beam.injected == 2 * injected
+}

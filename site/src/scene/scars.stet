@@ -1,0 +1,57 @@
+// The glow on the walls. A patch flashes as it's hit, and then keeps an ember for good, which is
+// brighter the more particles have been lost there.
+import gpu
+import graphics { RenderPass }
+import shading { Quad, Rgb, Vec2, exp, ln, rgb }
+import ../physics/beam { patch_count }
+import ../physics/machine { Machine }
+import ../physics/pipe { Hit, half_width_meters }
+import ../physics/shape { Point, Shape }
+
+const cooling_seconds = 0.9
+const ember = rgb(1, 0.17, 0.02)
+const flash = rgb(1, 0.55, 0.16)
+
+// How many particles have hit each patch lately.
+pub type Heat { recent: List<F32> = List.filled(patch_count, 0.0) }
+
+pub fn Heat.new() -> Heat { Heat {} }
+
+pub fn Heat.add(edit self, hit: Hit) { @recent[beam.patch_of(hit)] += 1 }
+
+pub fn Heat.cool(edit self, seconds: F64) {
+  kept = F32((-seconds / cooling_seconds).exp())
+  for edit hits in @recent { hits *= kept }
+}
+
+pub fn place_of(hit: Hit, ring: Shape) -> Point {
+  ring.place(hit.along, if hit.wall is :outer { half_width_meters } else { -half_width_meters })
+}
+
+data Glow { at: Vec2, outward: Vec2, color: Rgb }
+
+pub fn Heat.draw(self, edit pass: RenderPass, machine: Machine) {
+  var glows = List<Glow>()
+  ring = machine.track.shape
+  for patch, count in machine.beam.scars {
+    if count == 0 { continue }
+    middle = beam.middle_of(patch)
+    glows.push(Glow {
+      at: place_of(middle, ring).to_f32(),
+      outward: ring.nodes[pipe.segment_of(middle.along)].outward.to_f32(),
+      color: ember * (0.35 + ln(F32(count)) * 0.2) + flash * (ln(1 + @recent[patch]) * 1.2),
+    })
+  }
+
+  pass.draw_quads(
+    gpu.Buffer.of(glows),
+    :add,
+    glow => Quad { center: glow.at, across: glow.outward.perpendicular(), down: glow.outward },
+    (pixel, glow) => {
+      at = (pixel.uv - 0.5) * 2
+      core = exp(-at.x * at.x * 70 - at.y * at.y * 260)
+      halo = max(1 - at.length(), 0).powi(3) * 0.05
+      (glow.color * (core + halo)).opaque()
+    },
+  )
+}
