@@ -1,5 +1,7 @@
 import test_tabs { open_tab, wait }
-import ./visitor { beside, brightness, color_at, draw_frames, open_with_gpu }
+import vectors { vec2 }
+import ./scene/stage
+import ./visitor { beside, brightest_near, brightness, color_at, draw_frames, open_with_gpu }
 
 with test_tabs
 
@@ -29,6 +31,20 @@ test "the bunch goes clockwise round the pipe, and leaves threads behind it" {
   bunch = brightness(color_at(tab, beside(ring, 18, 0.0)))
   ahead = brightness(color_at(tab, beside(ring, 26, 0.0)))
   expect bunch > 600 and bunch > behind + 100 and behind > ahead + 100
+}
+
+test "the instruments show a green lamp, the bunch on its wave, and its portrait after a lap" {
+  set_time_limit(3m)
+  tab = open_with_gpu()
+  draw_frames(tab)
+  lamp = color_at(tab, stage.lamp_at.to_f64() + vec2(0.3, 0.3))
+  expect lamp.g > 180 and lamp.g > lamp.r + 80
+  expect brightest_near(tab, vec2(0.5, 0.5)) < 120
+
+  wait(2s)
+  draw_frames(tab)
+  expect brightest_near(tab, vec2(0.5, 0.5)) > 350
+  expect brightest_near(tab, stage.surf_at.to_f64()) > 600
 }
 
 test "a browser with no GPU is told so" {

@@ -40,3 +40,13 @@ pub fn beside(ring: Layout, socket: Socket, meters_out: F64) -> Point {
 }
 
 pub fn brightness(color: TestColor) -> Int { Int(color.r) + color.g + color.b }
+
+// For things that are made of dots, which one pixel could fall between.
+pub fn brightest_near(tab: BrowserTab, at: Point) -> Int {
+  var brightest = 0
+  for k in -2..=2 {
+    brightest = max(brightest, brightness(color_at(tab, at + vec2(0.06, 0.03) * F64(k))))
+  }
+
+  brightest
+}

@@ -8,11 +8,14 @@ import ./bunch
 import ./dots { Dot }
 import ./film
 import ./floor
+import ./lamp
 import ./magnets
+import ./portrait { Portrait }
 import ./scars { Heat }
 import ./sidings
 import ./sparks { Sparks }
 import ./stage { Viewport }
+import ./surf
 import ./tube
 
 // The clock that animates the scene starts again after this long, since an F32 has so few digits.
@@ -22,6 +25,7 @@ const clock_seconds = 600.0
 pub type Scene {
   heat: Heat = Heat(),
   sparks: Sparks = Sparks(),
+  portrait: Portrait = Portrait(),
   time: F64 = 0.0,
   meters_undrawn: F64 = 0.0,
 }
@@ -35,6 +39,7 @@ pub fn Scene.record(edit self, report: Report, machine: Machine) {
   }
 
   for leaver in report.leaving { @sparks.add_delivery(leaver) }
+  @portrait.add(report.passing, machine)
 }
 
 // Moves on by this many seconds, in which the bunch has gone this many meters.
@@ -53,6 +58,9 @@ pub fn Scene.draw(edit self, canvas: HTMLCanvasElement, machine: Machine) {
   picture = frame.render_to_texture(frame.width, frame.height, transparent, (edit pass) => {
     pass.camera = viewport.camera
     pass.fill(pixel => floor.color_at(pixel.position_2d(), viewport))
+    @portrait.draw(edit pass, machine.track.shape, viewport)
+    lamp.draw(edit pass, machine.optics, viewport)
+    surf.draw(edit pass, machine, viewport)
     sidings.draw_pipes(edit pass, machine.track.shape, viewport)
     tube.draw(edit pass, ring, viewport)
     bunch.draw_threads(edit pass, ring, threads)
@@ -68,6 +76,7 @@ pub fn Scene.draw(edit self, canvas: HTMLCanvasElement, machine: Machine) {
 fn Scene.dots(self, machine: Machine) -> List<Dot> {
   var all = List<Dot>()
   bunch.add_dots(edit all, machine)
+  surf.add_dots(edit all, machine)
   @sparks.add_dots(edit all, machine.track.shape)
   all
 }

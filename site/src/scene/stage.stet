@@ -1,12 +1,15 @@
 // The part of the floor that's always in view, and where things stand on it. Distances are in
 // meters.
-import shading { Camera2d, Vec2, smoothstep, vec2 }
+import shading { Camera2d, Rgba, Vec2, exp, smoothstep, vec2 }
+import ./colors { dark_glass, steel }
 
 pub const width = 32.0
 pub const height = 28.0
 
 pub const source_at = vec2(-13.2, -11.9)
 pub const target_at = vec2(13.2, -11.4)
+pub const lamp_at = vec2(-13.0, 10.4)
+pub const surf_at = vec2(12.4, 11.0)
 
 // `pixel` is the width of one of the picture's pixels.
 pub data Viewport { camera: Camera2d, pixel: F32 }
@@ -26,6 +29,12 @@ pub fn Viewport.inside(self, distance: F32) -> F32 { smoothstep(@pixel, -@pixel,
 pub fn Viewport.line(self, distance: F32, thickness: F32) -> F32 {
   drawn = max(thickness, @pixel * 1.5)
   @inside(distance.abs() - drawn / 2) * thickness / drawn
+}
+
+// An instrument's dark glass and steel frame, where its edge is this far away. It's premultiplied.
+pub fn Viewport.instrument(self, edge: F32) -> Rgba {
+  face = dark_glass + steel * (exp(min(edge, 0) * 2.5) * 0.03 + @line(edge + 0.04, 0.07) * 0.7)
+  face.opaque() * @inside(edge)
 }
 
 // The distance to the edge of a box with rounded corners, whose middle is at the origin.

@@ -1,0 +1,98 @@
+// The portrait in the middle of the ring. Each time that a particle passes the station it leaves a
+// dot, to the right if it's toward the outer wall and higher if it's heading that way. The picture
+// is stretched to make the ring's ellipse a circle, so a healthy bunch is round.
+import gpu
+import graphics { RenderPass }
+import shading { Quad, Rgba, Vec2, exp, rgb, smoothstep, vec2 }
+import ../physics/machine { Machine }
+import ../physics/optics { Optics }
+import ../physics/particle { Particle }
+import ../physics/pipe { half_width_meters }
+import ../physics/shape { Shape }
+import ./colors { light, steel }
+import ./dots { Dot }
+import ./stage { Viewport, repeat_distance }
+
+// A particle that stays outside this circle will touch the wall where the beam is widest. The rim
+// of the portrait is at 1.0.
+const wall_circle = 0.86
+const most_marks = 14_000
+
+// `lap` is the pacer's lap when the mark was made.
+data Mark { at: Vec2, hue: F32, lap: F32 }
+
+// Once `marks` is full, each new one replaces the oldest, which is at `next`.
+pub type Portrait { marks: List<Mark> = [], next: Int = 0, lap: F32 = 0.0 }
+
+pub fn Portrait.new() -> Portrait { Portrait {} }
+
+pub fn Portrait.add(edit self, passing: [Particle], machine: Machine) {
+  lap = F32(machine.pacer.laps)
+
+  // A new bunch gets a clean sheet.
+  if lap < @lap { self = Portrait {} }
+  @lap = lap
+  if passing.is_empty() { return }
+
+  scale = scale_of(machine.optics)
+  for particle in passing {
+    mark = Mark { at: place_of(particle, machine.optics.ellipse(), scale), hue: particle.hue, lap }
+    if @marks.size < most_marks { @marks.push(mark) } else { @marks[@next] = mark }
+    @next = (@next + 1) % most_marks
+  }
+}
+
+fn scale_of(ring: Optics) -> F64 {
+  wall_circle / half_width_meters * (ring.widest_beta() / ring.ellipse().beta).sqrt()
+}
+
+fn place_of(particle: Particle, ellipse: optics.Ellipse, scale: F64) -> Vec2 {
+  out = particle.spot.meters_out()
+  vec2(F32(out * scale), F32((ellipse.alpha * out + ellipse.beta * particle.slope) * -scale))
+}
+
+// The portrait takes up as much room as the ring leaves it.
+pub fn radius_in(ring: Shape) -> F32 {
+  nearest = ring.nodes.map(node => node.at.length()).min() else panic("a ring has nodes")
+  F32(min(nearest - 1.6 - (nearest - 5.0) * 0.25, 6.5))
+}
+
+pub fn Portrait.draw(self, edit pass: RenderPass, ring: Shape, viewport: Viewport) {
+  (radius, lap) = (radius_in(ring), @lap)
+  pass.draw_quads(
+    gpu.Buffer.of([radius]),
+    :premultiplied,
+    size => Quad.square(Vec2.zero(), size + 0.1),
+    (pixel, size) => screen_color(pixel.position_2d(), size, viewport),
+  )
+
+  pass.draw_quads(
+    gpu.Buffer.of(@marks),
+    :add,
+    mark => mark.dot(lap, radius).quad(viewport),
+    (pixel, mark) => mark.dot(lap, radius).color_at(pixel.uv, viewport),
+  )
+}
+
+// The latest lap is in color, and the ones before it sink into a blue haze.
+fn Mark.dot(self, lap: F32, radius: F32) -> Dot {
+  age = lap - @lap
+  fresh = smoothstep(1.3, 0.85, age) * (1 + exp(-age * 7) * 0.8)
+  color = colors.of_particle(@hue) * (fresh * 1.1) + rgb(0.04, 0.12, 0.4) * exp(-age * 0.22)
+
+  // The few that stray far from the crowd are the ones to watch.
+  from_middle = @at.length()
+  emphasis = (0.5 + from_middle * 2.6) * smoothstep(0.99, 0.97, from_middle)
+  Dot { at: @at * radius, radius: 0.0075 * radius, color: color * emphasis }
+}
+
+fn screen_color(at: Vec2, radius: F32, viewport: Viewport) -> Rgba {
+  (from_middle, wall) = (at.length(), radius * F32(wall_circle))
+  axes = viewport.line(min(at.x.abs(), at.y.abs()), 0.02)
+  circles = viewport.line(repeat_distance(from_middle, wall / 4), 0.02)
+  graticule = steel * (max(axes, circles) * 0.12 * viewport.inside(from_middle - wall + 0.1))
+
+  dashes = smoothstep(0.02, 0.012, repeat_distance(at.x.atan2(at.y), 0.06545))
+  danger = rgb(0.5, 0.11, 0.02) * (viewport.line(from_middle - wall, 0.035) * dashes)
+  light(viewport.instrument(from_middle - radius), graticule + danger)
+}

@@ -1,0 +1,33 @@
+import ../physics/knobs { Knobs }
+import ../physics/pipe { Spot }
+import ../physics/samples { Edit }
+import ../physics/track { Track }
+
+test "outward is to the right, and heading outward is up" {
+  upright = optics.Ellipse { beta: 4.0, alpha: 0.0 }
+  particle = Particle { spot: Spot { along: 0, offset: pipe.offset_of(0.25) }, slope: 0.125 }
+  expect (place_of(particle, upright, 2.0) - vec2(0.5, -1)).length() < 1e-5
+}
+
+test "in a flawless ring, a lone particle's marks lie on a circle" {
+  var machine = Machine(Track(samples.regular(45), knobs: Knobs { flaws: 0, crowding: 0 }))
+  var portrait = Portrait(), passing = List<Particle>()
+  var lone = Particle { spot: Spot { along: 0, offset: pipe.offset_of(0.2) } }
+  _ = lone.travel(
+    machine.track,
+    particle.Tick { pacer: machine.pacer, stride: 700.0 },
+    edit passing,
+  )
+  portrait.add(passing, machine)
+
+  radius = portrait.marks[0].at.length()
+  expect portrait.marks.size >= 10 and 0.2 < radius < 0.5
+  expect portrait.marks.all(mark => (mark.at.length() - radius).abs() < 0.001)
+  expect portrait.marks.any(mark => (mark.at - portrait.marks[0].at).length() > radius)
+}
+
+test "the portrait is clear of the magnets in any ring" (edits: List<Edit>) {
+  ring = Shape.of(samples.edited(samples.square(), edits))
+  radius = F64(radius_in(ring))
+  expect radius > 3.5 and ring.nodes.all(node => node.at.length() > radius + 1.5)
+}
