@@ -2,28 +2,56 @@
 // in the order that they stand, and asks whether lap after lap would keep it there.
 import math { tau }
 import ./pipe { segment_count }
+import ./shape { Node }
 import ./track { Track }
 
-// How part of the ring changes a particle's offset x and its slope: x becomes `a * x + b * slope`,
-// and the slope becomes `c * x + d * slope`.
-data Transfer { a: F64 = 1.0, b: F64 = 0.0, c: F64 = 0.0, d: F64 = 1.0 }
+// A particle's distance out from the middle of the pipe, and how that changes with each meter.
+pub data Ray { out: F64, slope: F64 }
+pub Ray is vector
 
-// Adds one more segment, which is a lens and then a straight flight.
-fn Transfer.then(self, focus: F64, length: F64) -> Transfer {
-  (c, d) = (@c - focus * @a, @d - focus * @b)
-  Transfer { a: @a + length * c, b: @b + length * d, c, d }
+// One segment is a kick and then a straight flight.
+fn Ray.through(self, focus: F64, nudge: F64, length: F64) -> Ray {
+  slope = @slope + nudge - focus * @out
+  Ray { out: @out + slope * length, slope }
+}
+
+// What part of the ring does to any ray is a sum of what it does to these three. One starts a meter
+// out, one starts with a slope of 1.0, and one starts in the middle but is too fast for the bends.
+data Transfer {
+  shifted: Ray = Ray { out: 1.0, slope: 0.0 },
+  tilted: Ray = Ray { out: 0.0, slope: 1.0 },
+  hurried: Ray = Ray { out: 0.0, slope: 0.0 },
+}
+
+fn Transfer.then(self, node: Node, focus: F64) -> Transfer {
+  Transfer {
+    shifted: @shifted.through(focus, 0.0, node.length),
+    tilted: @tilted.through(focus, 0.0, node.length),
+    hurried: @hurried.through(focus, node.turn, node.length),
+  }
 }
 
 // The transfer from the station to each node, and last of all to the station again.
 fn transfers(track: Track) -> List<Transfer> {
   var all: List<Transfer> = [Transfer {}]
-  for k, node in track.shape.nodes { all.push(all[k].then(track.kicks[k].focus, node.length)) }
+  for k, node in track.shape.nodes { all.push(all[k].then(node, track.kicks[k].focus)) }
   all
 }
 
 // The offsets and slopes that a particle can have at one place lie on an ellipse. `beta` grows with
-// the square of its width, and `alpha` is how far it leans. Those are the physicists' names.
-pub data Ellipse { beta: F64, alpha: F64 }
+// the square of its width, and `alpha` is how far it leans. Those are the physicists' names. A
+// faster particle runs wider, and its ellipse is moved by `dispersion` times its excess of speed.
+pub data Ellipse { beta: F64, alpha: F64, dispersion: Ray = Ray { out: 0.0, slope: 0.0 } }
+
+// A ray as a point in which the ellipse is a circle, whose first part is still in meters.
+pub fn Ellipse.to_circle(self, ray: Ray, excess_speed: F64) -> (F64, F64) {
+  own = ray - @dispersion * excess_speed
+  (own.out, @alpha * own.out + @beta * own.slope)
+}
+
+pub fn Ellipse.from_circle(self, x: F64, y: F64, excess_speed: F64) -> Ray {
+  Ray { out: x, slope: (y - @alpha * x) / @beta } + @dispersion * excess_speed
+}
 
 // In a stable ring, particles weave from side to side `tune` times in each lap. `betas` has the
 // ellipse's beta at each node.
@@ -35,20 +63,33 @@ pub type Optics = stable(weave: Weave) | unstable(growth: F64)
 pub fn Optics.of(track: Track) -> Optics {
   path = transfers(track)
   lap = path[segment_count]
-  cosine = (lap.a + lap.d) / 2.0
+  cosine = (lap.shifted.out + lap.tilted.slope) / 2.0
   if cosine.abs() >= 1.0 {
     return :unstable(cosine.abs() + (cosine * cosine - 1.0).sqrt())
   }
 
-  sine = (1.0 - cosine * cosine).sqrt().copysign(lap.b)
-  at_station = Ellipse { beta: lap.b / sine, alpha: (lap.a - lap.d) / (2.0 * sine) }
+  sine = (1.0 - cosine * cosine).sqrt().copysign(lap.tilted.out)
+  at_station = Ellipse {
+    beta: lap.tilted.out / sine,
+    alpha: (lap.shifted.out - lap.tilted.slope) / (2.0 * sine),
+    dispersion: lap.dispersion(),
+  }
+
   :stable(weave_along(path, at_station))
+}
+
+// The ray that a fast particle would come back to after a lap of this transfer.
+fn Transfer.dispersion(self) -> Ray {
+  out = (1.0 - @tilted.slope) * @hurried.out + @tilted.out * @hurried.slope
+  slope = @shifted.slope * @hurried.out + (1.0 - @shifted.out) * @hurried.slope
+  Ray { out, slope } / (2.0 - @shifted.out - @tilted.slope)
 }
 
 fn weave_along(path: [Transfer], at_station: Ellipse) -> Weave {
   var betas = List<F64>(), phase = 0.0
   for step in path {
-    (x, y) = (step.a * at_station.beta - step.b * at_station.alpha, step.b)
+    (x, y) =
+      (step.shifted.out * at_station.beta - step.tilted.out * at_station.alpha, step.tilted.out)
     betas.push((x * x + y * y) / at_station.beta)
 
     // The phase only ever goes forward, and by less than half a turn in a segment.
@@ -61,9 +102,10 @@ fn weave_along(path: [Transfer], at_station: Ellipse) -> Weave {
 // A particle that's back in the same state every `laps` laps meets the same flaws in the same way,
 // so they add up. They do so when the tune is within `width` of a multiple of 1 / laps.
 pub table Resonance | laps: Int | width: F64 {
-  whole             | 1         | 0.06
+  whole             | 1         | 0.09
   half              | 2         | 0.035
   third             | 3         | 0.025
+  quarter           | 4         | 0.015
 }
 
 pub fn resonance_near(tune: F64) -> Resonance? {

@@ -37,4 +37,5 @@ expect resonance_near(1.97) == :whole
 expect resonance_near(2.48) == :half
 expect resonance_near(2.34) == :third
 expect resonance_near(1.66) == :third
+expect resonance_near(2.26) == :quarter
 expect resonance_near(2.2) is none

@@ -51,6 +51,14 @@ test "a particle weaves at the tune that the lamp worked out" {
   }
 }
 
+test "a fast particle on the wider path that the optics predict comes back to it every lap" {
+  track = Track(samples.regular(45), knobs: flawless)
+  ray = Optics.of(track).ellipse().from_circle(0.0, 0.0, 1.0 - 1.0 / 1.05)
+  (_, laps) = follow(at_station(ray.out, slope: ray.slope, speed: 1.05), track, 10)
+  expect ray.out > 0.05 and laps.size == 10
+  expect laps.all(seen => seen.spot.meters_out().is_near(ray.out, 0.001))
+}
+
 test "in any ring of lenses, the lamp says whether a lone particle stays" (edits: List<Edit>) {
   lenses = edits.filter(change => change.kind is not some(:twist | :push))
   track = Track(samples.edited(samples.regular(40), lenses), knobs: flawless)

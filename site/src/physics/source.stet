@@ -11,18 +11,20 @@ pub const bunch_size = 2400
 pub const feed_meters = 17.0
 
 // The spread of a bunch across the pipe is the square root of this times the ellipse's beta.
-pub const emittance = 0.0036
+pub const emittance = 0.0018
 
 const length_spread_meters = 1.7
 const speed_spread = 0.022
 
 pub fn bunch(size: Size, ellipse: Ellipse, edit rng: Rng) -> List<Particle> {
+  spread = (emittance * ellipse.beta).sqrt()
   List.filled_by(size, _ => {
     (wide, steep) = scattered(edit rng)
     (late, fast) = scattered(edit rng)
+    ray = ellipse.from_circle(wide * spread, steep * spread, fast * speed_spread)
     Particle {
-      spot: Spot { along: 0, offset: pipe.offset_of(wide * (emittance * ellipse.beta).sqrt()) },
-      slope: (steep - ellipse.alpha * wide) * (emittance / ellipse.beta).sqrt(),
+      spot: Spot { along: 0, offset: pipe.offset_of(ray.out) },
+      slope: ray.slope,
       speed: 1.0 + fast * speed_spread,
       meters_to_go: feed_meters + late * length_spread_meters,
 

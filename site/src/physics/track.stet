@@ -19,7 +19,7 @@ const strongest_bend = 2.4
 // What each kind of part does at a setting of 100, and what a magnet's flaws do with that knob
 // at 100.
 const strongest_lens = 0.6
-const strongest_twist = 0.5
+const strongest_twist = 0.8
 const strongest_push = 0.06
 const worst_nudge = 0.012
 const worst_stray_twist = 0.1

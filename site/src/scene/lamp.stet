@@ -58,8 +58,8 @@ fn Dial.color_at(self, at: Vec2, viewport: Viewport) -> Rgba {
 fn scale_color(at: Vec2, viewport: Viewport) -> Rgb {
   tune = at.x.atan2(-at.y) / F32(tau)
   clearance = min(
-    clearance_from(:whole, tune),
-    min(clearance_from(:half, tune), clearance_from(:third, tune)),
+    min(clearance_from(:whole, tune), clearance_from(:half, tune)),
+    min(clearance_from(:third, tune), clearance_from(:quarter, tune)),
   )
   band = rgb(0.01, 0.12, 0.05).mix(rgb(0.7, 0.28, 0.01), viewport.inside(clearance * 11))
   band * viewport.line(at.length() - scale_radius, 0.24)

@@ -5,7 +5,7 @@ import gpu
 import graphics { RenderPass }
 import shading { Quad, Rgba, Vec2, exp, rgb, smoothstep, vec2 }
 import ../physics/machine { Machine }
-import ../physics/optics { Optics }
+import ../physics/optics { Optics, Ray }
 import ../physics/particle { Particle }
 import ../physics/pipe { half_width_meters }
 import ../physics/shape { Shape }
@@ -34,9 +34,9 @@ pub fn Portrait.add(edit self, passing: [Particle], machine: Machine) {
   @lap = lap
   if passing.is_empty() { return }
 
-  scale = scale_of(machine.optics)
+  scale = F32(scale_of(machine.optics))
   for particle in passing {
-    mark = Mark { at: place_of(particle, machine.optics.ellipse(), scale), hue: particle.hue, lap }
+    mark = Mark { at: place_of(particle, machine) * scale, hue: particle.hue, lap }
     if @marks.size < most_marks { @marks.push(mark) } else { @marks[@next] = mark }
     @next = (@next + 1) % most_marks
   }
@@ -46,9 +46,10 @@ fn scale_of(ring: Optics) -> F64 {
   wall_circle / half_width_meters * (ring.widest_beta() / ring.ellipse().beta).sqrt()
 }
 
-fn place_of(particle: Particle, ellipse: optics.Ellipse, scale: F64) -> Vec2 {
-  out = particle.spot.meters_out()
-  vec2(F32(out * scale), F32((ellipse.alpha * out + ellipse.beta * particle.slope) * -scale))
+fn place_of(particle: Particle, machine: Machine) -> Vec2 {
+  ray = Ray { out: particle.spot.meters_out(), slope: particle.slope }
+  (x, y) = machine.optics.ellipse().to_circle(ray, 1.0 - machine.pacer.speed / particle.speed)
+  vec2(F32(x), F32(-y))
 }
 
 // The portrait takes up as much room as the ring leaves it.

@@ -4,9 +4,9 @@ import ../physics/samples { Edit }
 import ../physics/track { Track }
 
 test "outward is to the right, and heading outward is up" {
-  upright = optics.Ellipse { beta: 4.0, alpha: 0.0 }
+  unfocused = Machine(Track(samples.square()))
   particle = Particle { spot: Spot { along: 0, offset: pipe.offset_of(0.25) }, slope: 0.125 }
-  expect (place_of(particle, upright, 2.0) - vec2(0.5, -1)).length() < 1e-5
+  expect (place_of(particle, unfocused) - vec2(0.25, -0.125 * 4.5)).length() < 1e-5
 }
 
 test "in a flawless ring, a lone particle's marks lie on a circle" {
