@@ -25,7 +25,8 @@ task find_gpu {
 task play {
   run while @has_gpu == true and @screen is some(canvas)
 
-  var exhibit = Exhibit(Track(challenges.grand_tour()))
+  var exhibit =
+    Exhibit(Track(challenges.layout_of(:three_arms), knobs: challenges.knobs_of(:three_arms)))
   var last_frame = await Window.next_frame()
   loop {
     now = await Window.next_frame()

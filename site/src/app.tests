@@ -7,7 +7,7 @@ with test_tabs
 
 test "the pipe and the parts are drawn where the layout has them" {
   set_time_limit(3m)
-  (tab, ring) = (open_with_gpu(), challenges.grand_tour())
+  (tab, ring) = (open_with_gpu(), challenges.layout_of(:three_arms))
   draw_frames(tab)
 
   (wall, bore) = (color_at(tab, beside(ring, 3, 0.76)), color_at(tab, beside(ring, 3, 0.0)))
@@ -20,11 +20,11 @@ test "the pipe and the parts are drawn where the layout has them" {
   expect push.r > 130 and push.r > push.b + 50
 }
 
-// At 44 meters a second, the bunch takes 0.39 s to reach the station and 0.71 s more to socket 18.
+// At 44 meters a second, the bunch takes 0.39 s to reach the station and 0.76 s more to socket 18.
 test "the bunch goes clockwise round the pipe, and leaves threads behind it" {
   set_time_limit(3m)
-  (tab, ring) = (open_with_gpu(), challenges.grand_tour())
-  wait(750ms)
+  (tab, ring) = (open_with_gpu(), challenges.layout_of(:three_arms))
+  wait(800ms)
   draw_frames(tab, time: 250ms)
 
   behind = brightness(color_at(tab, beside(ring, 14, 0.0)))
@@ -33,12 +33,12 @@ test "the bunch goes clockwise round the pipe, and leaves threads behind it" {
   expect bunch > 600 and bunch > behind + 100 and behind > ahead + 100
 }
 
-test "the instruments show a green lamp, the bunch on its wave, and its portrait after a lap" {
+test "the instruments show an amber lamp, the bunch on its wave, and its portrait after a lap" {
   set_time_limit(3m)
   tab = open_with_gpu()
   draw_frames(tab)
   lamp = color_at(tab, stage.lamp_at.to_f64() + vec2(0.3, 0.3))
-  expect lamp.g > 180 and lamp.g > lamp.r + 80
+  expect lamp.r > 220 and lamp.r > lamp.g > lamp.b + 60
   expect brightest_near(tab, vec2(0.5, 0.5)) < 120
 
   wait(2s)

@@ -12,7 +12,7 @@ import ./tube { bore }
 
 // A few particles are much brighter than the rest, so that the eye has some to follow.
 pub fn dot_of(particle: Particle, at: Vec2) -> Dot {
-  brightness = 0.2 + particle.sparkle.powi(12) * 1.8
+  brightness = 0.13 + particle.sparkle.powi(12) * 1.4
   Dot { at, radius: 0.05, color: colors.of_particle(particle.hue) * brightness }
 }
 
@@ -75,7 +75,7 @@ fn streaks(machine: Machine, meters: F64) -> List<Streak> {
       F32(particle.spot.meters_out()),
     )
     from = to - vec2(F32(meters / ring.length), F32(meters * particle.slope))
-    color = colors.of_particle(particle.hue) * (0.012 + particle.sparkle.powi(120) * 0.55)
+    color = colors.of_particle(particle.hue) * (0.005 + particle.sparkle.powi(120) * 0.32)
     all.push(Streak { from, to, color })
 
     // A streak that crosses the station is on both ends of the picture.

@@ -1,0 +1,57 @@
+import ./physics/machine { Machine }
+import ./physics/optics { Optics }
+import ./physics/track { Track }
+
+fn as_given(challenge: Challenge) -> Track {
+  Track(layout_of(challenge), knobs: knobs_of(challenge))
+}
+
+// Each puzzle, mended in the way that its story suggests.
+fn mended(puzzle: Challenge) -> Track {
+  var parts = parts_of(puzzle), dials = knobs_of(puzzle)
+  match puzzle {
+    :three_arms => dials.focus = 1000
+    :adrift => parts += some_of(:focus, 50, [4, 9, 13, 18, 22, 27, 31, 35])
+    :hairpins => parts += some_of(:bend, 90, [1, 7, 14, 22, 29])
+    :stragglers => dials.timing = 45
+    :out_of_order => parts += some_of(:spread, 12, [12]) + some_of(:focus, 44, [15])
+    :rush_hour => dials.focus = 1050
+    else => panic("that's a toy")
+  }
+
+  Track(Layout.of(parts), knobs: dials)
+}
+
+fn score_of(take track: Track) -> Int {
+  var machine = Machine(track)
+  machine.inject()
+  while not machine.is_empty() and machine.pacer.laps < 60.0 { _ = machine.step(0.8) }
+  machine.score()
+}
+
+fn expect_a_fair_puzzle(puzzle: Challenge) {
+  expect score_of(as_given(puzzle)) < 70
+  expect score_of(mended(puzzle)) >= goal
+}
+
+test "Three arms is lost as it stands, and can be won" { expect_a_fair_puzzle(:three_arms) }
+test "Adrift is lost as it stands, and can be won" { expect_a_fair_puzzle(:adrift) }
+test "Hairpins is lost as it stands, and can be won" { expect_a_fair_puzzle(:hairpins) }
+test "Stragglers is lost as it stands, and can be won" { expect_a_fair_puzzle(:stragglers) }
+test "Out of order is lost as it stands, and can be won" { expect_a_fair_puzzle(:out_of_order) }
+test "Rush hour is lost as it stands, and can be won" { expect_a_fair_puzzle(:rush_hour) }
+
+test "the roller coaster works as it stands" { expect score_of(as_given(:roller_coaster)) >= goal }
+
+test "it's the crowding that spoils Rush hour" {
+  dials = Knobs { ..knobs_of(:rush_hour), crowding: 0 }
+  expect score_of(Track(layout_of(:rush_hour), knobs: dials)) >= goal
+}
+
+test "the lamp shows what each story says" {
+  expect Optics.of(as_given(:three_arms)).lamp() == :amber(:third)
+  expect Optics.of(as_given(:rush_hour)).lamp() == :green
+  expect Optics.of(as_given(each(Challenge.adrift, :out_of_order, :bare_floor))).lamp() == :red
+  expect Optics.of(mended(:out_of_order)).lamp() == :green
+  expect Optics.of(as_given(:pinwheel)) is :stable(weave) and weave.tune.is_near(2.25, 0.02)
+}
