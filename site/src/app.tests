@@ -1,7 +1,8 @@
-import test_tabs { open_tab, wait }
+import test_tabs { BrowserTab, css, open_tab, wait }
 import vectors { vec2 }
 import ./scene/stage
 import ./visitor { beside, brightest_near, brightness, color_at, draw_frames, open_with_gpu }
+import ./challenges
 
 with test_tabs
 
@@ -49,4 +50,80 @@ test "the instruments show an amber lamp, the bunch on its wave, and its portrai
 
 test "a browser with no GPU is told so" {
   expect open_tab("/").is_visible("This page needs WebGPU.")
+}
+
+// The numbers circulating, delivered, lost and injected, as the panel shows them.
+fn tally(tab: BrowserTab) -> (Int, Int, Int, Int) {
+  counts = tab.texts(css(".tally dd")).filter_map(text => text.replace(",", "").to_int())
+  [circulating, delivered, lost, injected] = counts else panic("there are four counts")
+  expect circulating + delivered + lost == injected
+  (circulating, delivered, lost, injected)
+}
+
+test "the Focus knob changes the lamp, and saves enough of the bunch to solve the first puzzle" {
+  set_time_limit(3m)
+  tab = open_tab("/")
+  tab.set_frame_rate(20)
+  expect tab.is_visible("Near a resonance")
+  expect tab.is_visible("Particles weave 2.34 times a lap, so errors add up every third lap.")
+  tab.type("Focus knob", "1170")
+  expect tab.is_visible("Unstable")
+  tab.type("Focus knob", "1000")
+  expect tab.is_visible("Stable")
+
+  tab.click("Fast")
+  while tally(tab).0 > 0 or tally(tab).3 == 0 { wait(1s) }
+  (_, delivered, _, injected) = tally(tab)
+  expect injected == 2400 and delivered >= 2160
+  expect tab.is_visible("2.50× of 2.5× speed")
+  expect tab.is_visible("{delivered / 24}% delivered. You solved Three arms!")
+  expect tab.has_text(css("select"), "1. Three arms ★")
+}
+
+test "a ring with no lenses loses its bunch, and starting over clears the counts" {
+  tab = open_tab("/")
+  tab.click("Next")
+  expect tab.is_visible("Nothing brings a stray back to the middle.")
+  wait(3s)
+  (_, delivered, lost, injected) = tally(tab)
+  expect delivered == 0 and lost > 2200 and injected == 2400
+
+  tab.click("Start over")
+  wait(100ms)
+  expect tally(tab) == (2400, 0, 0, 2400)
+}
+
+test "a paused ring stands still, and takes no more than three bunches" {
+  tab = open_tab("/")
+  tab.click("Pause")
+  wait(2s)
+  expect tab.is_visible("Lap 0")
+  for _ in 0..2 {
+    tab.click("Inject")
+    wait(50ms)
+  }
+
+  expect tally(tab) == (7200, 0, 0, 7200) and tab.is_disabled("Inject")
+  tab.click("Normal")
+  wait(1s)
+  expect tab.is_visible("Lap 1")
+}
+
+test "hard nudges knock the bunch into the wall" {
+  tab = open_tab("/")
+  wait(1s)
+  expect tally(tab).2 == 0
+  for _ in 0..5 { tab.click("Nudge") }
+  wait(1s)
+  expect tally(tab).2 > 1200
+}
+
+test "the crowding and the flaws can only be changed in free play" {
+  tab = open_tab("/")
+  expect not tab.is_visible("Crowding") and not tab.is_visible("Flaws")
+  tab.type("Challenge", "Free play: Pinwheel")
+  expect tab.value("Crowding") == "8" and tab.value("Flaws") == "30"
+  expect tab.is_visible("With no timing, the speed is held and nothing is delivered.")
+  tab.type("Timing", "20")
+  expect tab.count(css(".warning")) == 0
 }

@@ -83,8 +83,8 @@ fn Mark.dot(self, lap: F32, radius: F32) -> Dot {
 
   // The few that stray far from the crowd are the ones to watch.
   from_middle = @at.length()
-  emphasis = (0.5 + from_middle * 2.6) * smoothstep(0.99, 0.97, from_middle)
-  Dot { at: @at * radius, radius: 0.0075 * radius, color: color * emphasis }
+  emphasis = (0.16 + from_middle * 2.4) * smoothstep(0.99, 0.97, from_middle)
+  Dot { at: @at * radius, radius: 0.007 * radius, color: color * emphasis }
 }
 
 fn screen_color(at: Vec2, radius: F32, viewport: Viewport) -> Rgba {

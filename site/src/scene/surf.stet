@@ -12,7 +12,7 @@ import ./stage { Viewport, box_distance, surf_at }
 pub const half_size = vec2(3.0, 1.8)
 
 // The top of the screen is this much faster than the pacer, and the bottom this much slower.
-const speed_range = 0.13
+const speed_range = 0.11
 
 data Wave { phase: F32, height: F32 }
 
@@ -49,6 +49,6 @@ pub fn add_dots(edit all: List<Dot>, machine: Machine) {
     fast = (particle.speed / pacer.speed - 1.0) / speed_range
     if max(early.abs(), fast.abs()) > 0.95 { continue }
     at = surf_at + vec2(F32(early), F32(-fast)) * half_size
-    all.push(Dot { at, radius: 0.035, color: colors.of_particle(particle.hue) * 0.45 })
+    all.push(Dot { at, radius: 0.035, color: colors.of_particle(particle.hue) * 0.16 })
   }
 }

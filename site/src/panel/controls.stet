@@ -1,0 +1,95 @@
+// The knobs, and the buttons that run the machine.
+import icons { Icon }
+import ../exhibit { Pace }
+import ../operator
+import ../physics/knobs { Gain, Knobs, Percent }
+import ../workshop
+
+pub view Dials() {
+  live dials = workshop.dials
+
+  <section class="dials">
+    <label class="slider" data-tip="Scales every lens at once">
+      <span>"Focus"</span>
+      <input
+        type="range"
+        aria-label="Focus knob"
+        min="500"
+        max="1500"
+        step="5"
+        value={@dials.focus}
+        on.input={workshop.set_dials(Knobs { ..@dials, focus: value })}
+      />
+      <output>"{(F64(@dials.focus) / 10.0).to_fixed(1)}%"</output>
+    </label>
+    <Slider
+      label="Timing"
+      tip="More raises the speed sooner, and less gathers stragglers better"
+      level={@dials.timing}
+      on.slide={workshop.set_dials(Knobs { ..@dials, timing: value })}
+    />
+
+    // These two are part of a puzzle, so they can only be changed in free play.
+    if not workshop.challenge.is_puzzle {
+      <Slider
+        label="Crowding"
+        tip="How hard the particles repel each other"
+        level={@dials.crowding}
+        on.slide={workshop.set_dials(Knobs { ..@dials, crowding: value })}
+      />
+      <Slider
+        label="Flaws"
+        tip="How badly the magnets are made"
+        level={@dials.flaws}
+        on.slide={workshop.set_dials(Knobs { ..@dials, flaws: value })}
+      />
+    }
+  </section>
+}
+
+pub view Slider(label: Str, tip: Str, level: Percent, on.slide: Percent) {
+  <label class="slider" data-tip={tip}>
+    <span>{label}</span>
+    <input
+      type="range"
+      aria-label={label}
+      min="0"
+      max="100"
+      value={level}
+      on.input={on.slide(value)}
+    />
+    <output>"{level}%"</output>
+  </label>
+}
+
+pub view Transport() {
+  <section class="line transport">
+    <div class="segmented" role="group" aria-label="Pace">
+      for pace in Pace.all {
+        <button
+          aria-label={pace.label}
+          data-tip={pace.label}
+          aria-pressed={operator.pace == pace}
+          on.click={operator.set_pace(pace)}
+        >
+          <Icon name={icon_of(pace)}/>
+        </button>
+      }
+    </div>
+    <button data-tip="Knock the bunch sideways" on.click={operator.order(:nudge)}>"Nudge"</button>
+    <button
+      data-tip="Send in a new bunch, and turn the magnets down to suit it"
+      disabled={not operator.latest.has_room}
+      on.click={operator.order(:inject)}
+    >
+      "Inject"
+    </button>
+  </section>
+}
+
+table icon_of(pace: Pace) -> icons.Drawing {
+  :paused => icons.pause
+  :slow   => icons.snail
+  :normal => icons.play
+  :fast   => icons.fast_forward
+}

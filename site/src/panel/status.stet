@@ -1,0 +1,39 @@
+// The lamp in words, and the count of every particle.
+import ../operator
+import ../physics/track { full_speed }
+import ../readings
+import ../workshop
+
+pub view Status() {
+  live lamp = workshop.optics.lamp()
+
+  <section class="lamp" class.amber={@lamp is :amber(_)} class.red={@lamp is :red}>
+    <h2 role="status">{readings.verdict(workshop.optics)}</h2>
+    <p>{readings.explanation(workshop.optics)}</p>
+    if readings.warning(workshop.track) is some(why) { <p class="warning">{why}</p> }
+  </section>
+  <Tally/>
+}
+
+view Tally() {
+  live now = operator.latest
+
+  <section class="tally">
+    <div class="bar" aria-hidden="true">
+      <span class="circulating" style.flex-grow={@now.circulating}></span>
+      <span class="delivered" style.flex-grow={@now.delivered}></span>
+      <span class="lost" style.flex-grow={@now.lost}></span>
+    </div>
+    <dl>
+      <div class="circulating"><dt>"Circulating"</dt><dd>{@now.circulating.with_commas()}</dd></div>
+      <div class="delivered"><dt>"Delivered"</dt><dd>{@now.delivered.with_commas()}</dd></div>
+      <div class="lost"><dt>"Lost"</dt><dd>{@now.lost.with_commas()}</dd></div>
+      <div class="injected"><dt>"Injected"</dt><dd>{@now.injected.with_commas()}</dd></div>
+    </dl>
+    <div class="line speed">
+      <span>"Lap {@now.lap}"</span>
+      <progress aria-label="Speed" max={full_speed - 1.0} value={@now.speed - 1.0}></progress>
+      <span>"{@now.speed.to_fixed(2)}× of {full_speed.to_fixed(1)}× speed"</span>
+    </div>
+  </section>
+}

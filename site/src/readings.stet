@@ -1,0 +1,72 @@
+// What the panel says about the machine.
+import ./physics/machine { Machine }
+import ./physics/optics { Optics, Resonance }
+import ./physics/track { Track, full_speed }
+
+pub data Readings {
+  injected: Int = 0,
+  circulating: Int = 0,
+  delivered: Int = 0,
+  lost: Int = 0,
+  lap: Int = 0,
+  speed: F64 = 1.0,
+  has_room: Bool = true,
+}
+
+pub fn Readings.of(machine: Machine) -> Readings {
+  claim result.circulating + result.delivered + result.lost == result.injected
+  claim result.injected == machine.beam.injected
+    and result.circulating == machine.beam.circulating.size
+  claim result.delivered == machine.beam.delivered and result.lost == machine.beam.scars.sum()
+
+  Readings {
+    injected: machine.beam.injected,
+    circulating: machine.beam.circulating.size,
+    delivered: machine.beam.delivered,
+    lost: machine.beam.lost,
+    lap: machine.pacer.laps.ceil().to_int_clamped(),
+    speed: machine.pacer.speed.round_to(2),
+    has_room: machine.has_room(),
+  }
+}
+
+pub fn verdict(ring: Optics) -> Text {
+  match ring.lamp() {
+    :green => "Stable"
+    :amber(_) => "Near a resonance"
+    :red => "Unstable"
+  }
+}
+
+pub fn explanation(ring: Optics) -> Text {
+  match ring {
+    :stable(weave) => {
+      trouble = optics.resonance_near(weave.tune).map(trouble_with) else "so errors cancel out"
+      "Particles weave {weave.tune.to_fixed(2)} times a lap, {trouble}."
+    }
+    :unstable(growth) if growth < 1.005 => "Nothing brings a stray back to the middle."
+    :unstable(growth) =>
+      "In this order, the lenses throw a stray {growth.to_fixed(2)} times as far each lap."
+  }
+}
+
+table trouble_with(resonance: Resonance) -> Str {
+  :whole   => "so errors add up on every lap"
+  :half    => "so errors add up every second lap"
+  :third   => "so errors add up every third lap"
+  :quarter => "so errors add up every fourth lap"
+}
+
+// Why this ring can't bring a bunch to full speed, if there's a plain reason.
+pub fn warning(track: Track) -> Text? {
+  if track.total_push() == 0.0 {
+    return "With no push, the bunch will spread out and never speed up."
+  }
+
+  if track.knobs.timing == 0 {
+    return "With no timing, the speed is held and nothing is delivered."
+  }
+
+  if track.top_speed() >= full_speed { return none }
+  "The sharpest bend will give way at {track.top_speed().to_fixed(2)}× speed."
+}
