@@ -82,7 +82,7 @@ fn on_arc(from: Point, tip: Point, to: Point, t: F64) -> Point {
 }
 
 // Where the two straights on either side of a bend would meet.
-fn corner(socket: Socket, reach: Setting) -> Point {
+pub fn corner(socket: Socket, reach: Setting) -> Point {
   angle = F64(socket) / F64(socket_count) * tau
   vec2(angle.sin(), -angle.cos())
     * (nearest_reach + (farthest_reach - nearest_reach) * F64(reach) / 100.0)

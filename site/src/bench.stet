@@ -1,0 +1,151 @@
+// Building a ring by hand: pressing, dragging and undoing. A change that the layout refuses fails
+// with its reason, and leaves the ring as it was.
+import extra/undo
+import ./physics/layout { Kind, Layout, Part, Setting, Socket, socket_count, station }
+import ./physics/shape { Point, Shape }
+
+// How near a press has to be to a socket, and how far it has to move to become a drag.
+const reach_meters = 1.7
+const slack_meters = 0.3
+
+// A part that's being held. Each move starts again from the ring as it was `before`, so the parts
+// that it's dragged past go back to their places.
+data Grip {
+  socket: Socket,
+  part: Part,
+  before: Layout,
+  pressed_at: Point,
+  is_dragging: Bool = false,
+}
+
+// `is_adjusting` is true after a change of setting, so that a whole slide is undone at once.
+pub type Bench {
+  pub readonly ring: Layout,
+  pub tool: Kind = :focus,
+  pub readonly selected: Socket? = none,
+  pub readonly hovered: Socket? = none,
+  grip: Grip? = none,
+  history: undo.History<Layout> = undo.History<Layout>.new(max_steps: 200),
+  is_adjusting: Bool = false,
+}
+
+pub fn Bench.new(take ring: Layout) -> Bench { Bench { ring } }
+
+pub fn Bench.selected_part(self) -> Part? { @ring.parts[try @selected] }
+
+pub fn Bench.is_holding(self) -> Bool { @grip is not none }
+
+// ## The pointer
+
+// Takes hold of the part that's there, after placing one if the socket is empty.
+pub fn Bench.press(edit self, at: Point) {
+  @release()
+  @select(socket_near(@ring, at))
+  socket = @selected else return
+  if @ring.parts[socket] is none { @place(@tool) }
+  @grip = @selected_part().map(part => Grip { socket, part, before: @ring, pressed_at: at })
+}
+
+// A part stays at the last place where it fitted.
+pub fn Bench.move_pointer(edit self, at: Point) {
+  if edit @grip is some(grip) {
+    grip.is_dragging = grip.is_dragging or (at - grip.pressed_at).length() > slack_meters
+    if not grip.is_dragging { return }
+    (socket, part) = grip.carried_to(at)
+    @ring = grip.before.with_move(grip.socket, socket, part) catch _ { return }
+    (@selected, @hovered) = (socket, none)
+  } else {
+    @hovered = socket_near(@ring, at)
+  }
+}
+
+pub fn Bench.release(edit self) {
+  grip = @grip.take() else return
+  if grip.before != @ring { @history.record(grip.before) }
+}
+
+pub fn Bench.leave(edit self) { @hovered = none }
+
+// A bend takes the pipe with it, and anything else slides along the pipe.
+fn Grip.carried_to(self, at: Point) -> (Socket, Part) {
+  if @part.kind is not :bend { return (nearest_socket(Shape.of(@before), at), @part) }
+  (socket, setting) = shape.corner_near(shape.corner(@socket, @part.setting) + at - @pressed_at)
+  (socket, Part { kind: :bend, setting })
+}
+
+fn nearest_socket(path: Shape, at: Point) -> Socket {
+  var nearest: Socket = station
+  for socket in 0..socket_count {
+    if (path.socket(socket).at - at).length() < (path.socket(nearest).at - at).length() {
+      nearest = socket
+    }
+  }
+
+  nearest
+}
+
+fn socket_near(ring: Layout, at: Point) -> Socket? {
+  path = Shape.of(ring)
+  socket = nearest_socket(path, at)
+  if socket != station and (path.socket(socket).at - at).length() < reach_meters {
+    socket
+  } else {
+    none
+  }
+}
+
+// ## The selected socket
+
+fn Bench.select(edit self, socket: Socket?) { (@selected, @is_adjusting) = (socket, false) }
+
+// Steps round the ring in either direction, passing over the station.
+pub fn Bench.select_next(edit self, is_clockwise: Bool) {
+  @release()
+  step = if is_clockwise { 1 } else { -1 }
+  next = ((@selected else station) + step).floor_mod(socket_count)
+  @select(if next == station { step.floor_mod(socket_count) } else { next })
+}
+
+pub fn Bench.place(edit self, kind: Kind) {
+  @put(Part { kind, setting: usual_setting(@ring, kind) })
+}
+
+pub fn Bench.remove(edit self) { @put(none) }
+
+fn Bench.put(edit self, part: Part?) {
+  @release()
+  socket = @selected else return
+  changed = @ring.with_part(socket, part)
+  if changed != @ring { @history.record(replace(edit @ring, changed)) }
+  @is_adjusting = false
+}
+
+pub fn Bench.adjust(edit self, setting: Setting) {
+  @release()
+  (some(socket), some(part)) = (@selected, @selected_part()) else return
+  before = replace(edit @ring, @ring.with_part(socket, Part { ..part, setting }))
+  if not replace(edit @is_adjusting, true) { @history.record(before) }
+}
+
+// A new part is like the others of its kind, since an even ring is the easiest to keep stable.
+fn usual_setting(ring: Layout, kind: Kind) -> Setting {
+  settings = ring.placed().filter(((_, part)) => part.kind == kind).map(((_, part)) => part.setting)
+  if not settings.is_empty() { return settings.sorted()[settings.size / 2] }
+  if kind is :spread | :twist { 20 } else { 50 }
+}
+
+// ## Undoing
+
+pub fn Bench.can_undo(self) -> Bool { @history.can_undo() }
+
+pub fn Bench.undo(edit self) {
+  @release()
+  @history.undo(edit @ring)
+  @select(none)
+}
+
+pub fn Bench.redo(edit self) {
+  @release()
+  @history.redo(edit @ring)
+  @select(none)
+}

@@ -1,0 +1,110 @@
+import vectors { vec2 }
+import ./physics/layout { Refusal }
+import ./physics/samples
+
+const lens = Part { kind: :focus, setting: 30 }
+const push = Part { kind: :push }
+
+fn started() -> Bench { Bench(samples.square([(8, lens), (10, push)])) }
+
+fn Bench.at(self, socket: Socket) -> Point { Shape.of(@ring).socket(socket).at }
+
+fn Bench.tap(edit self, socket: Socket) {
+  @press(@at(socket))
+  @release()
+}
+
+test "a tap puts a part in an empty socket, as strong as the others of its kind" {
+  var bench = started()
+  bench.tap(17)
+  expect bench.ring == started().ring.with_part(17, lens) and bench.selected == 17
+}
+
+test "a tap on a part only selects it, even with a shaky hand, and a tap on the floor lets go" {
+  var bench = started()
+  bench.press(bench.at(4))
+  bench.move_pointer(bench.at(4) + vec2(0.2, 0.1))
+  bench.release()
+  expect bench.selected == 4 and bench.ring == started().ring and not bench.can_undo()
+  bench.press(vec2(0.0, 0.0))
+  expect bench.selected is none and bench.ring == started().ring
+}
+
+test "a dragged part trades with the one that it ends on, and not with those that it passed" {
+  var bench = started()
+  bench.press(bench.at(8))
+  bench.move_pointer(bench.at(10))
+  expect bench.ring.parts[8] == push and bench.ring.parts[10] == lens
+  bench.move_pointer(bench.at(11))
+  bench.release()
+  expect bench.ring == samples.square([(10, push), (11, lens)]) and bench.selected == 11
+  bench.undo()
+  expect bench.ring == started().ring and not bench.can_undo()
+}
+
+test "a bend follows the pointer outward, and stops short of where the ring wouldn't close" {
+  var bench = started()
+  start = bench.at(4)
+  bench.press(start)
+  bench.move_pointer(start + shape.corner(4, 80) - shape.corner(4, 50))
+  expect bench.ring.parts[4] == Part { kind: :bend, setting: 80 }
+  bench.move_pointer(start + shape.corner(7, 10) - shape.corner(4, 50))
+  expect bench.ring.parts[4] == Part { kind: :bend, setting: 80 }
+}
+
+test "a refused change says why, and changes nothing" {
+  var bench = started()
+  bench.tool = :bend
+  expect bench.press(bench.at(5)) fails Refusal.crowded
+  bench.tap(4)
+  expect bench.remove() fails Refusal.open_ring
+  expect bench.ring == started().ring and not bench.can_undo()
+}
+
+test "a whole slide of a setting is undone at once, and can be redone" {
+  var bench = started()
+  bench.tap(8)
+  for setting in 31..=40 { bench.adjust(setting) }
+  bench.undo()
+  expect bench.ring == started().ring
+  bench.redo()
+  expect bench.ring.parts[8] == Part { kind: :focus, setting: 40 }
+}
+
+test "the selection steps over the station both ways" {
+  var bench = started()
+  bench.select_next(true)
+  expect bench.selected == 1
+  bench.select_next(false)
+  expect bench.selected == 35
+  bench.select_next(true)
+  expect bench.selected == 1
+}
+
+type Act = press(Socket, Kind) | move(i8, i8) | release | remove | adjust(Setting) | next | undo
+
+test "whatever a visitor does can be undone" (acts: List<Act>) {
+  var bench = started()
+  for act in acts {
+    bench.try_to(act) catch _ { continue }
+  }
+
+  bench.release()
+  while bench.can_undo() { bench.undo() }
+  expect bench.ring == started().ring
+}
+
+fn Bench.try_to(edit self, act: Act) {
+  match act {
+    :press(socket, kind) => {
+      @tool = kind
+      @press(@at(socket))
+    }
+    :move(x, y) => @move_pointer(vec2(F64(x), F64(y)) / 10.0)
+    :release => @release()
+    :remove => @remove()
+    :adjust(setting) => @adjust(setting)
+    :next => @select_next(true)
+    :undo => @undo()
+  }
+}
