@@ -15,6 +15,10 @@
 main { position: fixed; inset: 0; display: grid; grid-template-columns: minmax(0, 1fr) 23.5rem; background: #070b17; }
 .stage { position: relative; min-height: 0; }
 .stage canvas { position: absolute; inset: 0; width: 100%; height: 100%; touch-action: none; }
+.stage canvas.pointing { cursor: pointer; }
+.stage canvas.holding { cursor: grabbing; }
+.stage svg { position: absolute; inset: 0; width: 100%; height: 100%; pointer-events: none; user-select: none; }
+.stage text { font-size: 0.42px; text-anchor: middle; text-rendering: geometricPrecision; fill: #93a5c9; }
 .stage .alert { position: absolute; inset: 45% 2rem auto; }
 
 aside { display: flex; flex-direction: column; gap: 0.85rem; padding: 1rem 1.25rem; overflow-y: auto; background: #0a1020; border-left: 1px solid #1c2742; }
@@ -55,6 +59,20 @@ aside .lamp.red { --lamp: #ff6a62; }
 .speed { font-size: 0.8rem; color: #aab7d1; font-variant-numeric: tabular-nums; white-space: nowrap; }
 .speed span:first-child { min-width: 3rem; }
 .speed progress { flex: 1; min-width: 0; height: 0.3rem; }
+
+.tools { display: grid; grid-template-columns: repeat(5, minmax(0, 1fr)); gap: 0.35rem; }
+.tool { flex-direction: column; gap: 0.1rem; height: auto; padding: 0.4rem 0; font-size: 0.8rem; background: #131c33; }
+.tool[aria-pressed=true] { background: color-mix(in srgb, var(--part) 16%, #131c33); box-shadow: inset 0 0 0 1.5px var(--part); }
+.tool svg { width: 1.6rem; height: 1.6rem; fill: var(--part); fill-opacity: 0.35; stroke: var(--part); stroke-width: 1.3; stroke-linejoin: round; }
+.tool-bend { --part: #5c9dff; }
+.tool-focus { --part: #3fe0b0; }
+.tool-spread { --part: #bd8cff; }
+.tool-twist { --part: #ff6fb0; }
+.tool-push { --part: #ffd35e; }
+.selection { min-height: 2.6rem; }
+.selection p { flex: 1; }
+.selection strong { color: white; }
+.toolbox .hint, .slider { height: 1.75rem; align-content: center; }
 
 .slider { display: grid; grid-template-columns: 4.4rem minmax(0, 1fr) 3.2rem; align-items: center; gap: 0.5rem; }
 .slider > * { grid-area: auto; }

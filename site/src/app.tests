@@ -1,10 +1,16 @@
-import test_tabs { BrowserTab, css, open_tab, wait }
+import test_tabs { BrowserTab, TestColor, css, open_tab, wait }
 import vectors { vec2 }
 import ./scene/stage
-import ./visitor { beside, brightest_near, brightness, color_at, draw_frames, open_with_gpu }
+import ./visitor {
+  beside, brightest_near, brightness, color_at, drag, draw_frames, open_with_gpu, tap,
+}
 import ./challenges
 
 with test_tabs
+
+fn lamp_color(tab: BrowserTab) -> TestColor {
+  color_at(tab, stage.lamp_at.to_f64() + vec2(0.3, 0.3))
+}
 
 test "the pipe and the parts are drawn where the layout has them" {
   set_time_limit(3m)
@@ -17,6 +23,8 @@ test "the pipe and the parts are drawn where the layout has them" {
   expect bend.b > 130 and bend.b > bend.r + 60
   focus = color_at(tab, beside(ring, 8, 1.0))
   expect focus.g > 130 and focus.g > focus.r + 60
+  twist = color_at(tab, beside(ring, 13, 0.0))
+  expect twist.r > twist.g + 40
   push = color_at(tab, beside(ring, 9, 1.18))
   expect push.r > 130 and push.r > push.b + 50
 }
@@ -38,7 +46,7 @@ test "the instruments show an amber lamp, the bunch on its wave, and its portrai
   set_time_limit(3m)
   tab = open_with_gpu()
   draw_frames(tab)
-  lamp = color_at(tab, stage.lamp_at.to_f64() + vec2(0.3, 0.3))
+  lamp = lamp_color(tab)
   expect lamp.r > 220 and lamp.r > lamp.g > lamp.b + 60
   expect brightest_near(tab, vec2(0.5, 0.5)) < 120
 
@@ -46,6 +54,49 @@ test "the instruments show an amber lamp, the bunch on its wave, and its portrai
   draw_frames(tab)
   expect brightest_near(tab, vec2(0.5, 0.5)) > 350
   expect brightest_near(tab, stage.surf_at.to_f64()) > 600
+}
+
+test "dragging one magnet onto another swaps them, and turns the lamp from red to green" {
+  set_time_limit(3m)
+  (tab, ring) = (open_with_gpu(), challenges.layout_of(:out_of_order))
+  tab.type("Challenge", "5. Out of order")
+  tab.click("Pause")
+  draw_frames(tab)
+  (red, spread) = (lamp_color(tab), color_at(tab, beside(ring, 15, 1.1)))
+  expect tab.is_visible("Unstable") and red.r > red.g + 80
+  expect spread.b > spread.r > spread.g
+
+  drag(tab, beside(ring, 12, 0.0), beside(ring, 15, 0.0))
+  draw_frames(tab)
+  (green, focus) = (lamp_color(tab), color_at(tab, beside(ring, 15, 1.0)))
+  expect tab.is_visible("Stable") and green.g > green.r + 80
+  expect focus.g > focus.r + 60
+
+  // The frame of the selection has gone with it.
+  expect brightness(color_at(tab, beside(ring, 15, 1.58))) > 350
+  expect brightness(color_at(tab, beside(ring, 12, 1.58))) < 200
+}
+
+test "a part can be added, adjusted, removed and brought back" {
+  (tab, ring) = (open_tab("/"), challenges.layout_of(:bare_floor))
+  tab.type("Challenge", "Free play: Bare floor")
+  tab.click("Pause")
+  tab.click("Push")
+  tap(tab, beside(ring, 9, 0.0))
+  too_sharp = "The sharpest bend will give way at 1.53× speed."
+  expect tab.value("Strength") == "50" and tab.is_visible(too_sharp)
+  tab.type("Strength", "0")
+  expect not tab.is_visible(too_sharp)
+  tab.click("Undo")
+  expect tab.is_visible(too_sharp)
+
+  tap(tab, beside(ring, 9, 0.0))
+  tab.click("Remove")
+  expect not tab.is_visible(too_sharp)
+  tap(tab, beside(ring, 13, 0.0))
+  tab.click("Remove")
+  expect tab.is_visible("The ring wouldn't close without a bend near there.")
+  expect tab.value("Reach") == "90"
 }
 
 test "a browser with no GPU is told so" {

@@ -58,7 +58,7 @@ task play {
     @latest = Readings.of(running.machine)
     if @has_gpu == true and @screen is some(canvas) {
       graphics.resize_to_display(canvas)
-      running.scene.draw(canvas, running.machine)
+      running.scene.draw(canvas, running.machine, workshop.work)
     }
   }
 }

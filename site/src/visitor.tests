@@ -50,3 +50,17 @@ pub fn brightest_near(tab: BrowserTab, at: Point) -> Int {
 
   brightest
 }
+
+pub fn point_at(tab: BrowserTab, at: Point) {
+  pixel = pixel_of(tab, at)
+  tab.point_at(css("canvas"), pixel.x, pixel.y)
+}
+
+pub fn drag(tab: BrowserTab, from: Point, to: Point) {
+  point_at(tab, from)
+  tab.pointer_down()
+  point_at(tab, to)
+  tab.pointer_up()
+}
+
+pub fn tap(tab: BrowserTab, at: Point) { drag(tab, at, at) }

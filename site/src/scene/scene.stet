@@ -2,9 +2,11 @@
 import browser
 import graphics { Frame }
 import shading { transparent }
+import ../bench { Bench }
 import ../physics/beam { Report }
 import ../physics/machine { Machine }
 import ./bunch
+import ./cursor
 import ./dots { Dot }
 import ./film
 import ./floor
@@ -50,7 +52,7 @@ pub fn Scene.age(edit self, seconds: F64, meters: F64) {
   @sparks.age(F32(seconds), meters)
 }
 
-pub fn Scene.draw(edit self, canvas: HTMLCanvasElement, machine: Machine) {
+pub fn Scene.draw(edit self, canvas: HTMLCanvasElement, machine: Machine, work: Bench) {
   var frame = Frame.new(canvas)
   viewport = Viewport.fitting(F64(frame.width), F64(frame.height))
   ring = tube.ribs(machine)
@@ -68,6 +70,7 @@ pub fn Scene.draw(edit self, canvas: HTMLCanvasElement, machine: Machine) {
     sidings.draw_buildings(edit pass, machine, viewport)
     @heat.draw(edit pass, machine)
     dots.draw(edit pass, @dots(machine), viewport)
+    cursor.draw(edit pass, work, machine.track.shape, viewport)
   })
 
   film.develop(frame, picture)

@@ -1,0 +1,66 @@
+// The canvas, the labels that lie over it, and what the pointer does there.
+import browser
+import ./operator
+import ./physics/shape { Point }
+import ./scene/portrait
+import ./scene/stage { Viewport, height, lamp_at, source_at, surf_at, target_at, width }
+import ./workshop
+
+pub view Stage() {
+  // Only the first finger down can build.
+  var pressing: Int? = none
+  live portrait_radius = portrait.radius_in(workshop.track.shape)
+
+  fn press(event: PointerEvent) {
+    if event.button != 0 or @pressing is not none { return }
+    @pressing = event.id
+    workshop.make(:press(place_of(event)))
+    if place_of(event).length() < @portrait_radius and not workshop.work.is_holding() {
+      operator.order(:nudge)
+    }
+  }
+
+  fn release(event: PointerEvent) {
+    if @pressing != event.id { return }
+    @pressing = none
+    workshop.make(:release)
+  }
+
+  <div class="stage">
+    <canvas
+      role="img"
+      aria-label="A ring of magnets, with a bunch of particles going round inside it"
+      class.pointing={workshop.work.hovered is not none}
+      class.holding={workshop.work.is_holding()}
+      on.mount={operator.draw_on(element)}
+      on.pointerdown={press(event)}
+      on.pointermove={
+        if (@pressing else event.id) == event.id { workshop.make(:point(place_of(event))) }
+      }
+      on.pointerup={release(event)}
+      on.pointercancel={release(event)}
+      on.pointerleave={workshop.make(:leave)}
+    ></canvas>
+    if operator.has_gpu == false {
+      <p class="alert">"This page needs WebGPU."</p>
+    } else {
+      <Labels portrait_radius={@portrait_radius}/>
+    }
+  </div>
+}
+
+fn place_of(event: PointerEvent) -> Point {
+  viewport = Viewport.fitting(event.width, event.height)
+  viewport.camera.top_left.to_f64() + Point { x: event.x, y: event.y } * F64(viewport.pixel)
+}
+
+// A browser fits a viewBox into its element just as the stage is fitted into the canvas.
+view Labels(portrait_radius: F32) {
+  <svg viewBox="{-width / 2.0} {-height / 2.0} {width} {height}">
+    <text x={source_at.x} y={source_at.y + 1.7}>"Source"</text>
+    <text x={target_at.x} y={target_at.y + 2.4}>"Target"</text>
+    <text x={lamp_at.x} y={lamp_at.y + 2.95}>"Stability"</text>
+    <text x={surf_at.x} y={surf_at.y + 2.5}>"Riding the push"</text>
+    <text x="0" y={portrait_radius + 0.6}>"Lap-by-lap portrait"</text>
+  </svg>
+}
