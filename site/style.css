@@ -22,7 +22,7 @@ main { position: fixed; inset: 0; display: grid; grid-template-columns: minmax(0
 .stage .alert { position: absolute; inset: 45% 2rem auto; }
 
 aside { display: flex; flex-direction: column; gap: 0.85rem; padding: 1rem 1.25rem; overflow-y: auto; background: #0a1020; border-left: 1px solid #1c2742; }
-aside h1 { font-size: 1.3rem; }
+aside h1 { flex: 1; font-size: 1.3rem; }
 aside h2 { font-size: 1rem; }
 aside h1, aside h2, aside p, aside dl { margin: 0; }
 aside p { font-size: 0.875rem; line-height: 1.45; color: #aab7d1; }
@@ -34,7 +34,7 @@ aside .line { display: flex; align-items: center; gap: 0.5rem; }
   aside { border-left: 0; border-top: 1px solid #1c2742; }
 }
 
-.story select { flex: 1; min-width: 0; font-weight: 600; }
+.story select { background-color: #131c33; flex: 1; min-width: 0; font-weight: 600; }
 .story .goal { color: var(--delivered); }
 
 /* The lamp's words keep their height, so that a knob doesn't move while it's being turned. */
@@ -78,6 +78,12 @@ aside .lamp.red { --lamp: #ff6a62; }
 .slider > * { grid-area: auto; }
 .slider output { text-align: right; color: #aab7d1; font-variant-numeric: tabular-nums; }
 
+.dials { padding-top: 0.6rem; border-top: 1px solid #1c2742; }
+
 .transport { margin-top: auto; }
 .transport > button { flex: 1; }
+
+.help { width: min(40rem, 100% - 2rem); background: #0f172b; }
+.help h2 { flex: 1; font-size: 1.3rem; }
+.help h3 { margin: 1rem 0 0.2rem; }
 .toasts { --toasts-inset: 0.5rem auto auto calc(50% - 21rem); }

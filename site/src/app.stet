@@ -1,17 +1,22 @@
 // The page: the stage that the GPU draws, and a panel beside it.
 import widgets/toasts
 import widgets/tooltips
+import ./keys
 import ./panel/controls { Dials, Transport }
+import ./panel/help { Help }
 import ./panel/status { Status }
 import ./panel/story { Story }
 import ./panel/toolbox { Toolbox }
 import ./stage_view { Stage }
 
 view Page() {
-  <main class="dark">
+  <main class="dark" on.keydown={keys.press(event)}>
     <Stage/>
     <aside>
-      <h1>"Keep the Beam Together"</h1>
+      <div class="line">
+        <h1>"Keep the Beam Together"</h1>
+        <Help/>
+      </div>
       <Story/>
       <Status/>
       <Toolbox/>

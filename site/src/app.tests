@@ -178,3 +178,24 @@ test "the crowding and the flaws can only be changed in free play" {
   tab.type("Timing", "20")
   expect tab.count(css(".warning")) == 0
 }
+
+test "a ring can be built from the keyboard" {
+  tab = open_tab("/")
+  tab.type("Challenge", "Free play: Bare floor")
+  tab.focus("Next")
+  tab.press("p")
+  expect tab.attribute("Pause", "aria-pressed") == "true"
+  for key in ["d", "d", "2"] { tab.press(key) }
+  expect tab.value("Strength") == "50"
+  expect tab.has_text(css(".lamp"), "In this order, the lenses throw a stray")
+  tab.press("x")
+  expect tab.is_visible("Nothing brings a stray back to the middle.")
+}
+
+test "the placard opens and closes" {
+  tab = open_tab("/")
+  tab.click("How it works")
+  expect tab.is_visible("The portrait") and tab.is_visible("Nudge the bunch")
+  tab.click("Close")
+  expect not tab.is_visible("The portrait")
+}

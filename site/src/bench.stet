@@ -21,7 +21,7 @@ data Grip {
 // `is_adjusting` is true after a change of setting, so that a whole slide is undone at once.
 pub type Bench {
   pub readonly ring: Layout,
-  pub tool: Kind = :focus,
+  pub readonly tool: Kind = :focus,
   pub readonly selected: Socket? = none,
   pub readonly hovered: Socket? = none,
   grip: Grip? = none,
@@ -34,6 +34,12 @@ pub fn Bench.new(take ring: Layout) -> Bench { Bench { ring } }
 pub fn Bench.selected_part(self) -> Part? { @ring.parts[try @selected] }
 
 pub fn Bench.is_holding(self) -> Bool { @grip is not none }
+
+// Choosing a tool lets go of the selection, so that the panel describes the tool.
+pub fn Bench.choose(edit self, tool: Kind) {
+  @tool = tool
+  @select(none)
+}
 
 // ## The pointer
 

@@ -54,7 +54,7 @@ test "a bend follows the pointer outward, and stops short of where the ring woul
 
 test "a refused change says why, and changes nothing" {
   var bench = started()
-  bench.tool = :bend
+  bench.choose(:bend)
   expect bench.press(bench.at(5)) fails Refusal.crowded
   bench.tap(4)
   expect bench.remove() fails Refusal.open_ring
@@ -97,7 +97,7 @@ test "whatever a visitor does can be undone" (acts: List<Act>) {
 fn Bench.try_to(edit self, act: Act) {
   match act {
     :press(socket, kind) => {
-      @tool = kind
+      @choose(kind)
       @press(@at(socket))
     }
     :move(x, y) => @move_pointer(vec2(F64(x), F64(y)) / 10.0)

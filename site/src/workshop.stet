@@ -20,7 +20,7 @@ pub fn open(chosen: Challenge) {
   @challenge = chosen
   @dials = challenges.knobs_of(chosen)
   @work = Bench(challenges.layout_of(chosen))
-  if chosen is :hairpins { @work.tool = :bend }
+  if chosen is :hairpins { @work.choose(:bend) }
 }
 
 pub fn set_dials(turned: Knobs) { @dials = turned }
@@ -49,7 +49,7 @@ fn apply(edit target: Bench, move: Move) {
     :point(at) => target.move_pointer(at)
     :release => target.release()
     :leave => target.leave()
-    :choose(kind) => target.tool = kind
+    :choose(kind) => target.choose(kind)
     :place(kind) => target.place(kind)
     :select_next(is_clockwise) => target.select_next(is_clockwise)
     :adjust(setting) => target.adjust(setting)

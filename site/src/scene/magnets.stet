@@ -5,6 +5,7 @@ import shading { Quad, Rgba, Vec2, exp, noise, rgb, sin, smoothstep, transparent
 import ../physics/layout { Kind, Part, Socket, socket_count }
 import ../physics/machine { Machine }
 import ../physics/shape { bend_half_length, nodes_per_socket }
+import ../physics/track { full_speed }
 import ./colors { light, paint, steel }
 import ./ribbon { Strand }
 import ./stage { Viewport, box_distance, repeat_distance }
@@ -12,6 +13,8 @@ import ./tube { bore }
 
 // How far a part sticks out on each side of the middle of the pipe.
 const reach: F32 = 1.3
+
+const overload = rgb(1.2, 0.06, 0.03)
 
 // Anything but a bend. `swing` is how hard a push is pushing just now.
 data Fitting { at: Vec2, outward: Vec2, kind: Kind?, strength: F32 = 0.0, swing: F32 = 0.0 }
@@ -95,24 +98,26 @@ fn Fitting.cavity(self, at: Vec2, time: F32, viewport: Viewport) -> Rgba {
 // `value` is the strain on the bend, which is 1.0 when it has no more strength to give.
 fn draw_bend(edit pass: RenderPass, machine: Machine, socket: Socket, viewport: Viewport) {
   speed = if machine.is_empty() { 1.0 } else { machine.pacer.speed }
-  strain = speed / machine.track.kick_at(socket).top_speed
+  top_speed = machine.track.kick_at(socket).top_speed
+  (strain, is_too_sharp) = (speed / top_speed, top_speed < full_speed)
   ribs = List.filled_by(2 * bend_half_length + 1, k => {
     step = k - bend_half_length
     ribbon.rib_at(machine.track.shape, socket * nodes_per_socket + step, F64(step), value: strain)
   })
 
-  ribbon.draw(edit pass, ribs, reach + 0.1, strand => bend_color(strand, viewport))
+  ribbon.draw(edit pass, ribs, reach + 0.1, strand => bend_color(strand, is_too_sharp, viewport))
 }
 
 // A block of coils on each side of the pipe. They brighten with the strain, and go red at the
 // limit.
-fn bend_color(strand: Strand, viewport: Viewport) -> Rgba {
+fn bend_color(strand: Strand, is_too_sharp: Bool, viewport: Viewport) -> Rgba {
   at = vec2(strand.along * 0.26, strand.across.abs() - bore - 0.36)
   block = box_distance(at, vec2(1.1, 0.23), 0.12)
-  color = colors.of_part(:bend).mix(rgb(1.2, 0.06, 0.03), smoothstep(0.88, 1, strand.value))
+  color = colors.of_part(:bend).mix(overload, smoothstep(0.88, 1, strand.value))
   coils = smoothstep(0.07, 0.02, repeat_distance(at.x, 0.2)) * viewport.inside(block + 0.08)
   body = color * (0.2 + exp(block * 14) * 0.5 + coils * (0.2 + min(strand.value, 1) * 0.9))
 
+  rim = if is_too_sharp { viewport.line(block, 0.07) * 1.4 } else { 0 }
   field = viewport.inside(box_distance(vec2(at.x, strand.across), vec2(1.05, bore), 0))
-  light(paint(transparent, body, viewport.inside(block)), color * (field * 0.022))
+  light(paint(transparent, body, viewport.inside(block)), color * (field * 0.022) + overload * rim)
 }
