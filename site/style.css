@@ -18,7 +18,7 @@ main { position: fixed; inset: 0; display: grid; grid-template-columns: minmax(0
 .stage canvas.pointing { cursor: pointer; }
 .stage canvas.holding { cursor: grabbing; }
 .stage svg { position: absolute; inset: 0; width: 100%; height: 100%; pointer-events: none; user-select: none; }
-.stage text { font-size: 0.42px; text-anchor: middle; text-rendering: geometricPrecision; fill: #93a5c9; }
+.stage text { font-size: var(--label-size, 0.42px); text-anchor: middle; text-rendering: geometricPrecision; fill: #93a5c9; }
 .stage .alert { position: absolute; inset: 45% 2rem auto; }
 
 aside { display: flex; flex-direction: column; gap: 0.85rem; padding: 1rem 1.25rem; overflow-y: auto; background: #0a1020; border-left: 1px solid #1c2742; }
@@ -30,7 +30,7 @@ aside section { display: grid; gap: 0.5rem; }
 aside .line { display: flex; align-items: center; gap: 0.5rem; }
 
 @media (max-aspect-ratio: 1) {
-  main { grid-template: min(87.5vw, 60vh) minmax(0, 1fr) / minmax(0, 1fr); }
+  main { --label-size: 0.7px; grid-template: min(87.5vw, 60vh) minmax(0, 1fr) / minmax(0, 1fr); }
   aside { border-left: 0; border-top: 1px solid #1c2742; }
 }
 
@@ -86,4 +86,8 @@ aside .lamp.red { --lamp: #ff6a62; }
 .help { width: min(40rem, 100% - 2rem); background: #0f172b; }
 .help h2 { flex: 1; font-size: 1.3rem; }
 .help h3 { margin: 1rem 0 0.2rem; }
-.toasts { --toasts-inset: 0.5rem auto auto calc(50% - 21rem); }
+
+/* A toast sits at the foot of the stage, clear of the panel's buttons. */
+@media not (max-aspect-ratio: 1) {
+  .toasts { --toasts-inset: auto auto 0.25rem calc(50% - 22.5rem); }
+}

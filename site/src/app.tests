@@ -5,6 +5,11 @@ import ./visitor {
   beside, brightest_near, brightness, color_at, drag, draw_frames, open_with_gpu, tap,
 }
 import ./challenges
+import ./physics/beam { patches_per_wall }
+import ./physics/machine { Machine }
+import ./physics/shape { Point, Shape }
+import ./physics/track { Track }
+import ./scene/scars
 
 with test_tabs
 
@@ -42,7 +47,7 @@ test "the bunch goes clockwise round the pipe, and leaves threads behind it" {
   expect bunch > 600 and bunch > behind + 100 and behind > ahead + 100
 }
 
-test "the instruments show an amber lamp, the bunch on its wave, and its portrait after a lap" {
+test "the instruments show an amber lamp, the bunch on its wave, and its portrait once it's in" {
   set_time_limit(3m)
   tab = open_with_gpu()
   draw_frames(tab)
@@ -50,10 +55,78 @@ test "the instruments show an amber lamp, the bunch on its wave, and its portrai
   expect lamp.r > 220 and lamp.r > lamp.g > lamp.b + 60
   expect brightest_near(tab, vec2(0.5, 0.5)) < 120
 
-  wait(2s)
+  wait(600ms)
   draw_frames(tab)
   expect brightest_near(tab, vec2(0.5, 0.5)) > 350
   expect brightest_near(tab, stage.surf_at.to_f64()) > 600
+}
+
+fn is_orange(color: TestColor) -> Bool { color.r > 200 and color.r > color.b + 50 }
+
+// Where the most particles are lost in this challenge, and the place that's farthest from any loss.
+fn worst_and_best_wall(challenge: challenges.Challenge) -> (Point, Point) {
+  var machine =
+    Machine(Track(challenges.layout_of(challenge), knobs: challenges.knobs_of(challenge)))
+  machine.inject()
+  while not machine.is_empty() { _ = machine.step(0.7) }
+
+  counts = machine.beam.scars
+  places = List.filled_by(counts.size, patch => {
+    (counts[patch], scars.place_of(beam.middle_of(patch), machine.track.shape))
+  })
+
+  scarred = places.filter(((count, _)) => count > 0)
+  worst = scarred.max_by(((count, _)) => count) else panic("there were losses")
+  best = places.max_by(((_, at)) => scarred.map(((_, scar)) => (scar - at).length()).min() else 0.0)
+  (worst.1, best?.1 else panic("there are walls"))
+}
+
+test "the wall keeps a glow where particles were lost, until the visitor starts over" {
+  set_time_limit(3m)
+  (tab, (worst, best)) = (open_with_gpu(), worst_and_best_wall(:out_of_order))
+  tab.type("Challenge", "5. Out of order")
+  tab.click("Fast")
+  wait(100ms)
+  while tally(tab).0 > 0 { wait(200ms) }
+
+  // This leaves time for the flash and the sparks to die down.
+  wait(2500ms)
+  draw_frames(tab)
+  expect is_orange(color_at(tab, worst)) and not is_orange(color_at(tab, best))
+  tab.click("Start over")
+  draw_frames(tab)
+  expect not is_orange(color_at(tab, worst))
+}
+
+test "a delivery lights the target's rim as far round as the score, and bursts there" {
+  set_time_limit(5m)
+  (tab, target) = (open_with_gpu(), stage.target_at.to_f64())
+  tab.set_frame_rate(20)
+  tab.click("Fast")
+  while tally(tab).0 > 0 { wait(200ms) }
+  expect 1000 < tally(tab).1 < 1600
+  wait(300ms)
+  draw_frames(tab, time: 100ms)
+  expect brightest_near(tab, target + vec2(-0.7, 0.6)) > 350
+
+  wait(2200ms)
+  draw_frames(tab, time: 100ms)
+  (lit, unlit) =
+    (color_at(tab, target + vec2(1.5, 0.0)), color_at(tab, target + vec2(-1.06, -1.06)))
+  expect lit.g > 200 and unlit.g < 140
+  expect brightest_near(tab, target + vec2(-0.7, 0.6)) < 350
+}
+
+test "a bend that's too sharp has a red rim, and the run outlasts the loss of the GPU" {
+  set_time_limit(3m)
+  (tab, ring) = (open_with_gpu(), challenges.layout_of(:hairpins))
+  tab.type("Challenge", "3. Hairpins")
+  tab.lose_gpu(missing_for: 1s)
+  wait(2500ms)
+  draw_frames(tab)
+  rim = color_at(tab, beside(ring, 11, 1.31))
+  expect rim.r > 150 and rim.r > rim.b + 30
+  expect tab.is_visible("Lap 2") and tally(tab).3 == 2400
 }
 
 test "dragging one magnet onto another swaps them, and turns the lamp from red to green" {

@@ -26,7 +26,7 @@ pub data Tick { pacer: Pacer, stride: F64, is_exit_open: Bool = false }
 // A delivered particle has gone `beyond` meters past the station by the end of the tick.
 pub type Fate = circulating | delivered(beyond: F64) | lost(Hit)
 
-// Flies for one tick, and adds a copy to `passing` if the particle passes the station.
+// Flies for one tick, and adds a copy to `passing` if the particle joins or passes the station.
 pub fn Particle.travel(edit self, track: Track, tick: Tick, edit passing: List<Particle>) -> Fate {
   claim if result is :delivered(_) { tick.is_exit_open and @spot.along == 0 }
 
@@ -37,6 +37,7 @@ pub fn Particle.travel(edit self, track: Track, tick: Tick, edit passing: List<P
   claim before Spot.fly(_, _, _) { Spot.fly never returned some(_) }
 
   var meters = tick.stride * @speed - @meters_to_go
+  if not @is_in_ring() and meters >= 0.0 { passing.push(self) }
   @meters_to_go = max(-meters, 0.0)
   while meters > 0.0 {
     // The way round the outside of a bend is longer, so each step there takes more time.

@@ -93,7 +93,7 @@ test "a particle waits out the feed pipe, and leaves at the station once the exi
   tick = Tick { pacer: Pacer {}, stride: 4.0, is_exit_open: true }
   expect particle.travel(track, tick, edit passing) is :circulating and not particle.is_in_ring()
   expect particle.travel(track, tick, edit passing) is :circulating and particle.is_in_ring()
-  expect track.shape.distance_to(particle.spot.along).is_near(3.0, 0.001)
+  expect track.shape.distance_to(particle.spot.along).is_near(3.0, 0.001) and passing.size == 1
 
   fate = particle.travel(track, Tick { ..tick, stride: track.shape.length }, edit passing)
   expect fate is :delivered(beyond) and beyond.is_near(3.0, 0.001)

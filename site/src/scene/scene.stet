@@ -23,6 +23,9 @@ import ./tube
 // The clock that animates the scene starts again after this long, since an F32 has so few digits.
 const clock_seconds = 600.0
 
+// At full speed, the ride to the target would be over in a blink.
+const exit_slowdown = 0.25
+
 // `meters_undrawn` is how far the bunch has gone since the last frame.
 pub type Scene {
   heat: Heat = Heat(),
@@ -49,7 +52,7 @@ pub fn Scene.age(edit self, seconds: F64, meters: F64) {
   @time = (@time + seconds).floor_mod(clock_seconds)
   @meters_undrawn += meters
   @heat.cool(seconds)
-  @sparks.age(F32(seconds), meters)
+  @sparks.age(F32(seconds), meters * exit_slowdown)
 }
 
 pub fn Scene.draw(edit self, canvas: HTMLCanvasElement, machine: Machine, work: Bench) {
