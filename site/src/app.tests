@@ -272,3 +272,15 @@ test "the placard opens and closes" {
   tab.click("Close")
   expect not tab.is_visible("The portrait")
 }
+
+test "the counts add up whatever is pressed" {
+  set_time_limit(3m)
+  tab = open_tab("/")
+  tab.set_frame_rate(10)
+  for _ in 0..8 {
+    tab.run_random_steps(8)
+    wait(200ms)
+    if tab.is_visible("Close") { tab.click("Close") }
+    _ = tally(tab)
+  }
+}

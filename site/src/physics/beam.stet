@@ -67,6 +67,9 @@ pub fn Beam.advance(edit self, track: Track, tick: Tick) -> Report {
     @scars[patch] == old @scars[patch] + result.hits.count(hit => patch_of(hit) == patch)
   }
 
+  // A hit is only ever marked where the particle's own flight said that it was.
+  claim before patch_of(hit) { last Particle.travel returned :lost(hit) }
+
   var report = Report {}
   for k in reverse 0..@circulating.size {
     match @circulating[k].travel(track, tick, edit report.passing) {
@@ -90,6 +93,9 @@ pub fn Beam.advance(edit self, track: Track, tick: Tick) -> Report {
 // Changes each particle's slope and speed by the amounts that `change` gives for it. This is the
 // only way for a force to act on the beam, and it can't move a particle or take one away.
 pub fn Beam.deflect(edit self, change: fn(Particle) -> (F64, F64)) {
+  claim @injected == old @injected and @circulating.size == old @circulating.size
+  claim every k, particle in @circulating { particle.spot == (old @circulating)[k].spot }
+
   for edit particle in @circulating {
     if not particle.is_in_ring() { continue }
     (slope, speed) = change(particle)

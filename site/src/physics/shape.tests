@@ -33,6 +33,7 @@ fn expect_smooth_walls(ring: Layout) {
   nodes = Shape.of(ring).nodes
   for k, from in nodes {
     to = nodes[wrap(k + 1)]
+    expect from.length > from.turn.abs() * pipe.half_width_meters
     for side in [-pipe.half_width_meters, pipe.half_width_meters] {
       wall = (to.at + to.outward * side) - (from.at + from.outward * side)
       expect wall.dot(to.at - from.at) > 0.0
