@@ -32,6 +32,13 @@ test "the pipe and the parts are drawn where the layout has them" {
   expect twist.r > twist.g + 40
   push = color_at(tab, beside(ring, 9, 1.18))
   expect push.r > 130 and push.r > push.b + 50
+
+  expect color_at(tab, stage.source_at.to_f64()).b > 220
+  for x in [-11.0, 11.0] {
+    y = F64(if x < 0.0 { stage.source_at.y } else { stage.target_at.y })
+    expect brightness(color_at(tab, vec2(x, y - 0.3)))
+      > brightness(color_at(tab, vec2(x, y - 1.0))) + 60
+  }
 }
 
 // At 44 meters a second, the bunch takes 0.39 s to reach the station and 0.76 s more to socket 18.
@@ -54,6 +61,13 @@ test "the instruments show an amber lamp, the bunch on its wave, and its portrai
   lamp = lamp_color(tab)
   expect lamp.r > 220 and lamp.r > lamp.g > lamp.b + 60
   expect brightest_near(tab, vec2(0.5, 0.5)) < 120
+
+  // A tune of 2.34 puts the needle at four o'clock, and the wave's crest is behind the bunch.
+  (dial, wave) = (stage.lamp_at.to_f64(), stage.surf_at.to_f64())
+  expect brightest_near(tab, dial + vec2(0.85, 0.53) * 1.3) > 520
+  expect brightest_near(tab, dial - vec2(0.85, 0.53) * 1.3) < 420
+  expect brightest_near(tab, wave + vec2(-1.5, -1.11))
+    > brightest_near(tab, wave + vec2(1.5, -1.11)) + 120
 
   wait(600ms)
   draw_frames(tab)
