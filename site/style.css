@@ -21,7 +21,7 @@ main { position: fixed; inset: 0; display: grid; grid-template-columns: minmax(0
 .stage text { font-size: var(--label-size, 0.42px); text-anchor: middle; text-rendering: geometricPrecision; fill: #93a5c9; }
 .stage .alert { position: absolute; inset: 45% 2rem auto; }
 
-aside { display: flex; flex-direction: column; gap: 0.85rem; padding: 1rem 1.25rem; overflow-y: auto; background: #0a1020; border-left: 1px solid #1c2742; }
+aside { display: flex; flex-direction: column; gap: 0.7rem; padding: 0.8rem 1.25rem; overflow-y: auto; background: #0a1020; border-left: 1px solid #1c2742; }
 aside h1 { flex: 1; font-size: 1.3rem; }
 aside h2 { font-size: 1rem; }
 aside h1, aside h2, aside p, aside dl { margin: 0; }
@@ -78,7 +78,7 @@ aside .lamp.red { --lamp: #ff6a62; }
 .slider > * { grid-area: auto; }
 .slider output { text-align: right; color: #aab7d1; font-variant-numeric: tabular-nums; }
 
-.dials { padding-top: 0.6rem; border-top: 1px solid #1c2742; }
+aside .dials { gap: 0.1rem; padding-top: 0.6rem; border-top: 1px solid #1c2742; }
 
 .transport { margin-top: auto; }
 .transport > button { flex: 1; }

@@ -260,8 +260,8 @@ test "the crowding and the flaws can only be changed in free play" {
   tab = open_tab("/")
   expect not tab.is_visible("Crowding") and not tab.is_visible("Flaws")
   tab.type("Challenge", "Free play: Pinwheel")
-  expect tab.value("Crowding") == "8" and tab.value("Flaws") == "30"
-  expect tab.is_visible("With no timing, the speed is held and nothing is delivered.")
+  expect tab.value("Crowding") == "0" and tab.value("Flaws") == "5"
+  expect tab.is_visible("With no timing, the bunch won't speed up.")
   tab.type("Timing", "20")
   expect tab.count(css(".warning")) == 0
 }

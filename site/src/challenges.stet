@@ -36,7 +36,7 @@ pub table knobs_of(challenge: Challenge) -> Knobs {
   :stragglers   => Knobs { timing: 100 }
   :out_of_order => Knobs { crowding: 15, flaws: 15 }
   :rush_hour    => Knobs { focus: 940, crowding: 100, flaws: 50 }
-  :pinwheel     => Knobs { focus: 1030, timing: 0, crowding: 8 }
+  :pinwheel     => Knobs { focus: 1020, timing: 0, crowding: 0, flaws: 5 }
   else          => Knobs {}
 }
 
@@ -78,7 +78,7 @@ fn shield() -> Parts {
 
 fn pinwheel() -> Parts {
   some_of(:bend, 90, [2, 6, 10, 14, 18, 22, 26, 30, 34])
-    + some_of(:twist, 80, [13])
+    + some_of(:twist, 65, [13])
     + lenses_and_pushes()
 }
 

@@ -53,5 +53,5 @@ test "the lamp shows what each story says" {
   expect Optics.of(as_given(:rush_hour)).lamp() == :green
   expect Optics.of(as_given(each(Challenge.adrift, :out_of_order, :bare_floor))).lamp() == :red
   expect Optics.of(mended(:out_of_order)).lamp() == :green
-  expect Optics.of(as_given(:pinwheel)) is :stable(weave) and weave.tune.is_near(2.25, 0.02)
+  expect Optics.of(as_given(:pinwheel)) is :stable(weave) and weave.tune.is_near(2.25, 0.005)
 }

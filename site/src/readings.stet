@@ -59,13 +59,9 @@ table trouble_with(resonance: Resonance) -> Str {
 
 // Why this ring can't bring a bunch to full speed, if there's a plain reason.
 pub fn warning(track: Track) -> Text? {
-  if track.total_push() == 0.0 {
-    return "With no push, the bunch will spread out and never speed up."
-  }
+  if track.total_push() == 0.0 { return "With no push, the bunch won't speed up." }
 
-  if track.knobs.timing == 0 {
-    return "With no timing, the speed is held and nothing is delivered."
-  }
+  if track.knobs.timing == 0 { return "With no timing, the bunch won't speed up." }
 
   if track.top_speed() >= full_speed { return none }
   "The sharpest bend will give way at {track.top_speed().to_fixed(2)}× speed."
