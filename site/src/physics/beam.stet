@@ -1,5 +1,5 @@
 // Every particle that has been injected, and what has become of it.
-import ./particle { Particle, Tick }
+import ./particle { Fate, Particle, Tick }
 import ./pipe { Hit, lap_steps }
 import ./track { Track }
 
@@ -57,7 +57,40 @@ pub fn Beam.inject(edit self, bunch: [Particle]) {
 pub data Report { hits: List<Hit> = [], leaving: List<Leaver> = [], passing: List<Particle> = [] }
 pub data Leaver { particle: Particle, meters_gone: F64 }
 
+// How a particle would end a tick if it flew by itself. Only the claims use this, and it's optional
+// because they can't assume that a flight ends.
+data Trip { particle: Particle, fate: Fate }
+
+fn trip_of(start: Particle, track: Track, tick: Tick) -> Trip? {
+  var particle = copy start, passing = List<Particle>()
+  fate = particle.travel(track, tick, edit passing)
+  Trip { particle, fate }
+}
+
+spec fn survivor_of(trip: Trip?) -> [Particle] {
+  if trip is some(Trip { particle, fate: :circulating }) { [particle] } else { [] }
+}
+
+spec fn hit_of(trip: Trip?) -> [Hit] {
+  if trip is some(Trip { fate: :lost(hit), .. }) { [hit] } else { [] }
+}
+
+spec fn leaver_of(trip: Trip?) -> [Leaver] {
+  if trip is some(Trip { particle, fate: :delivered(meters_gone) }) {
+    [Leaver { particle, meters_gone }]
+  } else {
+    []
+  }
+}
+
 pub fn Beam.advance(edit self, track: Track, tick: Tick) -> Report {
+  // Each particle meets the fate of its own flight. Those that hit a wall or reach the exit leave
+  // the ring, and all the others stay in it, just as their flights left them.
+  spec trips = (old @circulating).map(start => trip_of(start, track, tick))
+  claim is_permutation(@circulating, trips.flat_map(survivor_of))
+  claim is_permutation(result.hits, trips.flat_map(hit_of))
+  claim is_permutation(result.leaving, trips.flat_map(leaver_of))
+
   claim @injected == old @injected
   claim @delivered == old @delivered + result.leaving.size and @lost == old @lost + result.hits.size
   claim tick.is_exit_open or result.leaving.is_empty()
@@ -70,9 +103,22 @@ pub fn Beam.advance(edit self, track: Track, tick: Tick) -> Report {
   // A hit is only ever marked where the particle's own flight said that it was.
   claim before patch_of(hit) { last Particle.travel returned :lost(hit) }
 
-  var report = Report {}
+  var report = Report {}, passing = List<Particle>()
   for k in reverse 0..@circulating.size {
-    match @circulating[k].travel(track, tick, edit report.passing) {
+    invariant k <= @circulating.size and identical(@circulating[..k], (old @circulating)[..k])
+    invariant is_permutation(@circulating[k..], trips[k..].flat_map(survivor_of))
+    invariant is_permutation(report.hits, trips[k..].flat_map(hit_of))
+    invariant is_permutation(report.leaving, trips[k..].flat_map(leaver_of))
+
+    // Starting from an empty list makes this the very call that trip_of makes.
+    passing.clear()
+    fate = @circulating[k].travel(track, tick, edit passing)
+    report.passing.extend(passing)
+    prove identical(trips[k], some(Trip { particle: @circulating[k], fate }))
+    proof split_trips(trips, k)
+    spec before = @circulating
+    prove is_permutation(before[k + 1..], trips[k + 1..].flat_map(survivor_of))
+    match fate {
       :circulating => {}
       :delivered(meters_gone) => {
         report.leaving.push(Leaver { particle: @circulating.swap_remove(k), meters_gone })
@@ -85,6 +131,9 @@ pub fn Beam.advance(edit self, track: Track, tick: Tick) -> Report {
         @lost += 1
       }
     }
+
+    proof if fate is not :circulating { last_fills_gap(before[k + 1..], @circulating[k..]) }
+    prove if fate is :circulating { identical(@circulating[k..], [before[k]] + before[k + 1..]) }
   }
 
   report
@@ -101,5 +150,36 @@ pub fn Beam.deflect(edit self, change: fn(Particle) -> (F64, F64)) {
     (slope, speed) = change(particle)
     particle.slope += slope
     particle.speed += speed
+  }
+}
+
+// ## Lemmas
+
+proof fn split_trips(trips: [Trip?], k: Int) {
+  require 0 <= k < trips.size
+  claim identical(
+    trips[k..].flat_map(survivor_of),
+    survivor_of(trips[k]) + trips[k + 1..].flat_map(survivor_of),
+  )
+  claim identical(trips[k..].flat_map(hit_of), hit_of(trips[k]) + trips[k + 1..].flat_map(hit_of))
+  claim identical(
+    trips[k..].flat_map(leaver_of),
+    leaver_of(trips[k]) + trips[k + 1..].flat_map(leaver_of),
+  )
+}
+
+// swap_remove only reorders the particles that come after the gap.
+proof fn last_fills_gap(before: [Particle], after: [Particle]) {
+  require after.size == before.size
+  require every i in 0..after.size {
+    identical(after[i], before[if i == 0 { before.size - 1 } else { i - 1 }])
+  }
+
+  claim is_permutation(after, before)
+
+  if before.size > 0 {
+    spec last = before.size - 1
+    prove identical(after, [before[last]] + before[..last])
+    prove identical(before, before[..last] + [before[last]])
   }
 }

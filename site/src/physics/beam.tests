@@ -25,3 +25,30 @@ test "a force leaves alone the particles that are still in the feed pipe" {
   beam.deflect(_ => (0.25, 0.5))
   expect beam.circulating.map(one => (one.slope, one.speed)) == [(0.25, 1.5), (0.0, 1.0)]
 }
+
+test "the particle that hits is the one that goes, wherever it's listed and even with the exit open" {
+  (stray, is_exit_open) = (each(0..3), each(false, true))
+  hues: List<F32> = [0.0, 0.25, 0.5]
+  var beam = Beam()
+  beam.inject(List.filled_by(3, k => Particle {
+    ..aimed(if k == stray { 0.36 } else { 0.0 }),
+    hue: hues[k],
+  }))
+
+  track = Track(samples.square(), knobs: Knobs { flaws: 0 })
+  report = beam.advance(track, Tick { pacer: Pacer {}, stride: 3.0, is_exit_open })
+  expect report.hits.size == 1 and beam.lost == 1
+  expect beam.circulating.size == 2 and beam.circulating.all(one => one.hue != hues[stray])
+}
+
+test "a tick reports each particle that passes the station, once for each time that it does" {
+  track = Track(samples.square(), knobs: Knobs { flaws: 0 })
+  var beam = Beam()
+  beam.inject([
+    Particle { ..aimed(0.0), hue: 0.25 },
+    Particle { ..aimed(0.0), hue: 0.5, meters_to_go: 1.0 },
+  ])
+  report = beam.advance(track, Tick { pacer: Pacer {}, stride: 2.5 * track.shape.length })
+  expect report.passing.count(one => one.hue == 0.25) == 2
+  expect report.passing.count(one => one.hue == 0.5) == 3
+}
