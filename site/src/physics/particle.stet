@@ -26,6 +26,15 @@ pub data Tick { pacer: Pacer, stride: F64, is_exit_open: Bool = false }
 // A delivered particle has gone `beyond` meters past the station by the end of the tick.
 pub type Fate = circulating | delivered(beyond: F64) | lost(Hit)
 
+// Says that the latest flight ended at `spot`, or that there's been none and `spot` is the start.
+spec fn has_flown_to(start: Spot, spot: Spot) -> Bool {
+  if Spot.fly never called {
+    spot == start
+  } else {
+    last Spot.fly(reached, _, _) returned none and spot == reached
+  }
+}
+
 // Flies for one tick, and adds a copy to `passing` if the particle joins or passes the station.
 pub fn Particle.travel(edit self, track: Track, tick: Tick, edit passing: List<Particle>) -> Fate {
   claim if result is :delivered(_) { tick.is_exit_open and @spot.along == 0 }
@@ -36,10 +45,20 @@ pub fn Particle.travel(edit self, track: Track, tick: Tick, edit passing: List<P
   claim if result is not :lost(_) { Spot.fly never returned some(_) }
   claim before Spot.fly(_, _, _) { Spot.fly never returned some(_) }
 
+  // It only moves by flying, so it can't jump a wall. Each flight starts where the one before it
+  // ended, and the particle is left where the last one did.
+  claim before Spot.fly(from, _, _) { has_flown_to(old @spot, from) }
+  claim if result is not :lost(_) { has_flown_to(old @spot, @spot) }
+
+  // It does fly, once it's out of the feed pipe.
+  claim if tick.stride * old @speed - old @meters_to_go > 0.0 { Spot.fly called }
+
   var meters = tick.stride * @speed - @meters_to_go
   if not @is_in_ring() and meters >= 0.0 { passing.push(self) }
   @meters_to_go = max(-meters, 0.0)
   while meters > 0.0 {
+    invariant has_flown_to(old @spot, @spot)
+
     // The way round the outside of a bend is longer, so each step there takes more time.
     node = track.shape.nodes[pipe.segment_of(@spot.along)]
     step_meters = (node.length + node.turn * @spot.meters_out()) / F64(segment_steps)

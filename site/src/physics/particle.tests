@@ -2,6 +2,7 @@ import math { tau }
 import ./knobs { Knobs }
 import ./layout { Part }
 import ./optics { Optics }
+import ./pipe { lap_steps }
 import ./samples { Edit }
 
 const flawless = Knobs { flaws: 0, timing: 0 }
@@ -27,6 +28,65 @@ test "a particle that's aimed at a wall is lost where geometry says it should be
   (slope, wall) = each((0.36, pipe.Wall.outer), (-0.36, pipe.Wall.inner))
   (:lost(hit), _) = follow(at_station(0.0, slope: slope), track, 1) else panic("it wasn't lost")
   expect hit.wall == wall and track.shape.distance_to(hit.along).is_near(2.0, 0.001)
+}
+
+// The plain way to fly one lap at injection speed, with no ticks, and step by step to the wall.
+// It returns the hit, if there is one, and the offset that was reached.
+fn plain_lap(track: Track, start: Particle) -> (Hit?, Int) {
+  (meters_per_unit, units_per_meter) = (0.72 / 1e9, 1e9 / 0.72)
+  var offset: Int = start.spot.offset, slope = start.slope
+  for segment, node in track.shape.nodes {
+    sidestep = (slope * node.length / 4000.0 * units_per_meter + 0.5).floor().to_int_clamped()
+    if (offset + 4000 * sidestep).abs() >= 1_000_000_000 {
+      var along = segment * 4000
+      while offset.abs() < 1_000_000_000 { (along, offset) = (along + 1, offset + sidestep) }
+      return (
+        Hit { along: along % lap_steps, wall: if offset > 0 { :outer } else { :inner } },
+        offset,
+      )
+    }
+
+    offset += 4000 * sidestep
+    (kick, out) = (track.kicks[(segment + 1) % 216], F64(offset) * meters_per_unit)
+    slope += kick.nudge - kick.focus * out - kick.twist * out * out
+  }
+
+  (none, offset)
+}
+
+fn expect_a_plain_lap(track: Track, start: Particle, stride: F64) {
+  var particle = copy start, passing = List<Particle>(), fate = Fate.circulating
+  tick = Tick { pacer: Pacer {}, stride, is_exit_open: true }
+  while fate is :circulating { fate = particle.travel(track, tick, edit passing) }
+
+  match plain_lap(track, start) {
+    (some(hit), _) => expect fate == :lost(hit)
+    (none, offset) => expect fate is :delivered(_) and particle.spot.offset == offset
+  }
+}
+
+type Centimeters = Int where -70 <= it <= 70
+
+test "in any ring and at any pace, a loss is on the very step where a plain lap meets a wall" (
+  edits: List<Edit>,
+  out: Centimeters,
+  tilt: i8,
+  pace: u8,
+) {
+  magnets = edits.filter(change => change.kind != :push)
+  track = Track(samples.edited(samples.regular(40), magnets))
+  if track.top_speed() < 1.0 { return }
+
+  start = at_station(F64(out) / 100.0, slope: F64(tilt) / 500.0)
+  expect_a_plain_lap(track, start, 0.05 + F64(pace) / 20.0)
+}
+
+// The first straight's segments are 0.222 m long, so this slope is 462.5 units for each step.
+test "a sidestep that's halfway between two units is rounded as in a plain lap" {
+  near = Part { kind: :bend, setting: 8 }
+  ring = samples.regular(40, [(35, near), (5, near)]).with_part(1, none)
+  expect Track(ring).shape.nodes[0].length.is_near(0.222, 1e-12)
+  expect_a_plain_lap(Track(ring), at_station(0.0, slope: 0.006), 0.05)
 }
 
 test "a particle that's too fast for the bends hits the outer wall, and a slow one the inner" {
