@@ -24,11 +24,20 @@ pub type Machine {
   delivered_before: Int = 0,
   lost_before: Int = 0,
 }
+  // The lamp is always that of the magnets which the beam is flying through.
+  claim identical(@optics, Optics.of(@track))
+  claim (@optics.lamp() is :red) == optics.is_unstable(@track)
 
-pub fn Machine.new(take track: Track) -> Machine { Machine { optics: Optics.of(track), track } }
+pub fn Machine.new(take track: Track) -> Machine {
+  claim identical(result.track, old track)
+
+  Machine { optics: Optics.of(track), track }
+}
 
 // The beam carries on through the new magnets.
 pub fn Machine.rebuild(edit self, take track: Track) {
+  claim identical(@track, old track)
+
   @optics = Optics.of(track)
   @track = track
 }

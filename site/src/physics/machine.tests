@@ -1,4 +1,4 @@
-import ./knobs
+import ./knobs { Knobs }
 import ./layout { Layout, Part }
 import ./samples { Edit }
 
@@ -40,10 +40,7 @@ test "the ring holds three bunches and refuses a fourth" {
   expect machine.beam.injected == 3 * source.bunch_size
 }
 
-test "no rebuilding under a running beam upsets its numbers" (
-  edits: List<Edit>,
-  dials: knobs.Knobs,
-) {
+test "no rebuilding under a running beam upsets its numbers" (edits: List<Edit>, dials: Knobs) {
   var machine = Machine(Track(driven()))
   machine.inject(size: 8)
   for change in edits {
@@ -51,4 +48,13 @@ test "no rebuilding under a running beam upsets its numbers" (
     for _ in 0..20 { _ = machine.step(1.5) }
     expect machine.beam.circulating.all(one => one.slope.is_finite() and 0.1 < one.speed < 10.0)
   }
+}
+
+test "the lamp follows a change of knobs or of magnets" {
+  var machine = Machine(Track(driven()))
+  expect machine.optics.lamp() is not :red
+  machine.rebuild(Track(samples.regular(100), knobs: Knobs { focus: 1200 }))
+  expect machine.optics.lamp() is :red
+  machine.rebuild(Track(samples.regular(100), knobs: Knobs { focus: 500 }))
+  expect machine.optics.lamp() is not :red
 }

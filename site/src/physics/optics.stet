@@ -3,7 +3,7 @@
 import math { tau }
 import ./pipe { segment_count }
 import ./shape { Node }
-import ./track { Track }
+import ./track { Track, lens_at }
 
 // A particle's distance out from the middle of the pipe, and how that changes with each meter.
 pub data Ray { out: F64, slope: F64 }
@@ -31,10 +31,48 @@ fn Transfer.then(self, node: Node, focus: F64) -> Transfer {
   }
 }
 
+// A ray that has come this many segments from the station. It has met the lenses that the layout
+// has there, once each and in the order of their sockets, and flown straight between them.
+spec fn followed(track: Track, start: Ray, segments: Int) -> Ray {
+  require 0 <= segments <= segment_count
+
+  if segments == 0 { return start }
+  last = segments - 1
+  before = followed(track, start, last)
+
+  // A kick with no nudge still adds 0.0, which changes the sign of a negative zero.
+  slope = before.slope + 0.0 - lens_at(track.layout, track.knobs, last) * before.out
+  Ray { out: before.out + slope * track.shape.nodes[last].length, slope }
+}
+
+// The textbook's test. A ring only holds a stray if the trace of its matrix is between -2 and 2.
+pub spec fn is_unstable(track: Track) -> Bool {
+  shifted = followed(track, Ray { out: 1.0, slope: 0.0 }, segment_count)
+  tilted = followed(track, Ray { out: 0.0, slope: 1.0 }, segment_count)
+  ((shifted.out + tilted.slope) / 2.0).abs() >= 1.0
+}
+
 // The transfer from the station to each node, and last of all to the station again.
 fn transfers(track: Track) -> List<Transfer> {
+  claim result.size == segment_count + 1
+  claim identical(
+    result[segment_count].shifted,
+    followed(track, Ray { out: 1.0, slope: 0.0 }, segment_count),
+  )
+  claim identical(
+    result[segment_count].tilted,
+    followed(track, Ray { out: 0.0, slope: 1.0 }, segment_count),
+  )
+
   var all: List<Transfer> = [Transfer {}]
-  for k, node in track.shape.nodes { all.push(all[k].then(node, track.kicks[k].focus)) }
+  for k, node in track.shape.nodes {
+    invariant all.size == k + 1
+    invariant identical(all[k].shifted, followed(track, Ray { out: 1.0, slope: 0.0 }, k))
+    invariant identical(all[k].tilted, followed(track, Ray { out: 0.0, slope: 1.0 }, k))
+
+    all.push(all[k].then(node, track.kicks[k].focus))
+  }
+
   all
 }
 
@@ -61,6 +99,8 @@ pub data Weave { tune: F64, at_station: Ellipse, betas: List<F64> }
 pub type Optics = stable(weave: Weave) | unstable(growth: F64)
 
 pub fn Optics.of(track: Track) -> Optics {
+  claim (result is :unstable(_)) == is_unstable(track)
+
   path = transfers(track)
   lap = path[segment_count]
   cosine = (lap.shifted.out + lap.tilted.slope) / 2.0
@@ -118,6 +158,8 @@ pub fn resonance_near(tune: F64) -> Resonance? {
 pub type Lamp = green | amber(Resonance) | red
 
 pub fn Optics.lamp(self) -> Lamp {
+  claim (result is :red) == (self is :unstable(_))
+
   :stable(weave) = self else return :red
   :amber(resonance_near(weave.tune) else return :green)
 }

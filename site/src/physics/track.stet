@@ -5,7 +5,7 @@
 // A bend has parallel faces, so it turns the beam without focusing it.
 import shading
 import ./knobs { Knobs }
-import ./layout { Layout, Part, Socket }
+import ./layout { Layout, Part, Socket, socket_count }
 import ./pipe { segment_count }
 import ./shape { Shape, bend_half_length, nodes_per_socket }
 
@@ -40,11 +40,41 @@ pub type Track {
   pub readonly shape: Shape,
   pub readonly kicks: List<Kick>,
 } where kicks.size == segment_count
+  // The pipe is this layout's, and each of its lenses acts once, at its own socket.
+  claim identical(@shape, Shape.of(@layout))
+  claim every node in 0..segment_count {
+    identical(@kicks[node].focus, lens_at(@layout, @knobs, node))
+  }
+
+// How hard the layout squeezes the beam at a node. Only a focus or a spread does so at all.
+pub spec fn lens_at(ring: Layout, knobs: Knobs, node: Int) -> F64 {
+  require 0 <= node < segment_count
+
+  if node % nodes_per_socket != 0 { return 0.0 }
+  part = ring.parts[node / nodes_per_socket] else return 0.0
+  strength = F64(part.setting) / 100.0 * strongest_lens * F64(knobs.focus) / 1000.0
+  match part.kind {
+    :focus => strength
+    :spread => -strength
+    else => 0.0
+  }
+}
 
 pub fn Track.new(ring: Layout, knobs: Knobs = Knobs {}) -> Track {
+  claim result.layout == ring and result.knobs == knobs
+
   path = Shape.of(ring)
   var kicks = List.filled(segment_count, Kick {})
-  for (socket, part) in ring.placed() {
+  for socket in 0..socket_count {
+    invariant kicks.size == segment_count
+    invariant every node in 0..segment_count {
+      identical(
+        kicks[node].focus,
+        if node < socket * nodes_per_socket { lens_at(ring, knobs, node) } else { 0.0 },
+      )
+    }
+
+    part = ring.parts[socket] else continue
     middle = socket * nodes_per_socket
     kicks[middle] = kick_of(part, knobs)
     if part.kind is not :push { kicks[middle].add_flaws(socket, knobs) }
