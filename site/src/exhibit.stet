@@ -1,5 +1,7 @@
 // The machine and its picture, kept running in real time. When one run ends, the next soon starts.
+import ./physics/beam { patch_count }
 import ./physics/machine { Machine }
+import ./physics/optics
 import ./physics/track { Track }
 import ./scene/scene { Scene }
 
@@ -24,13 +26,34 @@ pub table Pace | label: Str | rate: F64 {
 pub type Exhibit { pub machine: Machine, pub scene: Scene = Scene(), seconds_empty: F64 = 0.0 }
 
 pub fn Exhibit.new(take track: Track) -> Exhibit {
+  claim identical(result.machine.track, old track) and result.machine.beam.lost == 0
+
   var machine = Machine(track)
   machine.inject()
   Exhibit { machine }
 }
 
+// Makes the machine run what the visitor has built, if it isn't doing so already.
+pub fn Exhibit.keep_up_with(edit self, built: Track) {
+  claim @machine.track.layout == built.layout and @machine.track.knobs == built.knobs
+  claim (@machine.optics.lamp() is :red) == optics.is_unstable(built)
+  claim identical(@machine.beam, old @machine.beam)
+
+  if @machine.track.layout != built.layout or @machine.track.knobs != built.knobs {
+    @machine.rebuild(built)
+  }
+
+  proof optics.same_magnets_same_verdict(@machine.track, built)
+}
+
 // Returns the run's score if it has just ended.
 pub fn Exhibit.advance(edit self, real_seconds: F64, pace: Pace) -> Int? {
+  // The magnets stay as they are, and no scar fades, even as one run gives way to the next.
+  claim identical(@machine.track, old @machine.track)
+  claim every patch in 0..patch_count {
+    @machine.beam.scars[patch] >= old @machine.beam.scars[patch]
+  }
+
   if pace is :paused { return none }
   seconds = min(real_seconds, longest_frame_seconds)
   stride = seconds * pace.rate * meters_per_second

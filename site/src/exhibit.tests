@@ -25,3 +25,13 @@ test "a run's end is reported once, and another starts after a rest" {
   for _ in 0..10 { _ = exhibit.advance(0.05, :normal) }
   expect exhibit.machine.beam.injected == 2 * injected
 }
+
+test "the machine takes up a new knob or a new part, and keeps its bunch" {
+  var exhibit = Exhibit(Track(samples.regular(100), knobs: Knobs { focus: 500 }))
+  expect exhibit.machine.optics.lamp() is not :red
+  exhibit.keep_up_with(Track(samples.regular(100), knobs: Knobs { focus: 1200 }))
+  expect exhibit.machine.optics.lamp() is :red
+  exhibit.keep_up_with(Track(samples.regular(40), knobs: Knobs { focus: 1200 }))
+  expect exhibit.machine.optics.lamp() is not :red
+  expect exhibit.machine.beam.circulating.size == 2400
+}

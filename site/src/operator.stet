@@ -13,7 +13,7 @@ pub type Order = inject | nudge | start_over
 
 pub var has_gpu: Bool? = none
 pub var pace = Pace.normal
-pub var latest = Readings {}
+pub var latest = Readings()
 pub var best_scores = Map<Challenge, Int>()
 var screen: HTMLCanvasElement? = none
 var orders: List<Order> = []
@@ -64,11 +64,7 @@ task play {
 }
 
 fn obey(edit running: Exhibit) {
-  built = running.machine.track
-  if built.layout != workshop.track.layout or built.knobs != workshop.track.knobs {
-    running.machine.rebuild(workshop.track)
-  }
-
+  running.keep_up_with(workshop.track)
   if @orders.is_empty() { return }
   for wish in replace(edit @orders, []) {
     match wish {

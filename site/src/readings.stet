@@ -3,18 +3,20 @@ import ./physics/machine { Machine }
 import ./physics/optics { Optics, Resonance }
 import ./physics/track { Track, full_speed }
 
-pub data Readings {
-  injected: Int = 0,
-  circulating: Int = 0,
-  delivered: Int = 0,
-  lost: Int = 0,
-  lap: Int = 0,
-  speed: F64 = 1.0,
-  has_room: Bool = true,
+pub type Readings {
+  pub readonly injected: Int = 0,
+  pub readonly circulating: Int = 0,
+  pub readonly delivered: Int = 0,
+  pub readonly lost: Int = 0,
+  pub readonly lap: Int = 0,
+  pub readonly speed: F64 = 1.0,
+  pub readonly has_room: Bool = true,
 }
+  claim @circulating + @delivered + @lost == @injected
+
+pub fn Readings.new() -> Readings { Readings {} }
 
 pub fn Readings.of(machine: Machine) -> Readings {
-  claim result.circulating + result.delivered + result.lost == result.injected
   claim result.injected == machine.beam.injected
     and result.circulating == machine.beam.circulating.size
   claim result.delivered == machine.beam.delivered and result.lost == machine.beam.scars.sum()
@@ -31,6 +33,8 @@ pub fn Readings.of(machine: Machine) -> Readings {
 }
 
 pub fn verdict(ring: Optics) -> Text {
+  claim (result == "Unstable") == (ring is :unstable(_))
+
   match ring.lamp() {
     :green => "Stable"
     :amber(_) => "Near a resonance"

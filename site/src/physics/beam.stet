@@ -143,6 +143,7 @@ pub fn Beam.advance(edit self, track: Track, tick: Tick) -> Report {
 // only way for a force to act on the beam, and it can't move a particle or take one away.
 pub fn Beam.deflect(edit self, change: fn(Particle) -> (F64, F64)) {
   claim @injected == old @injected and @circulating.size == old @circulating.size
+  claim @delivered == old @delivered and @scars == old @scars
   claim every k, particle in @circulating { particle.spot == (old @circulating)[k].spot }
 
   for edit particle in @circulating {

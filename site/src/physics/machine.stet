@@ -1,12 +1,12 @@
 // The whole accelerator. A run injects a bunch, speeds it up, and delivers whatever has survived.
 import random { Rng }
-import ./beam { Beam, Report }
+import ./beam { Beam, Report, patch_count }
 import ./optics { Optics }
 import ./pacer { Pacer }
 import ./particle { Tick }
 import ./repulsion
 import ./source
-import ./track { Track }
+import ./track { Track, full_speed }
 
 // No bunch is injected if there would then be more particles than this in the ring.
 const capacity = 3 * source.bunch_size
@@ -29,14 +29,14 @@ pub type Machine {
   claim (@optics.lamp() is :red) == optics.is_unstable(@track)
 
 pub fn Machine.new(take track: Track) -> Machine {
-  claim identical(result.track, old track)
+  claim identical(result.track, old track) and result.beam.injected == 0
 
   Machine { optics: Optics.of(track), track }
 }
 
 // The beam carries on through the new magnets.
 pub fn Machine.rebuild(edit self, take track: Track) {
-  claim identical(@track, old track)
+  claim identical(@track, old track) and identical(@beam, old @beam)
 
   @optics = Optics.of(track)
   @track = track
@@ -48,16 +48,38 @@ pub fn Machine.has_room(self) -> Bool { @beam.circulating.size + source.bunch_si
 
 // This turns the magnets down to suit the new bunch, which is hard on any that's already fast.
 pub fn Machine.inject(edit self, size: Size = source.bunch_size) {
+  claim @beam.injected == old @beam.injected + (if old @has_room() { size } else { 0 })
+  claim @beam.delivered == old @beam.delivered and @beam.scars == old @beam.scars
+
   if not @has_room() { return }
   @beam.inject(source.bunch(size, @optics.ellipse(), edit @rng))
   @pacer = Pacer { laps: -source.feed_meters / @track.shape.length }
   (@delivered_before, @lost_before) = (@beam.delivered, @beam.lost)
 }
 
-pub fn Machine.nudge(edit self) { @beam.deflect(_ => (nudge_slope, 0.0)) }
+pub fn Machine.nudge(edit self) {
+  claim @beam.injected == old @beam.injected
+  claim @beam.delivered == old @beam.delivered and @beam.scars == old @beam.scars
+
+  @beam.deflect(_ => (nudge_slope, 0.0))
+}
 
 // `stride` is the meters that a particle at injection speed goes in this step.
 pub fn Machine.step(edit self, stride: F64) -> Report {
+  claim @beam.injected == old @beam.injected
+  claim @beam.delivered == old @beam.delivered + result.leaving.size
+  claim every patch in 0..patch_count {
+    @beam.scars[patch]
+      == old @beam.scars[patch] + result.hits.count(hit => beam.patch_of(hit) == patch)
+  }
+
+  // Nothing is delivered before full speed.
+  claim result.leaving.is_empty() or old @pacer.speed >= full_speed
+
+  // The beam flies through the magnets that the lamp was worked out from.
+  claim before Beam.advance(_, magnets, _) { identical(magnets, old @track) }
+  claim identical(@track, old @track)
+
   if @is_empty() { return Report {} }
   repulsion.repel(edit @beam, @track, stride)
   tick = Tick { pacer: @pacer, stride, is_exit_open: @pacer.is_at_full_speed() }

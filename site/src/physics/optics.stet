@@ -176,3 +176,21 @@ pub fn Optics.widest_beta(self) -> F64 {
   :stable(weave) = self else return plain_ellipse.beta
   weave.betas.max() else panic("a track has nodes")
 }
+
+// ## Lemmas
+
+// Nothing but the layout and the knobs decides whether the lamp is red.
+pub proof fn same_magnets_same_verdict(a: Track, b: Track) {
+  require a.layout == b.layout, a.knobs == b.knobs
+  claim is_unstable(a) == is_unstable(b)
+
+  same_magnets_same_ray(a, b, Ray { out: 1.0, slope: 0.0 }, segment_count)
+  same_magnets_same_ray(a, b, Ray { out: 0.0, slope: 1.0 }, segment_count)
+}
+
+proof fn same_magnets_same_ray(a: Track, b: Track, start: Ray, segments: Int) {
+  require a.layout == b.layout, a.knobs == b.knobs, 0 <= segments <= segment_count
+  claim identical(followed(a, start, segments), followed(b, start, segments))
+
+  if segments > 0 { same_magnets_same_ray(a, b, start, segments - 1) }
+}
