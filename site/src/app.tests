@@ -112,6 +112,48 @@ test "the wall keeps a glow where particles were lost, until the visitor starts 
   expect not is_orange(color_at(tab, worst))
 }
 
+// Each loss in this challenge that's over half a meter from any other, and the way out of the pipe
+// there. These strides are the page's own, when its pace is fast and its frames are slow.
+fn lone_losses(challenge: challenges.Challenge) -> List<(Point, Point)> {
+  var machine =
+    Machine(Track(challenges.layout_of(challenge), knobs: challenges.knobs_of(challenge)))
+  var losses = List<(Point, Point)>()
+  machine.inject()
+  while not machine.is_empty() {
+    for hit in machine.step(11.0 / 14.0).hits {
+      at = machine.track.shape.place(hit.along, if hit.wall is :outer { 0.72 } else { -0.72 })
+      losses.push((at, (at - machine.track.shape.place(hit.along, 0.0)) / 0.72))
+    }
+  }
+
+  losses.filter(((at, _)) => losses.count(((other, _)) => (other - at).length() < 0.5) == 1)
+}
+
+// How much more red than blue there is, which sets a glow apart from the wall and the bends.
+fn warmth(color: TestColor) -> Int { color.r - color.b }
+
+test "a lone loss glows at its own place, and not 20 cm away in any direction" {
+  set_time_limit(3m)
+  (tab, losses) = (open_with_gpu(), lone_losses(:adrift))
+  tab.resize(980, 560, pixel_ratio: 2.0)
+  tab.set_frame_rate(10)
+  tab.type("Challenge", "2. Adrift")
+  tab.click("Fast")
+  wait(100ms)
+  while tally(tab).0 > 0 { wait(100ms) }
+
+  // The sparks are gone by now, and the next bunch hasn't started.
+  wait(4800ms)
+  draw_frames(tab, time: 200ms)
+  expect tally(tab) == (0, 0, 2400, 2400) and losses.size >= 2
+  for (at, out) in losses {
+    expect warmth(color_at(tab, at)) > 25
+    for away in [out, out * -1.0, out.perpendicular(), out.perpendicular() * -1.0] {
+      expect warmth(color_at(tab, at + away * 0.2)) < 15
+    }
+  }
+}
+
 test "a delivery lights the target's rim as far round as the score, and bursts there" {
   set_time_limit(5m)
   (tab, target) = (open_with_gpu(), stage.target_at.to_f64())

@@ -18,7 +18,7 @@ pub fn patch_of(hit: Hit) -> Int {
 // The middle of a patch, which is where its glow is drawn.
 pub fn middle_of(patch: Int) -> Hit {
   require 0 <= patch < patch_count
-  claim patch_of(result) == patch
+  claim patch_of(result) == patch and result.along % patch_steps == patch_steps / 2
 
   along = patch % patches_per_wall * patch_steps + patch_steps / 2
   Hit { along, wall: if patch >= patches_per_wall { :outer } else { :inner } }
@@ -36,6 +36,7 @@ pub type Beam {
   claim @delivered >= 0 and @lost >= 0
   // Every loss has left one mark.
   claim @scars.size == patch_count and @scars.sum() == @lost
+  claim every count in @scars { count >= 0 }
 
 pub fn Beam.new() -> Beam {
   claim result.injected == 0

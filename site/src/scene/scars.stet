@@ -3,7 +3,7 @@
 import gpu
 import graphics { RenderPass }
 import shading { Quad, Rgb, Vec2, exp, ln, rgb }
-import ../physics/beam { patch_count }
+import ../physics/beam { Beam, patch_count }
 import ../physics/machine { Machine }
 import ../physics/pipe { Hit, half_width_meters }
 import ../physics/shape { Point, Shape }
@@ -30,10 +30,27 @@ pub fn place_of(hit: Hit, ring: Shape) -> Point {
 
 data Glow { at: Vec2, outward: Vec2, color: Rgb }
 
-pub fn Heat.draw(self, edit pass: RenderPass, machine: Machine) {
+// The middle of a patch of wall, on the floor.
+spec fn center_of(patch: Int, ring: Shape) -> Vec2 {
+  require 0 <= patch < patch_count
+
+  middle = beam.middle_of(patch)
+  ring.place(middle.along, if middle.wall is :outer { 0.72 } else { -0.72 }).to_f32()
+}
+
+fn Heat.glows(self, marked: Beam, ring: Shape) -> List<Glow> {
+  // Each patch that has a mark gets one glow, at its middle, and no other place gets any.
+  spec scarred = range_list(0, patch_count).filter(patch => marked.scars[patch] > 0)
+  claim result.size == scarred.size
+  claim every k, glow in result { identical(glow.at, center_of(scarred[k], ring)) }
+
   var glows = List<Glow>()
-  ring = machine.track.shape
-  for patch, count in machine.beam.scars {
+  for patch, count in marked.scars {
+    spec done = range_list(0, patch).filter(earlier => marked.scars[earlier] > 0)
+
+    invariant glows.size == done.size
+    invariant every k, glow in glows { identical(glow.at, center_of(done[k], ring)) }
+
     if count == 0 { continue }
     middle = beam.middle_of(patch)
     glows.push(Glow {
@@ -43,8 +60,12 @@ pub fn Heat.draw(self, edit pass: RenderPass, machine: Machine) {
     })
   }
 
+  glows
+}
+
+pub fn Heat.draw(self, edit pass: RenderPass, machine: Machine) {
   pass.draw_quads(
-    gpu.Buffer.of(glows),
+    gpu.Buffer.of(@glows(machine.beam, machine.track.shape)),
     :add,
     glow => Quad { center: glow.at, across: glow.outward.perpendicular(), down: glow.outward },
     (pixel, glow) => {
