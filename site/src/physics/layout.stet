@@ -29,8 +29,18 @@ pub table Refusal | reason: Str {
 
 // No change to a Layout can leave a ring that can't be built.
 pub type Layout { pub readonly parts: List<Part?> }
-  claim @parts.size == socket_count and @parts[station] is none
-  claim has_room_for_bends(@parts) and is_closed(@parts)
+  claim can_be_built(@parts)
+
+// The rule, stated apart from the code that checks it. The station is clear, and going clockwise
+// from any socket, a bend is never followed by another, and there's one within ten sockets.
+spec fn can_be_built(parts: [Part?]) -> Bool {
+  parts.size == socket_count and parts[station] is none and every socket in 0..socket_count {
+    not (is_bend(parts[socket]) and is_bend(parts[(socket + 1) % socket_count]))
+      and any ahead in 0..10 { is_bend(parts[(socket + ahead) % socket_count]) }
+  }
+}
+
+spec fn is_bend(part: Part?) -> Bool { part?.kind == :bend }
 
 fn has_bend(parts: [Part?], socket: Int) -> Bool {
   parts.get(socket.floor_mod(socket_count)) is some(some(Part { kind: :bend, .. }))
@@ -57,7 +67,10 @@ fn refusal_of(parts: [Part?]) -> Refusal? {
 
 fn checked(take parts: List<Part?>) -> Layout {
   require parts.size == socket_count
+  claim succeeds == can_be_built(old parts)
+  claim if succeeds { result.parts == old parts }
 
+  proof if can_be_built(parts) { passes_the_checks(parts) }
   if refusal_of(parts) is some(refusal) { fail refusal }
   Layout { parts }
 }
@@ -70,6 +83,7 @@ pub fn Layout.of(placed: [(Socket, Part)]) -> Layout {
 
 // The same ring with another part in one socket, or with that socket empty.
 pub fn Layout.with_part(self, socket: Socket, part: Part?) -> Layout {
+  claim succeeds == can_be_built(@parts.with_item_at(socket, part))
   claim if succeeds { result.parts[socket] == part }
   claim if succeeds {
     every other: Socket { other == socket or result.parts[other] == @parts[other] }
@@ -82,6 +96,7 @@ pub fn Layout.with_part(self, socket: Socket, part: Part?) -> Layout {
 
 // The same ring with `part` moved to another socket. Whatever was there takes its old place.
 pub fn Layout.with_move(self, from: Socket, to: Socket, part: Part) -> Layout {
+  claim succeeds == can_be_built(@parts.with_item_at(from, @parts[to]).with_item_at(to, part))
   claim if succeeds { result.parts[to] == part }
   claim if succeeds { from == to or result.parts[from] == @parts[to] }
   claim if succeeds {
@@ -104,4 +119,18 @@ pub fn Layout.placed(self) -> List<(Socket, Part)> {
   }
 
   placed
+}
+
+// ## Lemmas
+
+proof fn passes_the_checks(parts: [Part?]) {
+  require can_be_built(parts)
+  claim has_room_for_bends(parts)
+  claim is_closed(parts)
+
+  prove every socket in 0..socket_count {
+    every gap in 0..longest_straight {
+      has_bend(parts, socket + gap) == is_bend(parts[(socket + gap) % socket_count])
+    }
+  }
 }
