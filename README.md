@@ -24,11 +24,11 @@ The page's **?** button explains the instruments and lists the keys. Nothing is 
 
 Which way and how far each flight goes is only tested, and so is where a mark's glow is drawn. Starting over, or choosing another ring, begins a new count on clean walls.
 
-**The stability lamp is worked out from the magnets in their actual order.** This is only tested. The tests compare it with the textbook's formula and with a particle that's flown through generated rings, and show that swapping two magnets can turn it red. The lamp is about a lone particle near the middle of the pipe, so it goes by the lenses and the distances between them. It doesn't see crowding, twists or flaws. A green ring can still lose its bunch, and a twist can trap a few particles in a red one.
+**The stability lamp is worked out from the magnets in their actual order.** This is only tested. The tests compare it with the textbook's formula and with a particle that's flown through generated rings, and show that swapping two magnets can turn it red. The lamp is about a lone particle near the middle of the pipe, so it goes by the lenses and the distances between them. It doesn't see crowding, twists or flaws. A green ring can still lose its bunch, and one that's only just red can deliver most of it. Three arms with the Focus knob at 50% is red, and delivers about 79%. That's mostly the work of the crowding and the flaws, without which it delivers under 20%.
 
 **The ring always closes.** Every change to the layout is checked, and is refused if it would leave too long a straight, two bends touching, or a part on the station. It's proved that no layout escapes that check, and that placing or moving a part disturbs no socket but those involved. That the pipe then turns once round, with smooth walls and clear of the portrait, is tested.
 
-The rest is only tested: that the particles repel without pushing the bunch as a whole, that the push gathers stragglers, that each puzzle is lost as it stands and can be won, that anything built can be undone, and that each kind of thing is drawn in its place. The pictures have only been seen on a GPU that's drawn in software.
+The rest is only tested: that the particles repel without pushing the bunch as a whole, that the push gathers stragglers, that each puzzle is lost as it stands and can be won, that the last 200 changes can be undone, and that each kind of thing is drawn in its place. The pictures have only been seen on a GPU that's drawn in software.
 
 ## What's simplified
 

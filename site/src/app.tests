@@ -260,6 +260,16 @@ test "the Focus knob changes the lamp, and saves enough of the bunch to solve th
   expect tab.has_text(css("select"), "1. Three arms ★")
 }
 
+test "the panel's lamp has the color of its words, and each count has its own label" {
+  tab = open_tab("/")
+  (focus, words, ambers, reds) =
+    each(("1000", "Stable", 0, 0), ("1090", "Near a resonance", 1, 0), ("500", "Unstable", 0, 1))
+  tab.type("Focus knob", focus)
+  expect tab.texts(css(".lamp h2")) == [words]
+  expect tab.count(css(".lamp.amber")) == ambers and tab.count(css(".lamp.red")) == reds
+  expect tab.texts(css(".tally dt")) == ["Circulating", "Delivered", "Lost", "Injected"]
+}
+
 test "a ring with no lenses loses its bunch, and starting over clears the counts" {
   tab = open_tab("/")
   tab.click("Next")

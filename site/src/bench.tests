@@ -94,6 +94,18 @@ test "whatever a visitor does can be undone" (acts: List<Act>) {
   expect bench.ring == started().ring
 }
 
+test "the last 200 changes can be undone" {
+  var bench = started()
+  bench.tap(17)
+  for _ in 0..100 {
+    bench.remove()
+    bench.place(:twist)
+  }
+
+  for _ in 0..200 { bench.undo() }
+  expect bench.ring == started().ring.with_part(17, lens) and not bench.can_undo()
+}
+
 fn Bench.try_to(edit self, act: Act) {
   match act {
     :press(socket, kind) => {

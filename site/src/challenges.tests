@@ -55,3 +55,17 @@ test "the lamp shows what each story says" {
   expect Optics.of(mended(:out_of_order)).lamp() == :green
   expect Optics.of(as_given(:pinwheel)) is :stable(weave) and weave.tune.is_near(2.25, 0.005)
 }
+
+// README.md gives this as an example of what the lamp can't see.
+test "crowding and flaws can carry most of a bunch through a ring that's only just red" {
+  set_time_limit(2m)
+  dials = Knobs { ..knobs_of(:three_arms), focus: 500 }
+  barely_red = Track(layout_of(:three_arms), knobs: dials)
+  expect Optics.of(barely_red) is :unstable(growth) and growth.is_near(1.036, 0.001)
+  expect 70 < score_of(barely_red) < goal
+
+  // The twist helps, but it isn't the cause.
+  expect score_of(Track(Layout.of(shield()), knobs: dials)) > 60
+  ideal = Knobs { ..dials, crowding: 0, flaws: 0 }
+  expect score_of(Track(layout_of(:three_arms), knobs: ideal)) < 20
+}

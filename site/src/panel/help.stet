@@ -46,6 +46,7 @@ view Placard() {
   <p>
     "Lenses make a stray particle weave from side to side. "
     "The lamp follows one through the magnets in order, and is red if its weave would grow without end. "
+    "It goes by the lenses alone, so a crowded bunch can be lost on green, or survive when it's only just red. "
     "The needle shows the fraction of a weave that's left over after each lap. "
     "In an amber zone the weave repeats every few laps, so the same errors keep adding up."
   </p>
