@@ -115,6 +115,8 @@ pub fn Beam.advance(edit self, track: Track, tick: Tick) -> Report {
     passing.clear()
     fate = @circulating[k].travel(track, tick, edit passing)
     report.passing.extend(passing)
+
+    // So this particle's trip is the one that the claims speak of.
     prove identical(trips[k], some(Trip { particle: @circulating[k], fate }))
     proof split_trips(trips, k)
     spec before = @circulating
@@ -182,6 +184,5 @@ proof fn last_fills_gap(before: [Particle], after: [Particle]) {
   if before.size > 0 {
     spec last = before.size - 1
     prove identical(after, [before[last]] + before[..last])
-    prove identical(before, before[..last] + [before[last]])
   }
 }

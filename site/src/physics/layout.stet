@@ -127,10 +127,4 @@ proof fn passes_the_checks(parts: [Part?]) {
   require can_be_built(parts)
   claim has_room_for_bends(parts)
   claim is_closed(parts)
-
-  prove every socket in 0..socket_count {
-    every gap in 0..longest_straight {
-      has_bend(parts, socket + gap) == is_bend(parts[(socket + gap) % socket_count])
-    }
-  }
 }

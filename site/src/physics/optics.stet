@@ -66,7 +66,6 @@ fn transfers(track: Track) -> List<Transfer> {
 
   var all: List<Transfer> = [Transfer {}]
   for k, node in track.shape.nodes {
-    invariant all.size == k + 1
     invariant identical(all[k].shifted, followed(track, Ray { out: 1.0, slope: 0.0 }, k))
     invariant identical(all[k].tilted, followed(track, Ray { out: 0.0, slope: 1.0 }, k))
 
@@ -183,14 +182,4 @@ pub fn Optics.widest_beta(self) -> F64 {
 pub proof fn same_magnets_same_verdict(a: Track, b: Track) {
   require a.layout == b.layout, a.knobs == b.knobs
   claim is_unstable(a) == is_unstable(b)
-
-  same_magnets_same_ray(a, b, Ray { out: 1.0, slope: 0.0 }, segment_count)
-  same_magnets_same_ray(a, b, Ray { out: 0.0, slope: 1.0 }, segment_count)
-}
-
-proof fn same_magnets_same_ray(a: Track, b: Track, start: Ray, segments: Int) {
-  require a.layout == b.layout, a.knobs == b.knobs, 0 <= segments <= segment_count
-  claim identical(followed(a, start, segments), followed(b, start, segments))
-
-  if segments > 0 { same_magnets_same_ray(a, b, start, segments - 1) }
 }

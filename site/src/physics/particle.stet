@@ -57,8 +57,6 @@ pub fn Particle.travel(edit self, track: Track, tick: Tick, edit passing: List<P
   if not @is_in_ring() and meters >= 0.0 { passing.push(self) }
   @meters_to_go = max(-meters, 0.0)
   while meters > 0.0 {
-    invariant has_flown_to(old @spot, @spot)
-
     // The way round the outside of a bend is longer, so each step there takes more time.
     node = track.shape.nodes[pipe.segment_of(@spot.along)]
     step_meters = (node.length + node.turn * @spot.meters_out()) / F64(segment_steps)

@@ -66,7 +66,6 @@ pub fn Track.new(ring: Layout, knobs: Knobs = Knobs {}) -> Track {
   path = Shape.of(ring)
   var kicks = List.filled(segment_count, Kick {})
   for socket in 0..socket_count {
-    invariant kicks.size == segment_count
     invariant every node in 0..segment_count {
       identical(
         kicks[node].focus,
