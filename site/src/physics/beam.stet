@@ -48,6 +48,7 @@ pub fn Beam.inject(edit self, bunch: [Particle]) {
   claim @injected == old @injected + bunch.size
     and @circulating.size == old @circulating.size + bunch.size
   claim @delivered == old @delivered and @scars == old @scars
+  claim identical(@circulating, old @circulating + bunch)
 
   @circulating.extend(bunch)
   @injected += bunch.size

@@ -28,6 +28,12 @@ pub type Machine {
   claim identical(@optics, Optics.of(@track))
   claim (@optics.lamp() is :red) == optics.is_unstable(@track)
 
+// Says that every particle which was circulating still is, and in the same place.
+spec fn has_moved_none(before: Beam, after: Beam) -> Bool {
+  before.circulating.size <= after.circulating.size
+    and every k, one in before.circulating { after.circulating[k].spot == one.spot }
+}
+
 pub fn Machine.new(take track: Track) -> Machine {
   claim identical(result.track, old track) and result.beam.injected == 0
 
@@ -50,6 +56,7 @@ pub fn Machine.has_room(self) -> Bool { @beam.circulating.size + source.bunch_si
 pub fn Machine.inject(edit self, size: Size = source.bunch_size) {
   claim @beam.injected == old @beam.injected + (if old @has_room() { size } else { 0 })
   claim @beam.delivered == old @beam.delivered and @beam.scars == old @beam.scars
+  claim has_moved_none(old @beam, @beam)
 
   if not @has_room() { return }
   @beam.inject(source.bunch(size, @optics.ellipse(), edit @rng))
@@ -60,6 +67,7 @@ pub fn Machine.inject(edit self, size: Size = source.bunch_size) {
 pub fn Machine.nudge(edit self) {
   claim @beam.injected == old @beam.injected
   claim @beam.delivered == old @beam.delivered and @beam.scars == old @beam.scars
+  claim has_moved_none(old @beam, @beam)
 
   @beam.deflect(_ => (nudge_slope, 0.0))
 }
@@ -76,7 +84,9 @@ pub fn Machine.step(edit self, stride: F64) -> Report {
   // Nothing is delivered before full speed.
   claim result.leaving.is_empty() or old @pacer.speed >= full_speed
 
-  // The beam flies through the magnets that the lamp was worked out from.
+  // The beam flies once, from where it was, through the magnets that the lamp was worked out from.
+  claim Beam.advance.calls.size == (if old @is_empty() { 0 } else { 1 })
+  claim before Beam.advance(flying, _, _) { has_moved_none(old @beam, flying) }
   claim before Beam.advance(_, magnets, _) { identical(magnets, old @track) }
   claim identical(@track, old @track)
 

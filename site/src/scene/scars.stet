@@ -13,7 +13,7 @@ const ember = rgb(1, 0.17, 0.02)
 const flash = rgb(1, 0.55, 0.16)
 
 // How many particles have hit each patch lately.
-pub type Heat { recent: List<F32> = List.filled(patch_count, 0.0) }
+pub type Heat { pub readonly recent: List<F32> = List.filled(patch_count, 0.0) }
 
 pub fn Heat.new() -> Heat { Heat {} }
 

@@ -56,6 +56,8 @@ pub fn Scene.age(edit self, seconds: F64, meters: F64) {
 }
 
 pub fn Scene.draw(edit self, canvas: HTMLCanvasElement, machine: Machine, work: Bench) {
+  claim before lamp.draw(_, shown, _) { identical(shown, machine.optics) }
+
   var frame = Frame.new(canvas)
   viewport = Viewport.fitting(F64(frame.width), F64(frame.height))
   ring = tube.ribs(machine)
