@@ -113,9 +113,10 @@ pub fn Beam.advance(edit self, track: Track, tick: Tick) -> Report {
     invariant is_permutation(report.leaving, trips[k..].flat_map(leaver_of))
 
     // Starting from an empty list makes this the very call that trip_of makes.
-    passing.clear()
+    invariant passing.is_empty()
+
     fate = @circulating[k].travel(track, tick, edit passing)
-    report.passing.extend(passing)
+    if not passing.is_empty() { report.passing.append(replace(edit passing, [])) }
 
     // So this particle's trip is the one that the claims speak of.
     prove identical(trips[k], some(Trip { particle: @circulating[k], fate }))
