@@ -15,20 +15,31 @@ The page's **?** button explains the instruments and lists the keys. Nothing is 
 
 ## The rules
 
-**Circulating, delivered and lost particles always total the number injected.** This is proved of the beam, and of the readings that are handed to the panel. A particle in the feed pipe counts as circulating. It's also proved that none is delivered while the exit is shut. That the exit opens only at full speed, and that the panel prints the right numbers, are tested.
+**Circulating, delivered and lost particles always total the number injected.** This is proved of the beam, and of any readings that the panel can be given. A particle in the feed pipe counts as circulating. It's also proved that none is delivered before the machine reaches full speed. That the survivors are delivered then, and that the panel prints each number under its own label, are only tested.
 
 **Each loss is marked where the particle first hit the wall.** A particle's path is a chain of straight flights, in whole numbers. These things are proved:
 - A flight reports a hit exactly when it touches a wall, and gives the first step at which it does, and which wall.
-- A particle is lost exactly when one of its flights hits, and it flies no farther.
-- Each loss adds one mark to the patch of wall that holds its hit. The marks total the losses, and running the beam never takes one away.
+- Each flight starts where the one before it ended. Injecting, nudging, repelling and rebuilding move no particle.
+- A particle is lost exactly when one of its flights hits. It flies no farther, and it's that particle which leaves the ring. Every other one stays as its own flight left it, unless it's delivered.
+- Each loss adds one mark to the patch of wall that holds its hit. The marks total the losses, and neither running the machine nor rebuilding it takes one away.
+- The list of glows has one for each marked patch, at the middle of that patch, and no others.
 
-Which way and how far each flight goes is only tested, and so is where a mark's glow is drawn. Starting over, or choosing another ring, begins a new count on clean walls.
+Which way and how far each flight goes is only tested. A lap at injection speed, in generated rings without pushes, has to end on the very step that a plain version's does. Where a place in the pipe is on the floor, how bright a glow is, and the drawing itself are also only tested. In the picture, a lone loss has to glow at its own place, and not 20 cm away. Starting over, or choosing another ring, begins a new count on clean walls.
 
-**The stability lamp is worked out from the magnets in their actual order.** This is only tested. The tests compare it with the textbook's formula and with a particle that's flown through generated rings, and show that swapping two magnets can turn it red. The lamp is about a lone particle near the middle of the pipe, so it goes by the lenses and the distances between them. It doesn't see crowding, twists or flaws. A green ring can still lose its bunch, and one that's only just red can deliver most of it. Three arms with the Focus knob at 50% is red, and delivers about 79%. That's mostly the work of the crowding and the flaws, without which it delivers under 20%.
+**The stability lamp is worked out from the magnets in their actual order.** These things are proved:
+- Each focus and spread in the layout acts once, at its own socket, with its own setting and the Focus knob's. Nothing else counts as a lens.
+- The lamp is red exactly when a lap through those lenses, in the order of their sockets, fails the textbook's test, which is that the trace of its matrix lies between -2 and 2. That's the trace as floating-point numbers give it.
+- A machine's lamp is always that of the magnets which its beam is flying through, and the stage is given no other lamp to draw. Once the exhibit has been handed a ring, it runs that ring's layout and knobs.
 
-**The ring always closes.** Every change to the layout is checked, and is refused if it would leave too long a straight, two bends touching, or a part on the station. It's proved that no layout escapes that check, and that placing or moving a part disturbs no socket but those involved. That the pipe then turns once round, with smooth walls and clear of the portrait, is tested.
+The distances between the sockets, the tune, the growth and the choice between green and amber are only tested. The tests compare the lamp with the textbook's formula, with a plain version, and with a particle that's flown through generated rings. It's also only tested that the page hands each change to the exhibit, and shows the lamp in the right color.
+
+The lamp is about a lone particle near the middle of the pipe, so it goes by the lenses and the distances between them. It doesn't see crowding, twists or flaws. A green ring can still lose its bunch, and one that's only just red can deliver most of it. Three arms with the Focus knob at 50% is red, and delivers about 79%. That's mostly the work of the crowding and the flaws, without which it delivers under 20%.
+
+**The ring always closes.** Every change to the layout is checked as the page runs. It's proved that placing, moving or removing a part is refused exactly when it would leave ten sockets in a row without a bend, two bends touching, or a part on the station. It's also proved that no layout escapes that check, and that such a change disturbs no socket but those involved. That the pipe then turns once round, with smooth walls and clear of the portrait, is only tested.
 
 The rest is only tested: that the particles repel without pushing the bunch as a whole, that the push gathers stragglers, that each puzzle is lost as it stands and can be won, that the last 200 changes can be undone, and that each kind of thing is drawn in its place. The pictures have only been seen on a GPU that's drawn in software.
+
+The proofs are about calls that return. None says that the page never panics, or that a run ends, and in a ring with no push it may not.
 
 ## What's simplified
 
@@ -38,7 +49,7 @@ The world is flat, so a lens has only one direction to squeeze, and there's no r
 
 It's all in site/src.
 
-- **physics/** has the rules, and draws nothing. Start with pipe.stet, particle.stet and beam.stet, which have most of the claims. optics.stet is the lamp, and machine.stet puts it all together.
+- **physics/** has the rules, and draws nothing. Start with pipe.stet, particle.stet and beam.stet, which have the claims about losses. track.stet and optics.stet have those about the lamp, and machine.stet puts it all together.
 - **scene/** has the shaders, a file for each thing on the stage. Start with scene.stet.
 - **bench.stet** builds rings, **challenges.stet** has the ones to start from, and **exhibit.stet** runs the machine in real time.
 - **workshop.stet** and **operator.stet** hold the page's state, and **app.stet**, **stage_view.stet** and **panel/** have its views.
