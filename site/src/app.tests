@@ -260,6 +260,19 @@ test "the Focus knob changes the lamp, and saves enough of the bunch to solve th
   expect tab.has_text(css("select"), "1. Three arms ★")
 }
 
+test "a bunch that's injected after a mend solves the puzzle, though the one before it is lost" {
+  set_time_limit(3m)
+  tab = open_tab("/")
+  tab.set_frame_rate(20)
+  tab.click("Fast")
+  wait(3s)
+  tab.type("Focus knob", "1000")
+  tab.click("Inject")
+  while tally(tab).0 > 0 { wait(500ms) }
+  expect tally(tab) == (0, 2400, 2400, 4800)
+  expect tab.is_visible("100% delivered. You solved Three arms!")
+}
+
 test "the panel's lamp has the color of its words, and each count has its own label" {
   tab = open_tab("/")
   (focus, words, ambers, reds) =
