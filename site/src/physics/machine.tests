@@ -34,6 +34,34 @@ test "each run has its own score, and the counts carry on" {
   expect machine.score() == machine.beam.delivered * 2 >= 90 and machine.beam.injected == 100
 }
 
+// A bunch of this size is injected, and perhaps nudged, and then has the ring for this many steps.
+data Injection { size: BunchSize, nudges: Nudges, steps: Wait }
+type BunchSize = Int where 1 <= it <= 8
+type Nudges = Int where 0 <= it <= 3
+type Wait = Int where 0 <= it <= 1500
+
+// This knows a particle by its sparkle, which is its own and never changes.
+test "however bunches overlap, a run's score is the best share of one bunch that was delivered" (
+  first: Injection,
+  second: Injection,
+  third: Injection,
+) {
+  var machine = Machine(Track(driven())), bunches = List<List<F32>>(), arrived = List<F32>()
+  for injection in [first, second, third] {
+    if machine.is_empty() { bunches.clear() }
+    earlier = machine.beam.circulating.size
+    machine.inject(size: injection.size)
+    bunches.push(machine.beam.circulating[earlier..].map(one => one.sparkle))
+    for step in 0..injection.steps {
+      if 10 <= step < 10 + injection.nudges { machine.nudge() }
+      arrived += machine.step(3.0).leaving.map(leaver => leaver.particle.sparkle)
+    }
+
+    shares = bunches.map(bunch => bunch.count(one => arrived.has(one)) * 100 / bunch.size)
+    expect machine.score() == shares.max()
+  }
+}
+
 test "the ring holds three bunches and refuses a fourth" {
   var machine = Machine(Track(driven()))
   for _ in 0..4 { machine.inject() }
