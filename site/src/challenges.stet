@@ -3,7 +3,7 @@
 import ./physics/knobs { Knobs }
 import ./physics/layout { Kind, Layout, Part, Setting, Socket }
 
-// A puzzle is solved by a run that delivers this percentage of its particles.
+// A puzzle is solved by a run that delivers this percentage of a bunch.
 pub const goal = 90
 
 pub table Challenge | title: Str       | is_puzzle: Bool {

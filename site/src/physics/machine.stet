@@ -1,4 +1,5 @@
 // The whole accelerator. A run injects a bunch, speeds it up, and delivers whatever has survived.
+// More bunches can join it, and it ends when the ring is empty.
 import random { Rng }
 import ./beam { Beam, Report, patch_count }
 import ./optics { Optics }
@@ -14,15 +15,17 @@ const capacity = 3 * source.bunch_size
 // How hard `nudge` knocks the beam sideways.
 const nudge_slope = 0.04
 
-// `delivered_before` and `lost_before` are the beam's counts when this run began.
+// How many particles a bunch started with, and how many of them have been delivered.
+data Bunch { size: Size, delivered: Int = 0 }
+
+// `bunches` has those of the latest run, in the order that they were injected.
 pub type Machine {
   pub readonly track: Track,
   pub readonly optics: Optics,
   pub readonly beam: Beam = Beam(),
   pub readonly pacer: Pacer = Pacer {},
   rng: Rng = random.new(1),
-  delivered_before: Int = 0,
-  lost_before: Int = 0,
+  bunches: List<Bunch> = [],
 }
   // The lamp is always that of the magnets which the beam is flying through.
   claim identical(@optics, Optics.of(@track))
@@ -59,9 +62,10 @@ pub fn Machine.inject(edit self, size: Size = source.bunch_size) {
   claim has_moved_none(old @beam, @beam)
 
   if not @has_room() { return }
-  @beam.inject(source.bunch(size, @optics.ellipse(), edit @rng))
+  if @is_empty() { @bunches.clear() }
+  @beam.inject(source.bunch(@bunches.size, size, @optics.ellipse(), edit @rng))
+  @bunches.push(Bunch { size })
   @pacer = Pacer { laps: -source.feed_meters / @track.shape.length }
-  (@delivered_before, @lost_before) = (@beam.delivered, @beam.lost)
 }
 
 pub fn Machine.nudge(edit self) {
@@ -94,11 +98,12 @@ pub fn Machine.step(edit self, stride: F64) -> Report {
   repulsion.repel(edit @beam, @track, stride)
   tick = Tick { pacer: @pacer, stride, is_exit_open: @pacer.is_at_full_speed() }
   @pacer = @pacer.after(@track, stride)
-  @beam.advance(@track, tick)
+  report = @beam.advance(@track, tick)
+  for leaver in report.leaving { @bunches[leaver.particle.bunch].delivered += 1 }
+  report
 }
 
-// The percentage of this run's particles that have been delivered, rounded down.
+// The percentage that has been delivered of this run's best bunch, rounded down.
 pub fn Machine.score(self) -> Int {
-  (delivered, lost) = (@beam.delivered - @delivered_before, @beam.lost - @lost_before)
-  delivered * 100 / max(delivered + lost + @beam.circulating.size, 1)
+  @bunches.map(bunch => bunch.delivered * 100 / max(bunch.size, 1)).max() else 0
 }

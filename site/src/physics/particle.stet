@@ -7,13 +7,14 @@ import ./track { Track }
 const slowest = 0.2
 
 // `slope` is meters outward for each meter forward. A new particle waits at the station until it
-// has covered `meters_to_go` of the feed pipe. `hue` and `sparkle`, from 0.0 to 1.0, only say how
-// it looks.
+// has covered `meters_to_go` of the feed pipe. `bunch` is the number of the one that it came in,
+// counting from the start of the run. `hue` and `sparkle`, from 0.0 to 1.0, only say how it looks.
 pub data Particle {
   spot: Spot,
   slope: F64 = 0.0,
   speed: F64 = 1.0,
   meters_to_go: F64 = 0.0,
+  bunch: Int = 0,
   hue: F32 = 0.0,
   sparkle: F32 = 0.0,
 }

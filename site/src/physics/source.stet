@@ -16,7 +16,7 @@ pub const emittance = 0.0018
 const length_spread_meters = 1.7
 const speed_spread = 0.022
 
-pub fn bunch(size: Size, ellipse: Ellipse, edit rng: Rng) -> List<Particle> {
+pub fn bunch(number: Int, size: Size, ellipse: Ellipse, edit rng: Rng) -> List<Particle> {
   spread = (emittance * ellipse.beta).sqrt()
   List.filled_by(size, _ => {
     (wide, steep) = scattered(edit rng)
@@ -27,6 +27,7 @@ pub fn bunch(size: Size, ellipse: Ellipse, edit rng: Rng) -> List<Particle> {
       slope: ray.slope,
       speed: 1.0 + fast * speed_spread,
       meters_to_go: feed_meters + late * length_spread_meters,
+      bunch: number,
 
       // The colors go round the portrait like a wheel, so that any stirring shows.
       hue: F32(steep.atan2(wide) / tau + 0.5),
