@@ -344,6 +344,36 @@ test "a ring can be built from the keyboard" {
   expect tab.is_visible("Nothing brings a stray back to the middle.")
 }
 
+// Bare floor, paused, with one lens added and the Focus knob at 80%.
+fn open_own_ring() -> BrowserTab {
+  tab = open_tab("/")
+  tab.set_frame_rate(10)
+  tab.type("Challenge", "Free play: Bare floor")
+  tab.focus("Next")
+  for key in ["p", "d", "d", "2"] { tab.press(key) }
+  tab.type("Focus knob", "800")
+  tab
+}
+
+test "a ring and its knobs are still there after a look at another challenge" {
+  tab = open_own_ring()
+  lamp = tab.texts(css(".lamp"))
+  tab.click("Next")
+  expect tab.value("Focus knob") == "1090" and tab.is_disabled("Undo")
+  tab.type("Challenge", "Free play: Bare floor")
+  expect tab.value("Focus knob") == "800" and tab.texts(css(".lamp")) == lamp
+}
+
+test "starting over can be undone" {
+  tab = open_own_ring()
+  lamp = tab.texts(css(".lamp"))
+  tab.click("Start over")
+  expect tab.value("Focus knob") == "1000" and tab.texts(css(".lamp")) != lamp
+  expect tab.is_enabled("Undo")
+  tab.click("Undo")
+  expect tab.value("Focus knob") == "800" and tab.texts(css(".lamp")) == lamp
+}
+
 test "the placard opens and closes" {
   tab = open_tab("/")
   tab.click("How it works")
