@@ -6,6 +6,8 @@ import ./visitor {
 }
 import ./challenges
 import ./physics/beam { patches_per_wall }
+import ./physics/knobs
+import ./physics/layout
 import ./physics/machine { Machine }
 import ./physics/shape { Point, Shape }
 import ./physics/track { Track }
@@ -372,6 +374,44 @@ test "starting over can be undone" {
   expect tab.is_enabled("Undo")
   tab.click("Undo")
   expect tab.value("Focus knob") == "800" and tab.texts(css(".lamp")) == lamp
+}
+
+type Deed = build(layout.Kind) | remove | turn(knobs.Percent) | start_over | next | come_back
+
+// The challenge, and what the panel shows of its ring and knobs.
+fn work_in(tab: BrowserTab) -> (Text, List<Text>) {
+  (tab.value("Challenge"), tab.texts(css(".lamp")) + tab.texts(css(".dials output")))
+}
+
+test "whatever a visitor leaves behind, Undo finds it in its own challenge" (deeds: List<Deed>) {
+  set_time_limit(3m)
+  tab = open_own_ring()
+  var left = List<(Text, List<Text>)>()
+  for deed in deeds {
+    if deed is :come_back and tab.value("Challenge") == "bare_floor" { continue }
+    if deed is :start_over | :next | :come_back { left.push(work_in(tab)) }
+    match deed {
+      :build(kind) => for key in ["d", "{Int(kind) + 1}"] { tab.press_in("Next", key) }
+      :remove => tab.press_in("Next", "x")
+      :turn(level) => tab.type("Timing", "{level}")
+      :start_over => tab.click("Start over")
+      :next => tab.click("Next")
+      :come_back => tab.type("Challenge", "Free play: Bare floor")
+    }
+  }
+
+  var found = List<(Text, List<Text>)>()
+  for _ in challenges.Challenge.all {
+    found.push(work_in(tab))
+    while tab.is_enabled("Undo") {
+      tab.click("Undo")
+      found.push(work_in(tab))
+    }
+
+    tab.click("Next")
+  }
+
+  expect left.all(work => found.has(work))
 }
 
 test "the placard opens and closes" {
