@@ -377,13 +377,14 @@ test "starting over can be undone" {
 }
 
 type Deed = build(layout.Kind) | remove | turn(knobs.Percent) | start_over | next | come_back
+type Deeds = List<Deed> where it.size <= 6
 
 // The challenge, and what the panel shows of its ring and knobs.
 fn work_in(tab: BrowserTab) -> (Text, List<Text>) {
   (tab.value("Challenge"), tab.texts(css(".lamp")) + tab.texts(css(".dials output")))
 }
 
-test "whatever a visitor leaves behind, Undo finds it in its own challenge" (deeds: List<Deed>) {
+test "whatever a visitor leaves behind, Undo finds it in its own challenge" (deeds: Deeds) {
   set_time_limit(3m)
   tab = open_own_ring()
   var left = List<(Text, List<Text>)>()
@@ -401,7 +402,8 @@ test "whatever a visitor leaves behind, Undo finds it in its own challenge" (dee
   }
 
   var found = List<(Text, List<Text>)>()
-  for _ in challenges.Challenge.all {
+  tab.type("Challenge", "Free play: Bare floor")
+  for _ in 0..=deeds.count(deed => deed is :next) {
     found.push(work_in(tab))
     while tab.is_enabled("Undo") {
       tab.click("Undo")

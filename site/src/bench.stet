@@ -1,6 +1,7 @@
-// Building a ring by hand: pressing, dragging and undoing. A change that the layout refuses fails
-// with its reason, and leaves the ring as it was.
+// Building a ring by hand: pressing, dragging, turning knobs and undoing. A change that the layout
+// refuses fails with its reason, and leaves the ring as it was.
 import extra/undo
+import ./physics/knobs { Knobs }
 import ./physics/layout { Kind, Layout, Part, Setting, Socket, socket_count, station }
 import ./physics/shape { Point, Shape }
 
@@ -18,18 +19,25 @@ data Grip {
   is_dragging: Bool = false,
 }
 
-// `is_adjusting` is true after a change of setting, so that a whole slide is undone at once.
+// Everything that a visitor makes, which is what Undo brings back.
+data Design { ring: Layout, knobs: Knobs }
+
+// The slider for the selected part's setting, or one of the knobs.
+type Dial = setting | focus | timing | crowding | flaws
+
+// `sliding` is the dial that made the latest change, so that a whole slide is undone at once.
 pub type Bench {
   pub readonly ring: Layout,
+  pub readonly knobs: Knobs,
   pub readonly tool: Kind = :focus,
   pub readonly selected: Socket? = none,
   pub readonly hovered: Socket? = none,
   grip: Grip? = none,
-  history: undo.History<Layout> = undo.History<Layout>.new(max_steps: 200),
-  is_adjusting: Bool = false,
+  history: undo.History<Design> = undo.History<Design>.new(max_steps: 200),
+  sliding: Dial? = none,
 }
 
-pub fn Bench.new(take ring: Layout) -> Bench { Bench { ring } }
+pub fn Bench.new(take ring: Layout, knobs: Knobs = Knobs {}) -> Bench { Bench { ring, knobs } }
 
 pub fn Bench.selected_part(self) -> Part? { @ring.parts[try @selected] }
 
@@ -67,7 +75,7 @@ pub fn Bench.move_pointer(edit self, at: Point) {
 
 pub fn Bench.release(edit self) {
   grip = @grip.take() else return
-  if grip.before != @ring { @history.record(grip.before) }
+  if grip.before != @ring { @history.record(Design { ring: grip.before, knobs: @knobs }) }
 }
 
 pub fn Bench.leave(edit self) { @hovered = none }
@@ -102,7 +110,7 @@ fn socket_near(ring: Layout, at: Point) -> Socket? {
 
 // ## The selected socket
 
-fn Bench.select(edit self, socket: Socket?) { (@selected, @is_adjusting) = (socket, false) }
+fn Bench.select(edit self, socket: Socket?) { (@selected, @sliding) = (socket, none) }
 
 // Steps round the ring in either direction, passing over the station.
 pub fn Bench.select_next(edit self, is_clockwise: Bool) {
@@ -121,16 +129,14 @@ pub fn Bench.remove(edit self) { @put(none) }
 fn Bench.put(edit self, part: Part?) {
   @release()
   socket = @selected else return
-  changed = @ring.with_part(socket, part)
-  if changed != @ring { @history.record(replace(edit @ring, changed)) }
-  @is_adjusting = false
+  @change_to(Design { ring: @ring.with_part(socket, part), knobs: @knobs })
 }
 
 pub fn Bench.adjust(edit self, setting: Setting) {
   @release()
   (some(socket), some(part)) = (@selected, @selected_part()) else return
-  before = replace(edit @ring, @ring.with_part(socket, Part { ..part, setting }))
-  if not replace(edit @is_adjusting, true) { @history.record(before) }
+  ring = @ring.with_part(socket, Part { ..part, setting })
+  @change_to(Design { ring, knobs: @knobs }, dial: :setting)
 }
 
 // A new part is like the others of its kind, since an even ring is the easiest to keep stable.
@@ -140,18 +146,49 @@ fn usual_setting(ring: Layout, kind: Kind) -> Setting {
   if kind is :spread | :twist { 20 } else { 50 }
 }
 
+// ## The whole ring
+
+pub fn Bench.turn(edit self, knobs: Knobs) {
+  @release()
+  @change_to(Design { ring: @ring, knobs }, dial: knob_between(@knobs, knobs))
+}
+
+fn knob_between(before: Knobs, after: Knobs) -> Dial {
+  if before.focus != after.focus { return :focus }
+  if before.timing != after.timing { return :timing }
+  if before.crowding != after.crowding { :crowding } else { :flaws }
+}
+
+pub fn Bench.start_over(edit self, take ring: Layout, knobs: Knobs) {
+  @release()
+  @change_to(Design { ring, knobs })
+  @select(none)
+}
+
 // ## Undoing
+
+fn Bench.design(self) -> Design { Design { ring: @ring, knobs: @knobs } }
+
+fn Bench.change_to(edit self, changed: Design, dial: Dial? = none) {
+  if changed == @design() { return }
+  if dial is none or dial != @sliding { @history.record(@design()) }
+  (@ring, @knobs, @sliding) = (changed.ring, changed.knobs, dial)
+}
 
 pub fn Bench.can_undo(self) -> Bool { @history.can_undo() }
 
 pub fn Bench.undo(edit self) {
   @release()
-  @history.undo(edit @ring)
+  var design = @design()
+  @history.undo(edit design)
+  (@ring, @knobs) = (design.ring, design.knobs)
   @select(none)
 }
 
 pub fn Bench.redo(edit self) {
   @release()
-  @history.redo(edit @ring)
+  var design = @design()
+  @history.redo(edit design)
+  (@ring, @knobs) = (design.ring, design.knobs)
   @select(none)
 }

@@ -1,4 +1,5 @@
 import vectors { vec2 }
+import ./physics/knobs { Percent }
 import ./physics/layout { Refusal }
 import ./physics/samples
 
@@ -71,6 +72,21 @@ test "a whole slide of a setting is undone at once, and can be redone" {
   expect bench.ring.parts[8] == Part { kind: :focus, setting: 40 }
 }
 
+test "each knob's slide is a step of its own, and undoing a part leaves the earlier knobs alone" {
+  var bench = started()
+  for focus in 1001..=1010 { bench.turn(Knobs { focus }) }
+  for timing in 46..=50 { bench.turn(Knobs { focus: 1010, timing }) }
+  bench.tap(17)
+  bench.undo()
+  expect bench.ring == started().ring and bench.knobs == Knobs { focus: 1010, timing: 50 }
+  bench.undo()
+  expect bench.knobs == Knobs { focus: 1010 }
+  bench.undo()
+  expect bench.knobs == Knobs {} and not bench.can_undo()
+  bench.redo()
+  expect bench.knobs == Knobs { focus: 1010 }
+}
+
 test "the selection steps over the station both ways" {
   var bench = started()
   bench.select_next(true)
@@ -81,17 +97,30 @@ test "the selection steps over the station both ways" {
   expect bench.selected == 1
 }
 
-type Act = press(Socket, Kind) | move(i8, i8) | release | remove | adjust(Setting) | next | undo
+type Act =
+  | press(Socket, Kind)
+  | move(i8, i8)
+  | release
+  | remove
+  | adjust(Setting)
+  | turn(Percent)
+  | start_over
+  | next
+  | undo
 
 test "whatever a visitor does can be undone" (acts: List<Act>) {
   var bench = started()
-  for act in acts {
-    bench.try_to(act) catch _ { continue }
-  }
 
-  bench.release()
-  while bench.can_undo() { bench.undo() }
-  expect bench.ring == started().ring
+  // Only the last 200 changes are kept.
+  for spell in acts.chunks(200) {
+    for act in spell {
+      bench.try_to(act) catch _ { continue }
+    }
+
+    bench.release()
+    while bench.can_undo() { bench.undo() }
+    expect bench.design() == started().design()
+  }
 }
 
 test "the last 200 changes can be undone" {
@@ -116,6 +145,8 @@ fn Bench.try_to(edit self, act: Act) {
     :release => @release()
     :remove => @remove()
     :adjust(setting) => @adjust(setting)
+    :turn(timing) => @turn(Knobs { timing })
+    :start_over => @start_over(samples.square(), Knobs { focus: 900 })
     :next => @select_next(true)
     :undo => @undo()
   }

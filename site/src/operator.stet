@@ -26,6 +26,15 @@ pub fn order(wish: Order) { @orders.push(wish) }
 
 pub fn start(challenge: Challenge) {
   workshop.open(challenge)
+  run_afresh()
+}
+
+pub fn start_over() {
+  workshop.start_over()
+  run_afresh()
+}
+
+fn run_afresh() {
   @orders = [:start_over]
   if @pace is :paused { @pace = :normal }
 }

@@ -9,21 +9,37 @@ import ./physics/shape { Point }
 import ./physics/track { Track }
 
 pub var challenge = Challenge.three_arms
-pub var dials = challenges.knobs_of(:three_arms)
-pub var work = Bench(challenges.layout_of(:three_arms))
+pub var work = as_given(:three_arms)
+
+// Each challenge that the visitor has left, as they left it.
+var set_aside = Map<Challenge, Bench>()
 
 live ring = @work.ring
+pub live dials = @work.knobs
 pub live track = Track(@ring, knobs: @dials)
 pub live optics = Optics.of(@track)
 
 pub fn open(chosen: Challenge) {
+  @work.release()
+  @work.leave()
+  @set_aside[@challenge] = @work
   @challenge = chosen
-  @dials = challenges.knobs_of(chosen)
-  @work = Bench(challenges.layout_of(chosen))
-  if chosen is :hairpins { @work.choose(:bend) }
+  @work = @set_aside.get(chosen) else as_given(chosen)
+  choose_first_tool()
 }
 
-pub fn set_dials(turned: Knobs) { @dials = turned }
+pub fn start_over() {
+  @work.start_over(challenges.layout_of(@challenge), challenges.knobs_of(@challenge))
+  choose_first_tool()
+}
+
+fn as_given(given: Challenge) -> Bench {
+  Bench(challenges.layout_of(given), knobs: challenges.knobs_of(given))
+}
+
+fn choose_first_tool() { @work.choose(if @challenge is :hairpins { :bend } else { :focus }) }
+
+pub fn set_dials(turned: Knobs) { @work.turn(turned) }
 
 // Everything that a visitor can do to the ring.
 pub type Move =

@@ -19,7 +19,7 @@ pub view Story() {
         class="icon"
         aria-label="Start over"
         data-tip="Start over"
-        on.click={operator.start(@challenge)}
+        on.click={operator.start_over()}
       >
         <Icon name={icons.rotate_ccw}/>
       </button>
