@@ -346,6 +346,15 @@ test "a ring can be built from the keyboard" {
   expect tab.is_visible("Nothing brings a stray back to the middle.")
 }
 
+test "the keys build straight after a ring is chosen from the list" {
+  tab = open_tab("/")
+  tab.focus("Challenge")
+  tab.type("Challenge", "Free play: Bare floor")
+  for key in ["d", "d", "2"] { tab.press(key) }
+  expect tab.value("Challenge") == "bare_floor"
+  expect tab.has_text(css(".lamp"), "In this order, the lenses throw a stray")
+}
+
 // Bare floor, paused, with one lens added and the Focus knob at 80%.
 fn open_own_ring() -> BrowserTab {
   tab = open_tab("/")
