@@ -366,6 +366,21 @@ fn open_own_ring() -> BrowserTab {
   tab
 }
 
+test "a key does its own job and no other, whichever control has the focus" {
+  set_time_limit(3m)
+  tab = open_own_ring()
+  tab.focus("How it works")
+  while not tab.is_focused("Inject") {
+    for (key, part) in [("3", "Spread:"), ("2", "Focus:")] {
+      tab.press(key)
+      expect tab.value("Challenge") == "bare_floor"
+      expect tab.has_text(css(".selection"), part)
+    }
+
+    tab.press("tab")
+  }
+}
+
 test "a ring and its knobs are still there after a look at another challenge" {
   tab = open_own_ring()
   lamp = tab.texts(css(".lamp"))
