@@ -24,7 +24,8 @@ pub const commands: List<Command<Action>> = [
 var listener = shortcuts.Listener()
 
 pub fn press(key: KeyEvent) {
-  wanted = @listener.press(key, commands) else return
+  // The list of challenges counts as a text field, but nothing on this page is typed into.
+  wanted = @listener.press(KeyEvent { ..key, in_text_field: false }, commands) else return
   match wanted {
     :build(move) => workshop.make(move)
     :run(wish) => operator.order(wish)
