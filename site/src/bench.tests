@@ -31,6 +31,13 @@ test "a tap on a part only selects it, even with a shaky hand, and a tap on the 
   expect bench.selected is none and bench.ring == started().ring
 }
 
+test "a press on the end of a bend's coils takes the bend, and adds nothing beside it" {
+  var bench = started()
+  end = Shape.of(bench.ring).nodes[4 * shape.nodes_per_socket + 4]
+  bench.press(end.at + end.outward * 1.08)
+  expect bench.selected == 4 and bench.ring == started().ring
+}
+
 test "a dragged part trades with the one that it ends on, and not with those that it passed" {
   var bench = started()
   bench.press(bench.at(8))
