@@ -1,7 +1,7 @@
 import vectors { vec2 }
 import ./physics/knobs { Percent }
 import ./physics/layout { Refusal }
-import ./physics/samples
+import ./physics/samples { Edit }
 
 const lens = Part { kind: :focus, setting: 30 }
 const push = Part { kind: :push }
@@ -36,6 +36,22 @@ test "a press on the end of a bend's coils takes the bend, and adds nothing besi
   end = Shape.of(bench.ring).nodes[4 * shape.nodes_per_socket + 4]
   bench.press(end.at + end.outward * 1.08)
   expect bench.selected == 4 and bench.ring == started().ring
+}
+
+// A bend's coils and a socket's studs stand about a meter to each side of the middle of the pipe.
+test "in any ring, a press on any socket or along any bend finds it" (
+  edits: List<Edit>,
+  socket: Socket,
+) {
+  if socket == station { return }
+  ring = samples.edited(samples.square(), edits)
+  (path, half_length) = (Shape.of(ring), if ring.parts[socket]?.kind == :bend { 4 } else { 0 })
+  for step in -half_length..=half_length {
+    node = path.nodes[socket * shape.nodes_per_socket + step]
+    for out in [-1.0, 0.0, 1.0] {
+      expect socket_near(ring, node.at + node.outward * out) == socket
+    }
+  }
 }
 
 test "a dragged part trades with the one that it ends on, and not with those that it passed" {
