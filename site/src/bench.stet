@@ -3,11 +3,16 @@
 import extra/undo
 import ./physics/knobs { Knobs }
 import ./physics/layout { Kind, Layout, Part, Setting, Socket, socket_count, station }
-import ./physics/shape { Point, Shape }
+import ./physics/shape { Node, Point, Shape, nodes_per_socket }
 
 // How near a press has to be to a socket, and how far it has to move to become a drag.
 const reach_meters = 1.7
 const slack_meters = 0.3
+
+// A bend's coils are drawn over this many nodes on each side of its socket. They and the studs of
+// an empty socket are about this far from the middle of the pipe.
+const coil_half_length = 4
+const stud_meters = 1.0
 
 // A part that's being held. Each move starts again from the ring as it was `before`, so the parts
 // that it's dragged past go back to their places.
@@ -98,14 +103,25 @@ fn nearest_socket(path: Shape, at: Point) -> Socket {
   nearest
 }
 
+// The socket that a press here would take. A bend can be taken anywhere along its coils.
 fn socket_near(ring: Layout, at: Point) -> Socket? {
   path = Shape.of(ring)
-  socket = nearest_socket(path, at)
-  if socket != station and (path.socket(socket).at - at).length() < reach_meters {
-    socket
-  } else {
-    none
+  var handles = List<(Socket, Node)>()
+  for socket in 0..socket_count {
+    half_length = if ring.parts[socket]?.kind == :bend { coil_half_length } else { 0 }
+    for step in -half_length..=half_length {
+      handles.push((socket, path.nodes[socket * nodes_per_socket + step]))
+    }
   }
+
+  (socket, node) = handles.min_by(((_, node)) => gap_to(node, at)) else panic("a ring has sockets")
+  if socket != station and (node.at - at).length() < reach_meters { socket } else { none }
+}
+
+// How far a place is from the line across the pipe at this node, which joins a socket's two studs.
+fn gap_to(node: Node, at: Point) -> F64 {
+  across = (at - node.at).dot(node.outward).clamp(-stud_meters, stud_meters)
+  (node.at + node.outward * across - at).length()
 }
 
 // ## The selected socket
