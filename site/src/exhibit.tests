@@ -26,6 +26,35 @@ test "a run's end is reported once, and another starts after a rest" {
   expect exhibit.machine.beam.injected == 2 * injected
 }
 
+// This ring soon loses any bunch.
+fn hopeless() -> Exhibit {
+  Exhibit(Track(samples.regular(100), knobs: Knobs { focus: 1500 }))
+}
+
+fn Exhibit.finish_run(edit self) {
+  while @advance(0.05, :fast) is none {}
+}
+
+// The seconds until another bunch starts by itself.
+fn Exhibit.time_rest(edit self) -> F64 {
+  var seconds = 0.0
+  while @machine.is_empty() {
+    _ = @advance(0.05, :normal)
+    seconds += 0.05
+  }
+
+  seconds
+}
+
+test "a bunch that's injected late in a rest is followed by a whole rest of its own" {
+  var exhibit = hopeless()
+  exhibit.finish_run()
+  for _ in 0..55 { _ = exhibit.advance(0.05, :normal) }
+  exhibit.machine.inject()
+  exhibit.finish_run()
+  expect exhibit.time_rest().is_near(3.0, 0.051)
+}
+
 test "the machine takes up a new knob or a new part, and keeps its bunch" {
   var exhibit = Exhibit(Track(samples.regular(100), knobs: Knobs { focus: 500 }))
   expect exhibit.machine.optics.lamp() is not :red
