@@ -54,6 +54,11 @@ pub fn Exhibit.advance(edit self, real_seconds: F64, pace: Pace) -> Int? {
     @machine.beam.scars[patch] >= old @machine.beam.scars[patch]
   }
 
+  // Each run is followed by a whole rest, however it began.
+  claim result is none or @seconds_empty == 0.0
+  claim @machine.beam.injected == old @machine.beam.injected
+    or not (old @seconds_empty + min(real_seconds, longest_frame_seconds) < rest_seconds)
+
   if pace is :paused { return none }
   seconds = min(real_seconds, longest_frame_seconds)
   stride = seconds * pace.rate * meters_per_second
