@@ -70,6 +70,7 @@ pub fn Exhibit.advance(edit self, real_seconds: F64, pace: Pace) -> Int? {
     return none
   }
 
+  @seconds_empty = 0.0
   steps = (stride / longest_stride).ceil()
   for _ in 0..steps.to_int_clamped() {
     report = @machine.step(stride / steps)
@@ -82,6 +83,5 @@ pub fn Exhibit.advance(edit self, real_seconds: F64, pace: Pace) -> Int? {
 fn Exhibit.rest(edit self, seconds: F64) {
   @seconds_empty += seconds
   if @seconds_empty < rest_seconds { return }
-  @seconds_empty = 0.0
   @machine.inject()
 }

@@ -15,8 +15,8 @@ test "the pace sets how far the bunch goes in a second" {
 }
 
 test "a run's end is reported once, and another starts after a rest" {
-  var exhibit = Exhibit(Track(samples.regular(100), knobs: Knobs { focus: 1500 }))
-  while exhibit.advance(0.05, :fast) is none {}
+  var exhibit = hopeless()
+  exhibit.finish_run()
   injected = exhibit.machine.beam.injected
   for _ in 0..55 {
     expect exhibit.advance(0.05, :fast) is none and exhibit.machine.is_empty()

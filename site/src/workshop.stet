@@ -37,7 +37,9 @@ fn as_given(given: Challenge) -> Bench {
   Bench(challenges.layout_of(given), knobs: challenges.knobs_of(given))
 }
 
-fn choose_first_tool() { @work.choose(if @challenge is :hairpins { :bend } else { :focus }) }
+fn choose_first_tool() {
+  @work.choose(if @challenge is :hairpins { :bend } else { :focus })
+}
 
 pub fn set_dials(turned: Knobs) { @work.turn(turned) }
 
