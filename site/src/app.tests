@@ -381,6 +381,14 @@ test "a key does its own job and no other, whichever control has the focus" {
   }
 }
 
+test "a knob explains itself when it's reached by the keyboard" {
+  tab = open_own_ring()
+  tab.focus("Timing")
+  tab.press("shift+tab")
+  wait(1s)
+  expect tab.is_focused("Focus knob") and tab.is_visible("Scales every lens at once")
+}
+
 test "a ring and its knobs are still there after a look at another challenge" {
   tab = open_own_ring()
   lamp = tab.texts(css(".lamp"))
