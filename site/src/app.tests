@@ -389,6 +389,13 @@ test "a knob explains itself when it's reached by the keyboard" {
   expect tab.is_focused("Focus knob") and tab.is_visible("Scales every lens at once")
 }
 
+test "every tip is on a control that can take the focus" {
+  tab = open_own_ring()
+  expect tab.is_visible("Strength") and tab.is_visible("Flaws")
+  expect tab.count(css("[data-tip]"))
+    == tab.count(css("button[data-tip], input[data-tip], select[data-tip]"))
+}
+
 test "a ring and its knobs are still there after a look at another challenge" {
   tab = open_own_ring()
   lamp = tab.texts(css(".lamp"))
