@@ -9,11 +9,12 @@ pub view Dials() {
   live dials = workshop.dials
 
   <section class="dials">
-    <label class="slider" data-tip="Scales every lens at once">
+    <label class="slider">
       <span>"Focus"</span>
       <input
         type="range"
         aria-label="Focus knob"
+        data-tip="Scales every lens at once"
         min="500"
         max="1500"
         step="5"
@@ -48,11 +49,12 @@ pub view Dials() {
 }
 
 pub view Slider(label: Str, tip: Str, level: Percent, on.slide: Percent) {
-  <label class="slider" data-tip={tip}>
+  <label class="slider">
     <span>{label}</span>
     <input
       type="range"
       aria-label={label}
+      data-tip={tip}
       min="0"
       max="100"
       value={level}
