@@ -149,7 +149,7 @@ pub fn Beam.advance(edit self, track: Track, tick: Tick) -> Report {
 pub fn Beam.deflect(edit self, change: fn(Particle) -> (F64, F64)) {
   claim @injected == old @injected and @circulating.size == old @circulating.size
   claim @delivered == old @delivered and @scars == old @scars
-  claim every k, particle in @circulating { particle.spot == (old @circulating)[k].spot }
+  claim every k, particle in @circulating { particle.is_at_place_of((old @circulating)[k]) }
 
   for edit particle in @circulating {
     if not particle.is_in_ring() { continue }

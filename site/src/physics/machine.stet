@@ -34,7 +34,7 @@ pub type Machine {
 // Says that every particle which was circulating still is, and in the same place.
 spec fn has_moved_none(before: Beam, after: Beam) -> Bool {
   before.circulating.size <= after.circulating.size
-    and every k, one in before.circulating { after.circulating[k].spot == one.spot }
+    and every k, one in before.circulating { after.circulating[k].is_at_place_of(one) }
 }
 
 pub fn Machine.new(take track: Track) -> Machine {

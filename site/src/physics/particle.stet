@@ -21,6 +21,11 @@ pub data Particle {
 
 pub fn Particle.is_in_ring(self) -> Bool { @meters_to_go <= 0.0 }
 
+// Says that two particles are at the same place, whether that's in the ring or in the feed pipe.
+pub spec fn Particle.is_at_place_of(self, other: Particle) -> Bool {
+  @spot == other.spot and identical(@meters_to_go, other.meters_to_go)
+}
+
 // A moment of the machine's time, which starts with the pacer here and lasts for `stride`.
 pub data Tick { pacer: Pacer, stride: F64, is_exit_open: Bool = false }
 
