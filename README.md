@@ -14,9 +14,15 @@ The page's **?** button explains the instruments and lists the keys. Nothing is 
     stet prove          # proves the claims
     stet test           # runs the tests, some of them in Chromium
 
+## Open questions
+
+- **Should a run that can't finish be ended?** With no push or no timing, a run lasts until its last particle is lost. Pinwheel relies on that. But Bare floor is down to 4 particles after 20 laps and still has 2 after 2,000, so it looks empty and no bunch starts until someone presses Inject. The alternative is to inject by itself when only a few are left.
+- **Should a slow particle count as delivered?** The exit opens when the machine reaches full speed, and takes whatever arrives. Hairpins with the Timing knob at 100% delivers 3%, some of it at 1.8× while the panel says 2.5×. The alternative is to turn away a particle that's too slow.
+- **Should a bunch that's wider than the pipe be cut down at the station?** Close to a whole-number tune, the source puts the particles that wouldn't fit just inside the wall, and those that are heading inward fly on. Three arms with the Focus knob at 88.5% starts 1,581 there, and loses about half that many at the station. The alternative is to lose them all there.
+
 ## The rules
 
-**Circulating, delivered and lost particles always total the number injected.** This is proved of the beam, and of any readings that the panel can be given. A particle in the feed pipe counts as circulating. It's also proved that none is delivered before the machine reaches full speed. That the survivors are delivered then, and that the panel prints each number under its own label, are only tested.
+**Circulating, delivered and lost particles always total the number injected.** This is proved of the beam, and of any readings that the panel can be given. A particle in the feed pipe counts as circulating. It's also proved that none is delivered before the machine reaches full speed, though a particle itself may be slower. That the survivors are delivered then, that the panel prints each number under its own label, and that a bunch's score counts just its own particles, are only tested.
 
 **Each loss is marked where the particle first hit the wall.** A particle's path is a chain of straight flights, in whole numbers. These things are proved:
 - A flight reports a hit exactly when it touches a wall, and gives the first step at which it does, and which wall.
@@ -38,7 +44,7 @@ The lamp is about a lone particle near the middle of the pipe, so it goes by the
 
 **The ring always closes.** Every change to the layout is checked as the page runs. It's proved that placing, moving or removing a part is refused exactly when it would leave ten sockets in a row without a bend, two bends touching, or a part on the station. It's also proved that no layout escapes that check, and that such a change disturbs no socket but those involved. That the pipe then turns once round, with smooth walls and clear of the portrait, is only tested.
 
-The rest is only tested: that the particles repel without pushing the bunch as a whole, that the push gathers stragglers, that each puzzle is lost as it stands and can be won, that the last 200 changes can be undone, and that each kind of thing is drawn in its place. The pictures have only been seen on a GPU that's drawn in software.
+The rest is only tested: that the particles repel without pushing the bunch as a whole, that the push gathers stragglers, that each puzzle is lost as it stands and can be won, that the last 200 changes in each challenge can be undone, and that each kind of thing is drawn in its place. The pictures have only been seen on a GPU that's drawn in software.
 
 The proofs are about calls that return. None says that the page never panics, or that a run ends, and in a ring with no push it may not.
 
