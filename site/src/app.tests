@@ -1,4 +1,4 @@
-import test_tabs { BrowserTab, TestColor, css, open_tab, wait }
+import test_tabs { BrowserTab, TestColor, becomes_true, css, open_tab, wait }
 import vectors { vec2 }
 import ./scene/stage
 import ./visitor {
@@ -296,6 +296,16 @@ test "a ring with no lenses loses its bunch, and starting over clears the counts
   tab.click("Start over")
   wait(100ms)
   expect tally(tab) == (2400, 0, 0, 2400)
+}
+
+test "Bare floor gets one new bunch after another, with nothing touched" {
+  set_time_limit(3m)
+  tab = open_tab("/")
+  tab.set_frame_rate(20)
+  tab.type("Challenge", "Free play: Bare floor")
+  for injected in [4800, 7200] {
+    expect becomes_true(20s, () => tally(tab) == (2400, 0, injected - 2400, injected))
+  }
 }
 
 test "a paused ring stands still, and takes no more than three bunches" {
