@@ -1,5 +1,5 @@
 import ./physics/knobs { Knobs }
-import ./physics/samples
+import ./physics/samples { Edit }
 
 fn laps_after_a_second(pace: Pace) -> F64 {
   var exhibit = Exhibit(Track(samples.regular(50)))
@@ -53,6 +53,31 @@ test "a bunch that's injected late in a rest is followed by a whole rest of its 
   exhibit.machine.inject()
   exhibit.finish_run()
   expect exhibit.time_rest().is_near(3.0, 0.051)
+}
+
+type Strays = Int where 1 <= it <= 24
+
+// The visitor makes one of the edits in each second, so the magnets needn't stay as they were.
+test "any ring that's down to 24 particles is empty within four laps, and gets a new bunch" (
+  strays: Strays,
+  edits: List<Edit>,
+  dials: Knobs,
+) {
+  var machine = Machine(Track(samples.regular(50), knobs: dials))
+  machine.inject(size: strays)
+  var exhibit = Exhibit { machine }, frame = 0
+  start = exhibit.machine.pacer.laps
+  while exhibit.advance(0.05, :normal) is none {
+    expect exhibit.machine.pacer.laps < start + 4.0
+    frame += 1
+    if frame % 20 == 0 and edits.get(frame / 20 - 1) is some(change) {
+      ring = samples.edited(exhibit.machine.track.layout, [change])
+      exhibit.keep_up_with(Track(ring, knobs: dials))
+    }
+  }
+
+  expect exhibit.time_rest().is_near(3.0, 0.051)
+  expect exhibit.machine.beam.circulating.size == 2400
 }
 
 test "the machine takes up a new knob or a new part, and keeps its bunch" {
