@@ -14,12 +14,6 @@ The page's **?** button explains the instruments and lists the keys. Nothing is 
     stet prove          # proves the claims
     stet test           # runs the tests, some of them in Chromium
 
-## Open questions
-
-- **Should a run that can't finish be ended?** With no push or no timing, a run lasts until its last particle is lost. Pinwheel relies on that. But Bare floor is down to 4 particles after 20 laps and still has 2 after 2,000, so it looks empty and no bunch starts until someone presses Inject. The alternative is to inject by itself when only a few are left.
-- **Should a slow particle count as delivered?** The exit opens when the machine reaches full speed, and takes whatever arrives. Hairpins with the Timing knob at 100% delivers 3%, some of it at 1.8× while the panel says 2.5×. The alternative is to turn away a particle that's too slow.
-- **Should a bunch that's wider than the pipe be cut down at the station?** Close to a whole-number tune, the source puts the particles that wouldn't fit just inside the wall, and those that are heading inward fly on. Three arms with the Focus knob at 88.5% starts 1,581 there, and loses about half that many at the station. The alternative is to lose them all there.
-
 ## The rules
 
 **Circulating, delivered and lost particles always total the number injected.** This is proved of the beam, and of any readings that the panel can be given. A particle in the feed pipe counts as circulating. It's also proved that none is delivered before the machine reaches full speed, though a particle itself may be slower. That the survivors are delivered then, that the panel prints each number under its own label, and that a bunch's score counts just its own particles, are only tested.
@@ -32,6 +26,15 @@ The page's **?** button explains the instruments and lists the keys. Nothing is 
 - The list of glows has one for each marked patch, at the middle of that patch, and no others.
 
 Which way and how far each flight goes is only tested. A lap at injection speed, in generated rings without pushes, has to end on the very step that a plain version's does. Where a place in the pipe is on the floor, how bright a glow is, and the drawing itself are also only tested. In the picture, a lone loss has to glow at its own place, and not 20 cm away. Starting over, or choosing another ring, begins a new count on clean walls.
+
+**The last strays are swept out.** When 24 particles or fewer have been circulating for three whole laps of the machine, it steers them into the nearer wall, and the ring is empty within one more lap, whatever the magnets are. They're counted and marked like any other loss, and the run ends, rests and starts again. So a ring that's down to 24 always gets a new bunch by itself, unless it's paused. A run with more than 24 goes on for as long as it likes, as Pinwheel's does.
+
+No sweep begins once the machine is at full speed. One that has begun carries on, though a particle that reaches the open exit first is delivered. Inject calls off a sweep that's due or under way, and the three laps are counted afresh. These things are proved:
+- A ring that holds more than 24 particles is never told to sweep.
+- A sweep falls due three laps after the step that leaves 24 or fewer. It begins then, and no sooner, unless the machine is at full speed.
+- Injecting calls it off, and rebuilding, nudging and running on don't.
+
+The steering is only tested, in generated rings, and so is that the ring then empties in time and gets its new bunch.
 
 **The stability lamp is worked out from the magnets in their actual order.** These things are proved:
 - Each focus and spread in the layout acts once, at its own socket, with its own setting and the Focus knob's. Nothing else counts as a lens.
@@ -46,7 +49,12 @@ The lamp is about a lone particle near the middle of the pipe, so it goes by the
 
 The rest is only tested: that the particles repel without pushing the bunch as a whole, that the push gathers stragglers, that each puzzle is lost as it stands and can be won, that the last 200 changes in each challenge can be undone, and that each kind of thing is drawn in its place. The pictures have only been seen on a GPU that's drawn in software.
 
-The proofs are about calls that return. None says that the page never panics, or that a run ends, and in a ring with no push it may not.
+The proofs are about calls that return. None says that the page never panics, or that a run ends.
+
+## Settled questions
+
+- **A particle that reaches the open exit is delivered, whatever its own speed.** The exit opens when the machine reaches full speed. Hairpins with the Timing knob at 100% delivers 3%, some of it at 1.8× while the panel says 2.5×.
+- **A bunch that's wider than the pipe starts squeezed just inside the wall.** That happens close to a whole-number tune, and the particles that are heading inward fly on. Three arms with the Focus knob at 88.5% starts 1,581 there, and loses about half that many at the station.
 
 ## What's simplified
 
@@ -56,7 +64,7 @@ The world is flat, so a lens has only one direction to squeeze, and there's no r
 
 It's all in site/src.
 
-- **physics/** has the rules, and draws nothing. Start with pipe.stet, particle.stet and beam.stet, which have the claims about losses. track.stet and optics.stet have those about the lamp, and machine.stet puts it all together.
+- **physics/** has the rules, and draws nothing. Start with pipe.stet, particle.stet and beam.stet, which have the claims about losses. track.stet and optics.stet have those about the lamp, and machine.stet puts it all together and has those about the sweep.
 - **scene/** has the shaders, a file for each thing on the stage. Start with scene.stet.
 - **bench.stet** builds rings, **challenges.stet** has the ones to start from, and **exhibit.stet** runs the machine in real time.
 - **workshop.stet** and **operator.stet** hold the page's state, and **app.stet**, **stage_view.stet** and **panel/** have its views.

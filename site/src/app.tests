@@ -469,6 +469,7 @@ test "the placard opens and closes" {
   tab = open_tab("/")
   tab.click("How it works")
   expect tab.is_visible("The portrait") and tab.is_visible("Nudge the bunch")
+  expect tab.has_text(css(".help"), "When 24 particles or fewer have been circling for three laps")
   tab.click("Close")
   expect not tab.is_visible("The portrait")
 }

@@ -43,6 +43,55 @@ test "Rush hour is lost as it stands, and can be won" { expect_a_fair_puzzle(:ru
 
 test "the roller coaster works as it stands" { expect score_of(as_given(:roller_coaster)) >= goal }
 
+test "the first bunch of a ring that delivers some of it has its usual score" {
+  set_time_limit(2m)
+  (challenge, score) =
+    each((Challenge.three_arms, 55), (:stragglers, 33), (:rush_hour, 41), (:roller_coaster, 99))
+  expect score_of(as_given(challenge)) == score
+}
+
+fn started(challenge: Challenge) -> Machine {
+  var machine = Machine(as_given(challenge))
+  machine.inject()
+  machine
+}
+
+// Returns the laps that the machine has then gone since its latest injection.
+fn run_until(edit machine: Machine, is_there: fn(Machine) -> Bool) -> F64 {
+  while not is_there(machine) {
+    expect not machine.is_empty()
+    _ = machine.step(0.8)
+  }
+
+  machine.pacer.laps
+}
+
+test "Bare floor is down to 24 in its third lap, swept after lap 5.5, and empty by lap 7" {
+  var machine = started(:bare_floor)
+  expect 2.0 < run_until(edit machine, it => it.beam.circulating.size <= 24) < 3.0
+  expect run_until(edit machine, it => it.sweep is :under_way) > 5.5
+  expect run_until(edit machine, it => it.is_empty()) < 7.0
+  expect machine.beam.lost == 2400
+}
+
+test "a bunch that joins Bare floor in its fifth lap, or during a sweep, gets three laps of its own" {
+  (lap, is_under_way) = each((4.5, false), (5.65, true))
+  var machine = started(:bare_floor)
+  _ = run_until(edit machine, it => it.pacer.laps >= lap)
+  expect (machine.sweep is :under_way) == is_under_way
+  machine.inject()
+  down_to_24 = run_until(edit machine, it => it.beam.circulating.size <= 24)
+  swept = run_until(edit machine, it => it.sweep is :under_way)
+  expect down_to_24 > 2.0 and 3.0 <= swept - down_to_24 < 3.02
+}
+
+test "Pinwheel is still going after 200 laps" {
+  set_time_limit(3m)
+  var machine = started(:pinwheel)
+  _ = run_until(edit machine, it => it.pacer.laps >= 200.0)
+  expect 1400 < machine.beam.circulating.size < 1600 and machine.beam.injected == 2400
+}
+
 test "it's the crowding that spoils Rush hour" {
   dials = Knobs { ..knobs_of(:rush_hour), crowding: 0 }
   expect score_of(Track(layout_of(:rush_hour), knobs: dials)) >= goal

@@ -3,6 +3,7 @@ import icons { Icon }
 import widgets/dialog
 import widgets/shortcuts
 import ../keys
+import ../physics/sweep
 
 pub view Help() {
   var is_open = false
@@ -60,5 +61,11 @@ view Placard() {
   <p>
     "The dashed lines in the pipe show how wide a new bunch will be. "
     "An orange glow stays wherever a particle has hit the wall, until you start over."
+  </p>
+  <h3>"The sweep"</h3>
+  <p>
+    "When {sweep.most_strays} particles or fewer have been circling for three laps, "
+    "the machine steers them into the wall to make way for a new bunch. They count as lost. "
+    "No sweep begins at full speed, and Inject calls one off."
   </p>
 }

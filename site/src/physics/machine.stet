@@ -7,6 +7,7 @@ import ./pacer { Pacer }
 import ./particle { Tick }
 import ./repulsion
 import ./source
+import ./sweep { Sweep }
 import ./track { Track, full_speed }
 
 // No bunch is injected if there would then be more particles than this in the ring.
@@ -24,12 +25,15 @@ pub type Machine {
   pub readonly optics: Optics,
   pub readonly beam: Beam = Beam(),
   pub readonly pacer: Pacer = Pacer {},
+  pub readonly sweep: Sweep = :idle,
   rng: Rng = random.new(1),
   bunches: List<Bunch> = [],
 }
   // The lamp is always that of the magnets which the beam is flying through.
   claim identical(@optics, Optics.of(@track))
   claim (@optics.lamp() is :red) == optics.is_unstable(@track)
+  // No sweep is due or under way in a ring that holds more than 24 particles.
+  claim @sweep is :idle or @beam.circulating.size <= 24
 
 // Says that every particle which was circulating still is, and in the same place.
 spec fn has_moved_none(before: Beam, after: Beam) -> Bool {
@@ -46,6 +50,7 @@ pub fn Machine.new(take track: Track) -> Machine {
 // The beam carries on through the new magnets.
 pub fn Machine.rebuild(edit self, take track: Track) {
   claim identical(@track, old track) and identical(@beam, old @beam)
+  claim identical(@sweep, old @sweep) and identical(@pacer, old @pacer)
 
   @optics = Optics.of(track)
   @track = track
@@ -60,11 +65,13 @@ pub fn Machine.inject(edit self, size: Size = source.bunch_size) {
   claim @beam.injected == old @beam.injected + (if old @has_room() { size } else { 0 })
   claim @beam.delivered == old @beam.delivered and @beam.scars == old @beam.scars
   claim has_moved_none(old @beam, @beam)
+  claim @sweep is :idle
 
   if not @has_room() { return }
   if @is_empty() { @bunches.clear() }
   @beam.inject(source.bunch(@bunches.size, size, @optics.ellipse(), edit @rng))
   @bunches.push(Bunch { size })
+  @sweep = :idle
   @pacer = Pacer { laps: -source.feed_meters / @track.shape.length }
 }
 
@@ -72,6 +79,7 @@ pub fn Machine.nudge(edit self) {
   claim @beam.injected == old @beam.injected
   claim @beam.delivered == old @beam.delivered and @beam.scars == old @beam.scars
   claim has_moved_none(old @beam, @beam)
+  claim identical(@sweep, old @sweep) and identical(@pacer, old @pacer)
 
   @beam.deflect(_ => (nudge_slope, 0.0))
 }
@@ -94,11 +102,33 @@ pub fn Machine.step(edit self, stride: F64) -> Report {
   claim before Beam.advance(_, magnets, _) { identical(magnets, old @track) }
   claim identical(@track, old @track)
 
+  // The beam is swept just while a sweep is under way, and never if it has more than 24 particles.
+  claim before Beam.advance(_, _, tick) { tick.is_sweeping == (old @sweep is :under_way) }
+  claim before Beam.advance(flying, _, tick) {
+    not tick.is_sweeping or flying.circulating.size <= 24
+  }
+
+  // A sweep falls due three laps after the ring is down to 24. It begins then, unless the machine
+  // is at full speed, and no step calls it off.
+  claim old @is_empty() or match old @sweep {
+    :idle if @beam.circulating.size > 24 => @sweep is :idle
+    :idle => identical(@sweep, :due(@pacer.laps + 3.0))
+    :due(lap) if @pacer.laps >= lap and not (@pacer.speed >= full_speed) => @sweep is :under_way
+    else => identical(@sweep, old @sweep)
+  }
+
   if @is_empty() { return Report {} }
   repulsion.repel(edit @beam, @track, stride)
-  tick = Tick { pacer: @pacer, stride, is_exit_open: @pacer.is_at_full_speed() }
+  tick = Tick {
+    pacer: @pacer,
+    stride,
+    is_exit_open: @pacer.is_at_full_speed(),
+    is_sweeping: @sweep is :under_way,
+  }
+
   @pacer = @pacer.after(@track, stride)
   report = @beam.advance(@track, tick)
+  @sweep = @sweep.after(@beam.circulating.size, @pacer)
   for leaver in report.leaving { @bunches[leaver.particle.bunch].delivered += 1 }
   report
 }

@@ -1,10 +1,13 @@
 // One particle's flight through the magnets.
 import ./pacer { Pacer }
-import ./pipe { Hit, Spot, segment_steps }
+import ./pipe { Hit, Spot, half_width_meters, segment_steps }
 import ./track { Track }
 
 // No number of badly timed pushes can stop a particle or turn it round.
 const slowest = 0.2
+
+// A sweep takes a particle from the middle of the pipe to the wall while the pacer goes this far.
+const sweeping_laps = 0.5
 
 // `slope` is meters outward for each meter forward. A new particle waits at the station until it
 // has covered `meters_to_go` of the feed pipe. `bunch` is the number of the one that it came in,
@@ -27,7 +30,7 @@ pub spec fn Particle.is_at_place_of(self, other: Particle) -> Bool {
 }
 
 // A moment of the machine's time, which starts with the pacer here and lasts for `stride`.
-pub data Tick { pacer: Pacer, stride: F64, is_exit_open: Bool = false }
+pub data Tick { pacer: Pacer, stride: F64, is_exit_open: Bool = false, is_sweeping: Bool = false }
 
 // A delivered particle has gone `beyond` meters past the station by the end of the tick.
 pub type Fate = circulating | delivered(beyond: F64) | lost(Hit)
@@ -68,7 +71,8 @@ pub fn Particle.travel(edit self, track: Track, tick: Tick, edit passing: List<P
     step_meters = (node.length + node.turn * @spot.meters_out()) / F64(segment_steps)
     to_node = segment_steps - @spot.along % segment_steps
     steps = (meters / step_meters + 0.5).to_int_clamped(0, to_node)
-    sidestep = pipe.offset_of(@slope * node.length / F64(segment_steps))
+    slope = if tick.is_sweeping { @slope_to_wall(track, tick.pacer) } else { @slope }
+    sidestep = pipe.offset_of(slope * node.length / F64(segment_steps))
     if @spot.fly(steps, sidestep) is some(hit) { return :lost(hit) }
     if steps < to_node { break }
 
@@ -81,6 +85,13 @@ pub fn Particle.travel(edit self, track: Track, tick: Tick, edit passing: List<P
   }
 
   :circulating
+}
+
+// A sweep overrules the magnets, and steers for the nearer wall. It steers a slow particle more
+// steeply, so that it gets there as soon as any other.
+fn Particle.slope_to_wall(self, track: Track, pacer: Pacer) -> F64 {
+  meters_ahead = sweeping_laps * track.shape.length * @speed / pacer.speed
+  (if @spot.offset < 0 { -half_width_meters } else { half_width_meters }) / meters_ahead
 }
 
 // The particle has just reached a node, with `meters_left` to go in this tick.

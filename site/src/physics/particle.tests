@@ -89,6 +89,47 @@ test "a sidestep that's halfway between two units is rounded as in a plain lap" 
   expect_a_plain_lap(Track(ring), at_station(0.0, slope: 0.006), 0.05)
 }
 
+// The share of a lap that the pacer has gone by the time that a sweep has lost this particle.
+fn laps_to_sweep(start: Particle, track: Track, field: F64, stride: F64) -> F64 {
+  var particle = copy start, passing = List<Particle>(), laps = 0.0
+  tick = Tick { pacer: Pacer { speed: field }, stride, is_sweeping: true }
+  loop {
+    laps += stride * field / track.shape.length
+    if particle.travel(track, tick, edit passing) is :lost(hit) {
+      expect (hit.wall is :inner) == (start.spot.offset < 0)
+      return laps
+    }
+
+    expect laps < 1.0
+  }
+}
+
+test "a sweep takes any particle to the nearer wall within a lap, whatever the magnets are" (
+  edits: List<Edit>,
+  dials: Knobs,
+  spot: Spot,
+  tilt: i8,
+  haste: u8,
+) {
+  track = Track(samples.edited(samples.regular(100), edits), knobs: dials)
+  start = Particle { spot, slope: F64(tilt) / 100.0, speed: slowest + F64(haste) / 80.0 }
+  for (field, stride) in [(1.0, 0.05), (2.5, 0.8)] {
+    expect laps_to_sweep(start, track, field, stride) < 1.0
+  }
+}
+
+// The way round the outside of a ring is longest when it has many sharp bends.
+test "a sweep clears the smallest ring and the most jagged, from the middle of the pipe" {
+  (first, gap, tip) = each((4, 9, 0), (1, 2, 100))
+  var bends = List<(layout.Socket, Part)>()
+  for socket in first..36 by gap {
+    bends.push((socket, Part { kind: :bend, setting: bends.size % 2 * tip }))
+  }
+
+  track = Track(layout.Layout.of(bends))
+  expect 0.4 < laps_to_sweep(at_station(0.0, speed: each(slowest, 3.0)), track, 2.5, 0.8) < 0.8
+}
+
 test "a particle that's too fast for the bends hits the outer wall, and a slow one the inner" {
   track = Track(samples.regular(50), knobs: flawless)
   expect follow(at_station(0.0, speed: 1.5), track, 1).0 is :lost(Hit { wall: :outer, .. })
