@@ -2,7 +2,7 @@ import test_tabs { BrowserTab, TestColor, becomes_true, css, open_tab, wait }
 import vectors { vec2 }
 import ./scene/stage
 import ./visitor {
-  beside, brightest_near, brightness, color_at, drag, draw_frames, open_with_gpu, tap,
+  beside, brightest_near, brightness, color_at, drag, draw_frames, open_with_gpu, slide, tap,
 }
 import ./challenges
 import ./physics/beam { patches_per_wall }
@@ -423,6 +423,18 @@ test "starting over can be undone" {
   expect tab.is_enabled("Undo")
   tab.click("Undo")
   expect tab.value("Focus knob") == "800" and tab.texts(css(".lamp")) == lamp
+}
+
+test "two slides of the Focus knob are undone one at a time" {
+  tab = open_tab("/")
+  tab.click("Pause")
+  slide(tab, "Focus knob", [0.59, 0.5])
+  slide(tab, "Focus knob", [0.5, 0.3])
+  expect tab.value("Focus knob") == "800"
+  for focus in ["1000", "1090"] {
+    tab.click("Undo")
+    expect tab.value("Focus knob") == focus
+  }
 }
 
 type Deed = build(layout.Kind) | remove | turn(knobs.Percent) | start_over | next | come_back

@@ -64,3 +64,20 @@ pub fn drag(tab: BrowserTab, from: Point, to: Point) {
 }
 
 pub fn tap(tab: BrowserTab, at: Point) { drag(tab, at, at) }
+
+// A slider's thumb is this wide, and its middle stops half of that short of each end.
+const thumb_pixels = 16.0
+
+// Takes hold of a slider, moves it to each of these shares of its length, and keeps hold of it.
+pub fn hold_through(tab: BrowserTab, slider: Str, shares: [F64]) {
+  box = tab.bounding_box(slider)
+  for k, share in shares {
+    tab.point_at(slider, thumb_pixels / 2.0 + share * (box.width - thumb_pixels), box.height / 2.0)
+    if k == 0 { tab.pointer_down() }
+  }
+}
+
+pub fn slide(tab: BrowserTab, slider: Str, shares: [F64]) {
+  hold_through(tab, slider, shares)
+  tab.pointer_up()
+}
