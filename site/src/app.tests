@@ -437,6 +437,36 @@ test "two slides of the Focus knob are undone one at a time" {
   }
 }
 
+const sliders: List<Text> = ["Strength", "Focus knob", "Timing", "Crowding", "Flaws"]
+
+// A slide goes through the first two of these quarters of the slider, and is let go at the third.
+type Quarter = Int where 0 <= it <= 4
+type Slides = List<(Quarter, Quarter, Quarter)> where it.size <= 3
+
+test "on every slider, each slide that changes something is one step" (slides: Slides) {
+  set_time_limit(3m)
+  tab = open_own_ring()
+  for slider in sliders {
+    var settings: List<Text> = [tab.value(slider)]
+    for (first, second, last) in slides {
+      slide(tab, slider, [first, second, last].map(quarter => F64(quarter) / 4.0))
+      if tab.value(slider) != settings.last() { settings.push(tab.value(slider)) }
+    }
+
+    for setting in reverse settings[..settings.size - 1] {
+      tab.click("Undo")
+
+      // Undo lets go of the lens, so this selects it again.
+      for key in ["d", "d"] { tab.press(key) }
+      expect tab.value(slider) == setting
+    }
+  }
+
+  // None of the slides has left a step behind.
+  tab.click("Undo")
+  expect tab.value("Focus knob") == "1000"
+}
+
 type Deed = build(layout.Kind) | remove | turn(knobs.Percent) | start_over | next | come_back
 type Deeds = List<Deed> where it.size <= 6
 
