@@ -4,7 +4,7 @@ A particle ring that you build like a roller coaster. A bunch of 2,400 particles
 
 - **Build while it runs.** Tap an empty socket to add a bend, a lens, a twist or a push. Drag a part to move it or to swap two, and drag a bend to pull the pipe into a new shape.
 - **Turn the knobs** for the focus and the push's timing, and in free play for the crowding and the magnets' flaws.
-- **Change your mind.** Undo takes back a change to the ring, a turn of a knob, or starting over. Each challenge stays as you left it while you try another.
+- **Change your mind.** Undo takes back a change to the ring, a slide of any slider, or starting over. A slide lasts from taking hold to letting go, or for one press of a key. Each challenge stays as you left it while you try another.
 - **Meddle.** Tap the portrait to nudge the bunch, inject another, or change the pace.
 - **Solve six puzzles** by delivering 90% of a bunch, or play freely with three more rings. If several bunches share the ring, the best one counts.
 
@@ -47,7 +47,7 @@ The lamp is about a lone particle near the middle of the pipe, so it goes by the
 
 **The ring always closes.** Every change to the layout is checked as the page runs. It's proved that placing, moving or removing a part is refused exactly when it would leave ten sockets in a row without a bend, two bends touching, or a part on the station. It's also proved that no layout escapes that check, and that such a change disturbs no socket but those involved. That the pipe then turns once round, with smooth walls and clear of the portrait, is only tested.
 
-The rest is only tested: that the particles repel without pushing the bunch as a whole, that the push gathers stragglers, that each puzzle is lost as it stands and can be won, that the last 200 changes in each challenge can be undone, and that each kind of thing is drawn in its place. The pictures have only been seen on a GPU that's drawn in software.
+The rest is only tested: that the particles repel without pushing the bunch as a whole, that the push gathers stragglers, that each puzzle is lost as it stands and can be won, that the last 200 changes in each challenge can be undone, that each slide is one of them, and that each kind of thing is drawn in its place. The pictures have only been seen on a GPU that's drawn in software.
 
 The proofs are about calls that return. None says that the page never panics, or that a run ends.
 

@@ -1,8 +1,9 @@
-import test_tabs { BrowserTab, TestColor, becomes_true, css, open_tab, wait }
+import test_tabs { BrowserTab, TestColor, becomes_true, css, open_blank_tab, open_tab, wait }
 import vectors { vec2 }
 import ./scene/stage
 import ./visitor {
-  beside, brightest_near, brightness, color_at, drag, draw_frames, open_with_gpu, slide, tap,
+  beside, brightest_near, brightness, color_at, drag, draw_frames, hold_through, open_with_gpu,
+  slide, tap,
 }
 import ./challenges
 import ./physics/beam { patches_per_wall }
@@ -437,29 +438,73 @@ test "two slides of the Focus knob are undone one at a time" {
   }
 }
 
-const sliders: List<Text> = ["Strength", "Focus knob", "Timing", "Crowding", "Flaws"]
+test "a slide is one step, though it rests on the way and a key is pressed" {
+  tab = open_tab("/")
+  tab.click("Pause")
+  hold_through(tab, "Focus knob", [0.59, 0.55])
+  expect tab.value("Focus knob") == "1050" and tab.is_enabled("Undo")
+  wait(2s)
+  tab.press("n")
+  box = tab.bounding_box("Focus knob")
+  tab.point_at("Focus knob", box.width / 2.0, box.height / 2.0)
+  tab.pointer_up()
+  expect tab.value("Focus knob") == "1000"
+  tab.click("Undo")
+  expect tab.value("Focus knob") == "1090" and tab.is_disabled("Undo")
+}
 
-// A slide goes through the first two of these quarters of the slider, and is let go at the third.
-type Quarter = Int where 0 <= it <= 4
-type Slides = List<(Quarter, Quarter, Quarter)> where it.size <= 3
+test "each slide of a finger is one step, even if it's interrupted" {
+  (tab, is_interrupted) = (open_blank_tab(), each(false, true))
+  tab.add_touch_screen()
+  tab.visit("/")
+  tab.tap("Pause")
+  box = tab.bounding_box("Timing")
+  for (from, to) in [(0.45, 0.99), (0.99, 0.01)] {
+    tab.finger_down("Timing", box.width * from, box.height / 2.0)
+    tab.finger_move("Timing", box.width * to, box.height / 2.0)
+    if is_interrupted { tab.cancel_touch() } else { tab.finger_up() }
+  }
 
-test "on every slider, each slide that changes something is one step" (slides: Slides) {
+  for timing in ["100", "45"] {
+    tab.tap("Undo")
+    expect tab.value("Timing") == timing
+  }
+}
+
+test "each press of an arrow key is one step, however long it's held" {
+  tab = open_tab("/")
+  tab.press_in("Timing", "right")
+  tab.key_down("right")
+  for _ in 0..4 { tab.key_repeat("right") }
+  tab.key_up("right")
+  tab.press("end")
+  expect tab.value("Timing") == "100"
+  for timing in ["51", "46", "45"] {
+    tab.click("Undo")
+    expect tab.value("Timing") == timing
+  }
+}
+
+// The third slide ends where it began, so it's no step at all.
+test "on every slider, each slide that changes something is one step" {
   set_time_limit(3m)
-  tab = open_own_ring()
-  for slider in sliders {
-    var settings: List<Text> = [tab.value(slider)]
-    for (first, second, last) in slides {
-      slide(tab, slider, [first, second, last].map(quarter => F64(quarter) / 4.0))
-      if tab.value(slider) != settings.last() { settings.push(tab.value(slider)) }
-    }
+  (tab, slider) = (open_own_ring(), each("Strength", "Focus knob", "Timing", "Crowding", "Flaws"))
 
-    for setting in reverse settings[..settings.size - 1] {
-      tab.click("Undo")
+  // The Focus knob's tip lies over the next slider for as long as the knob has the focus.
+  tab.focus("Next")
+  var earlier = List<Text>()
+  for shares in [[0.5, 1.0, 0.75], [0.75, 0.25, 0.0]] {
+    earlier.push(tab.value(slider))
+    slide(tab, slider, shares)
+  }
 
-      // Undo lets go of the lens, so this selects it again.
-      for key in ["d", "d"] { tab.press(key) }
-      expect tab.value(slider) == setting
-    }
+  slide(tab, slider, [0.0, 0.5, 0.0])
+  for setting in reverse earlier {
+    tab.click("Undo")
+
+    // Undo lets go of the lens, so this selects it again.
+    for key in ["d", "d"] { tab.press(key) }
+    expect tab.value(slider) == setting
   }
 
   // None of the slides has left a step behind.

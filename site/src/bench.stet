@@ -27,10 +27,7 @@ data Grip {
 // Everything that a visitor makes, which is what Undo brings back.
 data Design { ring: Layout, knobs: Knobs }
 
-// The slider for the selected part's setting, or one of the knobs.
-type Dial = setting | focus | timing | crowding | flaws
-
-// `sliding` is the dial that made the latest change, so that a whole slide is undone at once.
+// A slide becomes one step when it ends. Until then, `before_slide` is the design it started from.
 pub type Bench {
   pub readonly ring: Layout,
   pub readonly knobs: Knobs,
@@ -39,7 +36,7 @@ pub type Bench {
   pub readonly hovered: Socket? = none,
   grip: Grip? = none,
   history: undo.History<Design> = undo.History<Design>.new(max_steps: 200),
-  sliding: Dial? = none,
+  before_slide: Design? = none,
 }
 
 pub fn Bench.new(take ring: Layout, knobs: Knobs = Knobs {}) -> Bench { Bench { ring, knobs } }
@@ -49,17 +46,14 @@ pub fn Bench.selected_part(self) -> Part? { @ring.parts[try @selected] }
 pub fn Bench.is_holding(self) -> Bool { @grip is not none }
 
 // Choosing a tool lets go of the selection, so that the panel describes the tool.
-pub fn Bench.choose(edit self, tool: Kind) {
-  @tool = tool
-  @select(none)
-}
+pub fn Bench.choose(edit self, tool: Kind) { (@tool, @selected) = (tool, none) }
 
 // ## The pointer
 
 // Takes hold of the part that's there, after placing one if the socket is empty.
 pub fn Bench.press(edit self, at: Point) {
   @release()
-  @select(socket_near(@ring, at))
+  @selected = socket_near(@ring, at)
   socket = @selected else return
   if @ring.parts[socket] is none { @place(@tool) }
   @grip = @selected_part().map(part => Grip { socket, part, before: @ring, pressed_at: at })
@@ -78,7 +72,9 @@ pub fn Bench.move_pointer(edit self, at: Point) {
   }
 }
 
+// Lets go of whatever is held, whether that's a part or a slider.
 pub fn Bench.release(edit self) {
+  @end_slide()
   grip = @grip.take() else return
   if grip.before != @ring { @history.record(Design { ring: grip.before, knobs: @knobs }) }
 }
@@ -126,14 +122,12 @@ fn gap_to(node: Node, at: Point) -> F64 {
 
 // ## The selected socket
 
-fn Bench.select(edit self, socket: Socket?) { (@selected, @sliding) = (socket, none) }
-
 // Steps round the ring in either direction, passing over the station.
 pub fn Bench.select_next(edit self, is_clockwise: Bool) {
   @release()
   step = if is_clockwise { 1 } else { -1 }
   next = ((@selected else station) + step).floor_mod(socket_count)
-  @select(if next == station { step.floor_mod(socket_count) } else { next })
+  @selected = if next == station { step.floor_mod(socket_count) } else { next }
 }
 
 pub fn Bench.place(edit self, kind: Kind) {
@@ -149,10 +143,9 @@ fn Bench.put(edit self, part: Part?) {
 }
 
 pub fn Bench.adjust(edit self, setting: Setting) {
-  @release()
   (some(socket), some(part)) = (@selected, @selected_part()) else return
   ring = @ring.with_part(socket, Part { ..part, setting })
-  @change_to(Design { ring, knobs: @knobs }, dial: :setting)
+  @slide_to(Design { ring, knobs: @knobs })
 }
 
 // A new part is like the others of its kind, since an even ring is the easiest to keep stable.
@@ -164,41 +157,50 @@ fn usual_setting(ring: Layout, kind: Kind) -> Setting {
 
 // ## The whole ring
 
-pub fn Bench.turn(edit self, knobs: Knobs) {
-  @release()
-  @change_to(Design { ring: @ring, knobs }, dial: knob_between(@knobs, knobs))
-}
-
-fn knob_between(before: Knobs, after: Knobs) -> Dial {
-  if before.focus != after.focus { return :focus }
-  if before.timing != after.timing { return :timing }
-  if before.crowding != after.crowding { :crowding } else { :flaws }
-}
+pub fn Bench.turn(edit self, knobs: Knobs) { @slide_to(Design { ring: @ring, knobs }) }
 
 pub fn Bench.start_over(edit self, take ring: Layout, knobs: Knobs) {
   @release()
   @change_to(Design { ring, knobs })
-  @select(none)
+  @selected = none
 }
 
 // ## Undoing
 
 fn Bench.design(self) -> Design { Design { ring: @ring, knobs: @knobs } }
 
-fn Bench.change_to(edit self, changed: Design, dial: Dial? = none) {
+fn Bench.change_to(edit self, changed: Design) {
   if changed == @design() { return }
-  if dial is none or dial != @sliding { @history.record(@design()) }
-  (@ring, @knobs, @sliding) = (changed.ring, changed.knobs, dial)
+  @history.record(@design())
+  (@ring, @knobs) = (changed.ring, changed.knobs)
 }
 
-pub fn Bench.can_undo(self) -> Bool { @history.can_undo() }
+fn Bench.slide_to(edit self, changed: Design) {
+  if @before_slide is none {
+    @release()
+    @before_slide = @design()
+  }
+
+  (@ring, @knobs) = (changed.ring, changed.knobs)
+}
+
+pub fn Bench.end_slide(edit self) {
+  before = @before_slide.take() else return
+  if before != @design() { @history.record(before) }
+}
+
+fn Bench.has_unrecorded_slide(self) -> Bool {
+  @before_slide is some(before) and before != @design()
+}
+
+pub fn Bench.can_undo(self) -> Bool { @history.can_undo() or @has_unrecorded_slide() }
 
 pub fn Bench.undo(edit self) {
   @release()
   var design = @design()
   @history.undo(edit design)
   (@ring, @knobs) = (design.ring, design.knobs)
-  @select(none)
+  @selected = none
 }
 
 pub fn Bench.redo(edit self) {
@@ -206,5 +208,5 @@ pub fn Bench.redo(edit self) {
   var design = @design()
   @history.redo(edit design)
   (@ring, @knobs) = (design.ring, design.knobs)
-  @select(none)
+  @selected = none
 }

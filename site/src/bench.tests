@@ -116,6 +116,7 @@ test "a whole slide of a setting is undone at once, and can be redone" {
 test "each knob's slide is a step of its own, and undoing a part leaves the earlier knobs alone" {
   var bench = started()
   for focus in 1001..=1010 { bench.turn(Knobs { focus }) }
+  bench.end_slide()
   for timing in 46..=50 { bench.turn(Knobs { focus: 1010, timing }) }
   bench.tap(17)
   bench.undo()
@@ -126,6 +127,42 @@ test "each knob's slide is a step of its own, and undoing a part leaves the earl
   expect bench.knobs == Knobs {} and not bench.can_undo()
   bench.redo()
   expect bench.knobs == Knobs { focus: 1010 }
+}
+
+// There are only a few stops, so that a slide often ends where it began.
+type Stop = Int where 0 <= it <= 2
+data Slide { slider: Slider, stops: List<Stop> }
+type Slider = setting | focus | timing | crowding | flaws
+
+fn Bench.slide(edit self, slide: Slide) {
+  for stop in slide.stops {
+    match slide.slider {
+      :setting => @adjust(stop * 30)
+      :focus => @turn(Knobs { ..@knobs, focus: 1000 + stop })
+      :timing => @turn(Knobs { ..@knobs, timing: 45 + stop })
+      :crowding => @turn(Knobs { ..@knobs, crowding: stop * 30 })
+      :flaws => @turn(Knobs { ..@knobs, flaws: stop * 30 })
+    }
+  }
+
+  @end_slide()
+}
+
+test "Undo stops at each place where a slider was let go, and at no other" (slides: List<Slide>) {
+  var bench = started(), earlier = List<Design>()
+  bench.tap(8)
+  for slide in slides[..min(slides.size, 200)] {
+    before = bench.design()
+    bench.slide(slide)
+    if bench.design() != before { earlier.push(before) }
+  }
+
+  for design in reverse earlier {
+    bench.undo()
+    expect bench.design() == design
+  }
+
+  expect not bench.can_undo()
 }
 
 test "the selection steps over the station both ways" {
@@ -145,6 +182,7 @@ type Act =
   | remove
   | adjust(Setting)
   | turn(Percent)
+  | end_slide
   | start_over
   | next
   | undo
@@ -187,6 +225,7 @@ fn Bench.try_to(edit self, act: Act) {
     :remove => @remove()
     :adjust(setting) => @adjust(setting)
     :turn(timing) => @turn(Knobs { timing })
+    :end_slide => @end_slide()
     :start_over => @start_over(samples.square(), Knobs { focus: 900 })
     :next => @select_next(true)
     :undo => @undo()

@@ -53,6 +53,7 @@ pub type Move =
   | place(Kind)
   | select_next(is_clockwise: Bool)
   | adjust(Setting)
+  | end_slide
   | remove
   | undo
   | redo
@@ -71,6 +72,7 @@ fn apply(edit target: Bench, move: Move) {
     :place(kind) => target.place(kind)
     :select_next(is_clockwise) => target.select_next(is_clockwise)
     :adjust(setting) => target.adjust(setting)
+    :end_slide => target.end_slide()
     :remove => target.remove()
     :undo => target.undo()
     :redo => target.redo()

@@ -9,8 +9,7 @@ pub view Dials() {
   live dials = workshop.dials
 
   <section class="dials">
-    <label class="slider">
-      <span>"Focus"</span>
+    <SliderRow label="Focus" reading="{(F64(@dials.focus) / 10.0).to_fixed(1)}%">
       <input
         type="range"
         aria-label="Focus knob"
@@ -21,8 +20,7 @@ pub view Dials() {
         value={@dials.focus}
         on.input={workshop.set_dials(Knobs { ..@dials, focus: value })}
       />
-      <output>"{(F64(@dials.focus) / 10.0).to_fixed(1)}%"</output>
-    </label>
+    </SliderRow>
     <Slider
       label="Timing"
       tip="More raises the speed sooner, and less gathers stragglers better"
@@ -49,8 +47,7 @@ pub view Dials() {
 }
 
 pub view Slider(label: Str, tip: Str, level: Percent, on.slide: Percent) {
-  <label class="slider">
-    <span>{label}</span>
+  <SliderRow label={label} reading="{level}%">
     <input
       type="range"
       aria-label={label}
@@ -60,7 +57,30 @@ pub view Slider(label: Str, tip: Str, level: Percent, on.slide: Percent) {
       value={level}
       on.input={on.slide(value)}
     />
-    <output>"{level}%"</output>
+  </SliderRow>
+}
+
+// A slider reports a change when it's let go, which ends the slide. But it also does so at each
+// repeat of an arrow key, and those would soon crowd everything else out of the history. An
+// interrupted touch reports none, so taking hold ends any earlier slide.
+view SliderRow(label: Str, reading: Str, children: view()) {
+  var is_arrow_down = false
+
+  fn lift_arrow() {
+    if replace(edit @is_arrow_down, false) { workshop.make(:end_slide) }
+  }
+
+  <label
+    class="slider"
+    on.pointerdown={workshop.make(:end_slide)}
+    on.change={if not @is_arrow_down { workshop.make(:end_slide) }}
+    on.keydown={if event.key.starts_with("Arrow") { @is_arrow_down = true }}
+    on.keyup={lift_arrow()}
+    on.focusout={lift_arrow()}
+  >
+    <span>{label}</span>
+    children()
+    <output>{reading}</output>
   </label>
 }
 
