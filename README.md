@@ -4,7 +4,7 @@ A particle ring that you build like a roller coaster. A bunch of 2,400 particles
 
 - **Build while it runs.** Tap an empty socket to add a bend, a lens, a twist or a push. Drag a part to move it or to swap two, and drag a bend to pull the pipe into a new shape.
 - **Turn the knobs** for the focus and the push's timing, and in free play for the crowding and the magnets' flaws.
-- **Change your mind.** Undo takes back a change to the ring, a slide of any slider, or starting over. A slide lasts from taking hold to letting go, or for one press of a key. Each challenge stays as you left it while you try another.
+- **Change your mind.** Undo takes back a change to the ring, a slide of any slider, or starting over, and Redo puts it back. A slide lasts from taking hold to letting go, or for one press of a key. Each challenge stays as you left it while you try another.
 - **Meddle.** Tap the portrait to nudge the bunch, inject another, or change the pace.
 - **Solve six puzzles** by delivering 90% of a bunch, or play freely with three more rings. If several bunches share the ring, the best one counts.
 

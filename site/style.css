@@ -69,7 +69,7 @@ aside .lamp.red { --lamp: #ff6a62; }
 .tool-spread { --part: #bd8cff; }
 .tool-twist { --part: #ff6fb0; }
 .tool-push { --part: #ffd35e; }
-.selection { min-height: 2.6rem; }
+aside .selection { gap: 0; margin-right: -0.75rem; min-height: 2.6rem; }
 .selection p { flex: 1; }
 .selection strong { color: white; }
 .toolbox .hint, .slider { height: 1.75rem; align-content: center; }

@@ -426,16 +426,18 @@ test "starting over can be undone" {
   expect tab.value("Focus knob") == "800" and tab.texts(css(".lamp")) == lamp
 }
 
-test "two slides of the Focus knob are undone one at a time" {
+test "two slides of the Focus knob are undone one at a time, and redone" {
   tab = open_tab("/")
   tab.click("Pause")
   slide(tab, "Focus knob", [0.59, 0.5])
   slide(tab, "Focus knob", [0.5, 0.3])
-  expect tab.value("Focus knob") == "800"
-  for focus in ["1000", "1090"] {
-    tab.click("Undo")
+  expect tab.value("Focus knob") == "800" and tab.is_disabled("Redo")
+  for (button, focus) in [("Undo", "1000"), ("Undo", "1090"), ("Redo", "1000"), ("Redo", "800")] {
+    tab.click(button)
     expect tab.value("Focus knob") == focus
   }
+
+  expect tab.is_disabled("Redo")
 }
 
 test "a slide is one step, though it rests on the way and a key is pressed" {
@@ -450,7 +452,13 @@ test "a slide is one step, though it rests on the way and a key is pressed" {
   tab.pointer_up()
   expect tab.value("Focus knob") == "1000"
   tab.click("Undo")
-  expect tab.value("Focus knob") == "1090" and tab.is_disabled("Undo")
+  expect tab.value("Focus knob") == "1090" and tab.is_disabled("Undo") and tab.is_enabled("Redo")
+
+  // There's nothing to redo from the moment that another knob moves.
+  hold_through(tab, "Timing", [0.45, 0.8])
+  expect tab.is_disabled("Redo")
+  tab.pointer_up()
+  expect tab.is_disabled("Redo")
 }
 
 test "each slide of a finger is one step, even if it's interrupted" {

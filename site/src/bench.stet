@@ -195,6 +195,8 @@ fn Bench.has_unrecorded_slide(self) -> Bool {
 
 pub fn Bench.can_undo(self) -> Bool { @history.can_undo() or @has_unrecorded_slide() }
 
+pub fn Bench.can_redo(self) -> Bool { @history.can_redo() and not @has_unrecorded_slide() }
+
 pub fn Bench.undo(edit self) {
   @release()
   var design = @design()

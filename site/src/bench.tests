@@ -148,7 +148,7 @@ fn Bench.slide(edit self, slide: Slide) {
   @end_slide()
 }
 
-test "Undo stops at each place where a slider was let go, and at no other" (slides: List<Slide>) {
+test "Undo and Redo stop wherever a slider was let go, and nowhere else" (slides: List<Slide>) {
   var bench = started(), earlier = List<Design>()
   bench.tap(8)
   for slide in slides[..min(slides.size, 200)] {
@@ -163,6 +163,12 @@ test "Undo stops at each place where a slider was let go, and at no other" (slid
   }
 
   expect not bench.can_undo()
+  for design in earlier {
+    expect bench.design() == design and bench.can_redo()
+    bench.redo()
+  }
+
+  expect not bench.can_redo()
 }
 
 test "the selection steps over the station both ways" {

@@ -46,6 +46,15 @@ view Selection() {
     >
       <Icon name={icons.undo_2}/>
     </button>
+    <button
+      class="icon ghost"
+      aria-label="Redo"
+      data-tip="Redo"
+      disabled={not workshop.work.can_redo()}
+      on.click={workshop.make(:redo)}
+    >
+      <Icon name={icons.redo_2}/>
+    </button>
   </div>
   if @part is some(part) {
     <Slider
