@@ -325,6 +325,22 @@ test "a paused ring stands still, and takes no more than three bunches" {
   expect tab.is_visible("Lap 1")
 }
 
+// The label of the pace button that's lit.
+fn pace_in(tab: BrowserTab) -> Text { tab.name_of(css(".transport [aria-pressed=true]")) }
+
+test "carrying on goes back to the pace that was last running" {
+  tab = open_tab("/")
+  tab.click("Slow")
+  for _ in 0..2 { tab.press("p") }
+  expect pace_in(tab) == "Slow"
+
+  for button in ["Fast", "Pause"] { tab.click(button) }
+  tab.press("p")
+  expect pace_in(tab) == "Fast"
+  for button in ["Pause", "Start over"] { tab.click(button) }
+  expect pace_in(tab) == "Fast"
+}
+
 test "hard nudges knock the bunch into the wall" {
   tab = open_tab("/")
   wait(1s)
