@@ -6,6 +6,7 @@ import ./visitor {
   slide, tap,
 }
 import ./challenges
+import ./exhibit { Pace }
 import ./physics/beam { patches_per_wall }
 import ./physics/knobs
 import ./physics/layout
@@ -339,6 +340,32 @@ test "carrying on goes back to the pace that was last running" {
   expect pace_in(tab) == "Fast"
   for button in ["Pause", "Start over"] { tab.click(button) }
   expect pace_in(tab) == "Fast"
+}
+
+type Touch = choose(Pace) | key_p | start_over | next | choose_ring
+type Touches = List<Touch> where it.size <= 8
+
+test "the machine only ever runs at the pace that was last chosen" (touches: Touches) {
+  set_time_limit(3m)
+  tab = open_tab("/")
+  tab.set_frame_rate(1)
+  var chosen = Pace.normal, is_paused = false
+  for touch in touches {
+    match touch {
+      :choose(pace) => tab.click(pace.label)
+      :key_p => tab.press_in("Next", "p")
+      :start_over => tab.click("Start over")
+      :next => tab.click("Next")
+      :choose_ring => tab.type(
+        "Challenge",
+        if tab.value("Challenge") == "adrift" { "3. Hairpins" } else { "2. Adrift" },
+      )
+    }
+
+    if touch is :choose(pace) and pace is not :paused { chosen = pace }
+    is_paused = touch is :choose(:paused) or (touch is :key_p and not is_paused)
+    expect pace_in(tab) == (if is_paused { "Pause" } else { chosen.label })
+  }
 }
 
 test "hard nudges knock the bunch into the wall" {
