@@ -5,7 +5,7 @@ A particle ring that you build like a roller coaster. A bunch of 2,400 particles
 - **Build while it runs.** Tap an empty socket to add a bend, a lens, a twist or a push. Drag a part to move it or to swap two, and drag a bend to pull the pipe into a new shape.
 - **Turn the knobs** for the focus and the push's timing, and in free play for the crowding and the magnets' flaws.
 - **Change your mind.** Undo takes back a change to the ring, a slide of any slider, or starting over, and Redo puts it back. A slide lasts from taking hold to letting go, or for one press of a key. Each challenge stays as you left it while you try another.
-- **Meddle.** Tap the portrait to nudge the bunch, inject another, or change the pace.
+- **Meddle.** Tap the portrait to nudge the bunch, inject another, or change the pace. After a pause, carrying on, starting over or choosing a ring goes back to the pace that was last running.
 - **Solve six puzzles** by delivering 90% of a bunch, or play freely with three more rings. If several bunches share the ring, the best one counts.
 
 The page's **?** button explains the instruments and lists the keys. Nothing is saved between visits. It's written in Stet, and needs a browser that has WebGPU.

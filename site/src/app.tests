@@ -1,4 +1,4 @@
-import test_tabs { BrowserTab, TestColor, becomes_true, css, open_blank_tab, open_tab, wait }
+import test_tabs { BrowserTab, TestColor, becomes_true, css, open_blank_tab, open_tab, role, wait }
 import vectors { vec2 }
 import ./scene/stage
 import ./visitor {
@@ -338,7 +338,7 @@ test "carrying on goes back to the pace that was last running" {
   for button in ["Fast", "Pause"] { tab.click(button) }
   tab.press("p")
   expect pace_in(tab) == "Fast"
-  for button in ["Pause", "Start over"] { tab.click(button) }
+  for button in ["Pause", "Start over"] { tab.click(role(:button, button)) }
   expect pace_in(tab) == "Fast"
 }
 
@@ -352,9 +352,9 @@ test "the machine only ever runs at the pace that was last chosen" (touches: Tou
   var chosen = Pace.normal, is_paused = false
   for touch in touches {
     match touch {
-      :choose(pace) => tab.click(pace.label)
+      :choose(pace) => tab.click(role(:button, pace.label))
       :key_p => tab.press_in("Next", "p")
-      :start_over => tab.click("Start over")
+      :start_over => tab.click(role(:button, "Start over"))
       :next => tab.click("Next")
       :choose_ring => tab.type(
         "Challenge",

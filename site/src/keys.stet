@@ -29,6 +29,6 @@ pub fn press(key: KeyEvent) {
   match wanted {
     :build(move) => workshop.make(move)
     :run(wish) => operator.order(wish)
-    :toggle_pause => operator.set_pace(if operator.pace is :paused { :normal } else { :paused })
+    :toggle_pause => operator.toggle_pause()
   }
 }

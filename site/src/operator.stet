@@ -12,15 +12,24 @@ import ./workshop
 pub type Order = inject | nudge | start_over
 
 pub var has_gpu: Bool? = none
-pub var pace = Pace.normal
 pub var latest = Readings()
 pub var best_scores = Map<Challenge, Int>()
 var screen: HTMLCanvasElement? = none
 var orders: List<Order> = []
 
+// A pause leaves the running pace alone, so that's the one to carry on at.
+var running_pace = Pace.normal
+var is_paused = false
+pub live pace = if @is_paused { Pace.paused } else { @running_pace }
+
 pub fn draw_on(canvas: HTMLCanvasElement) { @screen = canvas }
 
-pub fn set_pace(chosen: Pace) { @pace = chosen }
+pub fn set_pace(chosen: Pace) {
+  @is_paused = chosen is :paused
+  if not @is_paused { @running_pace = chosen }
+}
+
+pub fn toggle_pause() { @is_paused = not @is_paused }
 
 pub fn order(wish: Order) { @orders.push(wish) }
 
@@ -36,7 +45,7 @@ pub fn start_over() {
 
 fn run_afresh() {
   @orders = [:start_over]
-  if @pace is :paused { @pace = :normal }
+  @is_paused = false
 }
 
 pub fn is_solved(challenge: Challenge) -> Bool {
