@@ -603,6 +603,25 @@ test "whatever a visitor leaves behind, Undo finds it in its own challenge" (dee
   expect left.all(work => found.has(work))
 }
 
+const bottom_buttons: List<Text> = ["Pause", "Slow", "Normal", "Fast", "Nudge", "Inject"]
+
+fn expect_in_view(tab: BrowserTab, controls: [Text], width: Int, height: Int) {
+  for control in controls {
+    box = tab.bounding_box(control)
+    expect 0.0 <= box.x and box.x + box.width <= F64(width)
+    expect 0.0 <= box.y and box.y + box.height <= F64(height)
+  }
+}
+
+test "at 1100 by 680, Bare floor's bottom buttons are in view after a tap on a bend" {
+  tab = open_tab("/")
+  tab.resize(1100, 680)
+  tab.type("Challenge", "Free play: Bare floor")
+  tap(tab, beside(challenges.layout_of(:bare_floor), 13, 0.0))
+  expect tab.is_visible("Reach")
+  expect_in_view(tab, bottom_buttons, 1100, 680)
+}
+
 test "the placard opens and closes" {
   tab = open_tab("/")
   tab.click("How it works")
