@@ -622,6 +622,24 @@ test "at 1100 by 680, Bare floor's bottom buttons are in view after a tap on a b
   expect_in_view(tab, bottom_buttons, 1100, 680)
 }
 
+// In a square or a tall window, the panel is under the stage.
+test "at 1100 by 680 or larger, the bottom buttons are in view in every challenge" {
+  set_time_limit(3m)
+  (tab, (width, height)) =
+    (open_tab("/"), each((1100, 680), (2560, 680), (1920, 1080), (1100, 1100), (1200, 1920)))
+  tab.resize(width, height)
+  tab.set_frame_rate(1)
+  for challenge in challenges.Challenge.all {
+    expect tab.value("Challenge") == challenge.name
+
+    // A push has the longest description.
+    for key in ["d", "d", "d", "5"] { tab.press_in("Next", key) }
+    expect tab.is_visible("Strength")
+    expect_in_view(tab, bottom_buttons, width, height)
+    tab.click("Next")
+  }
+}
+
 test "the placard opens and closes" {
   tab = open_tab("/")
   tab.click("How it works")
