@@ -8,7 +8,7 @@ A particle ring that you build like a roller coaster. A bunch of 2,400 particles
 - **Meddle.** Tap the portrait to nudge the bunch, inject another, or change the pace. After a pause, carrying on, starting over or choosing a ring goes back to the pace that was last running.
 - **Solve six puzzles** by delivering 90% of a bunch, or play freely with three more rings. If several bunches share the ring, the best one counts.
 
-The page's **?** button explains the instruments and lists the keys. Nothing is saved between visits. It's written in Stet, and needs a browser that has WebGPU.
+The page's **?** button explains the instruments and lists the keys. The pace buttons, Nudge and Inject stay in view, and in a small window the rest of the panel scrolls above them. Nothing is saved between visits. It's written in Stet, and needs a browser that has WebGPU.
 
     stet run --watch    # serves it at http://127.0.0.1:8080
     stet prove          # proves the claims
@@ -47,7 +47,7 @@ The lamp is about a lone particle near the middle of the pipe, so it goes by the
 
 **The ring always closes.** Every change to the layout is checked as the page runs. It's proved that placing, moving or removing a part is refused exactly when it would leave ten sockets in a row without a bend, two bends touching, or a part on the station. It's also proved that no layout escapes that check, and that such a change disturbs no socket but those involved. That the pipe then turns once round, with smooth walls and clear of the portrait, is only tested.
 
-The rest is only tested: that the particles repel without pushing the bunch as a whole, that the push gathers stragglers, that each puzzle is lost as it stands and can be won, that the last 200 changes in each challenge can be undone, that each slide is one of them, and that each kind of thing is drawn in its place. The pictures have only been seen on a GPU that's drawn in software.
+The rest is only tested: that the particles repel without pushing the bunch as a whole, that the push gathers stragglers, that each puzzle is lost as it stands and can be won, that the last 200 changes in each challenge can be undone, that each slide is one of them, that a pause keeps the pace, that the bottom buttons are in view, and that each kind of thing is drawn in its place. The pictures have only been seen on a GPU that's drawn in software.
 
 The proofs are about calls that return. None says that the page never panics, or that a run ends.
 

@@ -21,7 +21,9 @@ main { position: fixed; inset: 0; display: grid; grid-template-columns: minmax(0
 .stage text { font-size: var(--label-size, 0.42px); text-anchor: middle; text-rendering: geometricPrecision; fill: #93a5c9; }
 .stage .alert { position: absolute; inset: 45% 2rem auto; }
 
-aside { display: flex; flex-direction: column; gap: 0.7rem; padding: 0.8rem 1.25rem; overflow-y: auto; background: #0a1020; border-left: 1px solid #1c2742; }
+/* The bottom buttons stay in view, and the rest of the panel scrolls above them if it has to. */
+aside { display: grid; grid-template: minmax(0, 1fr) auto / minmax(0, 1fr); min-height: 0; background: #0a1020; border-left: 1px solid #1c2742; }
+.scroller { display: flex; flex-direction: column; gap: 0.7rem; padding: 0.8rem 1.25rem 0.2rem; overflow-y: auto; }
 aside h1 { flex: 1; font-size: 1.3rem; }
 aside h2 { font-size: 1rem; }
 aside h1, aside h2, aside p, aside dl { margin: 0; }
@@ -80,14 +82,23 @@ aside .selection { gap: 0; margin-right: -0.75rem; min-height: 2.6rem; }
 
 aside .dials { gap: 0.1rem; padding-top: 0.6rem; border-top: 1px solid #1c2742; }
 
-.transport { margin-top: auto; }
+.transport { padding: 0.5rem 1.25rem 0.8rem; }
 .transport > button { flex: 1; }
+
+/* A short window packs the panel closer, so that the last knob shows too. */
+@media (max-height: 730px) and (min-aspect-ratio: 1) {
+  .scroller { gap: 0.4rem; padding-top: 0.5rem; }
+  .tool { padding: 0.2rem 0; }
+  aside .dials { gap: 0; padding-top: 0.3rem; }
+  .transport { padding-block: 0.3rem 0.5rem; }
+}
 
 .help { width: min(40rem, 100% - 2rem); background: #0f172b; }
 .help h2 { flex: 1; font-size: 1.3rem; }
 .help h3 { margin: 1rem 0 0.2rem; }
 
-/* A toast sits at the foot of the stage, clear of the panel's buttons. */
+/* A toast keeps clear of the bottom buttons: above them in a tall window, or else at the foot of the stage. */
+.toasts { --toasts-inset: auto 1rem 3.5rem auto; }
 @media not (max-aspect-ratio: 1) {
   .toasts { --toasts-inset: auto auto 0.25rem calc(50% - 22.5rem); }
 }

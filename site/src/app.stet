@@ -13,14 +13,16 @@ view Page() {
   <main class="dark" on.keydown={keys.press(event)}>
     <Stage/>
     <aside>
-      <div class="line">
-        <h1>"Keep the Beam Together"</h1>
-        <Help/>
+      <div class="scroller">
+        <div class="line">
+          <h1>"Keep the Beam Together"</h1>
+          <Help/>
+        </div>
+        <Story/>
+        <Status/>
+        <Toolbox/>
+        <Dials/>
       </div>
-      <Story/>
-      <Status/>
-      <Toolbox/>
-      <Dials/>
       <Transport/>
     </aside>
     <toasts.ToastList/>

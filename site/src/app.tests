@@ -640,6 +640,17 @@ test "at 1100 by 680 or larger, the bottom buttons are in view in every challeng
   }
 }
 
+test "a toast covers none of the bottom buttons" {
+  (tab, (width, height)) = (open_tab("/"), each((1100, 680), (1100, 1100), (390, 800)))
+  tab.resize(width, height)
+  tab.type("Challenge", "Free play: Bare floor")
+  for key in ["d", "d", "d", "d", "x"] { tab.press_in("Next", key) }
+  wait(500ms)
+  expect tab.has_text(css(".toasts"), "The ring wouldn't close")
+  toast = tab.bounding_box(css(".toasts"))
+  expect bottom_buttons.all(button => not tab.bounding_box(button).overlaps(toast))
+}
+
 test "the placard opens and closes" {
   tab = open_tab("/")
   tab.click("How it works")
