@@ -6,6 +6,7 @@ A particle ring that you build like a roller coaster. A bunch of 2,400 particles
 - **Turn the knobs** for the focus and the push's timing, and in free play for the crowding and the magnets' flaws.
 - **Change your mind.** Undo takes back a change to the ring, a slide of any slider, or starting over, and Redo puts it back. A slide lasts from taking hold to letting go, or for one press of a key. Each challenge stays as you left it while you try another.
 - **Meddle.** Tap the portrait to nudge the bunch, inject another, or change the pace. After a pause, carrying on, starting over or choosing a ring goes back to the pace that was last running.
+- **Look back.** The Logbook button, or the key "l", pauses the machine and charts a run. A slider rewinds the page to the end of any lap, and Use this ring puts that lap's ring and knobs back.
 - **Solve six puzzles** by delivering 90% of a bunch, or play freely with three more rings. If several bunches share the ring, the best one counts.
 
 The page's **?** button explains the instruments and lists the keys. The pace buttons, Nudge and Inject stay in view, and in a small window the rest of the panel scrolls above them. Nothing is saved between visits. It's written in Stet, and needs a browser that has WebGPU.
@@ -50,6 +51,20 @@ The lamp is about a lone particle near the middle of the pipe, so it goes by the
 The rest is only tested: that the particles repel without pushing the bunch as a whole, that the push gathers stragglers, that each puzzle is lost as it stands and can be won, that the last 200 changes in each challenge can be undone, that each slide is one of them, that a pause keeps the pace, that the bottom buttons are in view, and that each kind of thing is drawn in its place. The pictures have only been seen on a GPU that's drawn in software.
 
 The proofs are about calls that return. None says that the page never panics, or that a run ends.
+
+## The logbook
+
+**Runs and laps.** A run lasts from an injection into the empty ring until it's empty again. Its laps are numbered from 1, as the panel numbers them, and the time in the feed pipe belongs to the lap that follows. An Inject in mid-run begins the next lap, and the logbook's numbers carry on, though the panel's go back. Starting over or choosing a ring files the run as "Stopped", with no score and with its survivors still circulating. One that's stopped in its first lap is dropped.
+
+**What's kept.** Each challenge has its own logbook, for this visit. It holds the run under way, the previous five, and the best-scoring one, which is the latest of equals. A run keeps its last 100 laps. Earlier ones are pooled in one entry, which has all their marks and flags, and otherwise shows the end of the last of them.
+
+**The chart** opens on the newest run's last lap, even an unfinished one. It has a bar for each lap's losses and a line for the number circulating, with the previous kept run's line faintly behind. A lap is flagged if the ring or a knob changed, the bunch was nudged, another was injected, or a sweep began. The worst lap is the single one that lost most, or the earliest of equals.
+
+**Rewinding** shows the end of a lap: its portrait, which is thinned, its ring, knobs, speed and lamp, and the counts for that run alone. The walls glow with that run's losses so far, and the lap's own stand out. The live bunch isn't drawn.
+
+**Looking changes nothing.** While the logbook is open the machine is paused, and nothing can be built, undone, nudged, injected or set running. Closing it goes back to the pace, or the pause, that it interrupted. Starting over or choosing a ring closes it. So does Use this ring, which is one step for Undo, or none if nothing differs, and the live beam carries on through it.
+
+**At every lap, a run's circulating, delivered and lost total its injected.** Each loss is in exactly one entry, marked where it first hit the wall. **The lamp that's shown is always worked out from the magnets that are shown.**
 
 ## Settled questions
 
