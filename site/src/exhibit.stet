@@ -1,7 +1,9 @@
 // The machine and its picture, kept running in real time. When one run ends, the next soon starts.
+import ./logbook/run { Run }
 import ./physics/beam { patch_count }
 import ./physics/machine { Machine }
 import ./physics/optics
+import ./physics/source
 import ./physics/track { Track }
 import ./scene/scene { Scene }
 
@@ -23,14 +25,21 @@ pub table Pace | label: Str | rate: F64 {
   fast         | "Fast"     | 5.0
 }
 
-pub type Exhibit { pub machine: Machine, pub scene: Scene = Scene(), seconds_empty: F64 = 0.0 }
+// `run` is the record of the run that's under way, or during a rest, of the one that has just
+// ended.
+pub type Exhibit {
+  pub readonly machine: Machine,
+  pub scene: Scene = Scene(),
+  run: Run,
+  seconds_empty: F64 = 0.0,
+}
 
 pub fn Exhibit.new(take track: Track) -> Exhibit {
   claim identical(result.machine.track, old track) and result.machine.beam.lost == 0
 
   var machine = Machine(track)
   machine.inject()
-  Exhibit { machine }
+  Exhibit { run: Run(machine), machine }
 }
 
 // Makes the machine run what the visitor has built, if it isn't doing so already.
@@ -41,9 +50,24 @@ pub fn Exhibit.keep_up_with(edit self, built: Track) {
 
   if @machine.track.layout != built.layout or @machine.track.knobs != built.knobs {
     @machine.rebuild(built)
+    if not @machine.is_empty() { @run.change_to(built) }
   }
 
   proof optics.same_magnets_same_verdict(@machine.track, built)
+}
+
+// A bunch begins a run if the ring is empty, and otherwise the next lap of the one that it joins.
+pub fn Exhibit.inject(edit self, size: Size = source.bunch_size) {
+  if not @machine.has_room() { return }
+  is_joining = not @machine.is_empty()
+  if is_joining { @run.begin_lap() }
+  @machine.inject(size: size)
+  if is_joining { @run.add_bunch(size, @machine.pacer) } else { @run = Run(@machine) }
+}
+
+pub fn Exhibit.nudge(edit self) {
+  @machine.nudge()
+  if not @machine.is_empty() { @run.flag(:nudged) }
 }
 
 // Returns the run's score if it has just ended.
@@ -72,16 +96,22 @@ pub fn Exhibit.advance(edit self, real_seconds: F64, pace: Pace) -> Int? {
 
   @seconds_empty = 0.0
   steps = (stride / longest_stride).ceil()
-  for _ in 0..steps.to_int_clamped() {
-    report = @machine.step(stride / steps)
-    @scene.record(report, @machine)
-  }
-
+  for _ in 0..steps.to_int_clamped() { @step(stride / steps) }
   if @machine.is_empty() { @machine.score() } else { none }
+}
+
+// A step belongs to the lap that it ends in, which is the one that the panel then shows.
+fn Exhibit.step(edit self, stride: F64) {
+  (lap, was_sweeping) = (max(@machine.pacer.lap(), 1), @machine.sweep is :under_way)
+  report = @machine.step(stride)
+  if @machine.pacer.lap() > lap { @run.begin_lap() }
+  if @machine.sweep is :under_way and not was_sweeping { @run.flag(:swept) }
+  @run.record(report, @machine)
+  @scene.record(report, @machine)
 }
 
 fn Exhibit.rest(edit self, seconds: F64) {
   @seconds_empty += seconds
   if @seconds_empty < rest_seconds { return }
-  @machine.inject()
+  @inject()
 }

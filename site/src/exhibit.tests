@@ -1,5 +1,9 @@
+import ./challenges { Challenge }
+import ./logbook/run { Flag }
 import ./physics/knobs { Knobs }
+import ./physics/layout { Layout }
 import ./physics/samples { Edit }
+import ./readings { Readings }
 
 fn laps_after_a_second(pace: Pace) -> F64 {
   var exhibit = Exhibit(Track(samples.regular(50)))
@@ -50,7 +54,7 @@ test "a bunch that's injected late in a rest is followed by a whole rest of its 
   var exhibit = hopeless()
   exhibit.finish_run()
   for _ in 0..55 { _ = exhibit.advance(0.05, :normal) }
-  exhibit.machine.inject()
+  exhibit.inject()
   exhibit.finish_run()
   expect exhibit.time_rest().is_near(3.0, 0.051)
 }
@@ -65,7 +69,7 @@ test "any ring that's down to 24 particles is empty within four laps, and gets a
 ) {
   var machine = Machine(Track(samples.regular(50), knobs: dials))
   machine.inject(size: strays)
-  var exhibit = Exhibit { machine }, frame = 0
+  var exhibit = Exhibit { run: Run(machine), machine }, frame = 0
   start = exhibit.machine.pacer.laps
   while exhibit.advance(0.05, :normal) is none {
     expect exhibit.machine.pacer.laps < start + 4.0
@@ -88,4 +92,153 @@ test "the machine takes up a new knob or a new part, and keeps its bunch" {
   exhibit.keep_up_with(Track(samples.regular(40), knobs: Knobs { focus: 1200 }))
   expect exhibit.machine.optics.lamp() is not :red
   expect exhibit.machine.beam.circulating.size == 2400
+}
+
+// ## The record of a run
+
+fn playing(challenge: Challenge) -> Exhibit {
+  Exhibit(Track(challenges.layout_of(challenge), knobs: challenges.knobs_of(challenge)))
+}
+
+fn is_about(count: Int, expected: Int) -> Bool { (count - expected).abs() <= expected / 25 }
+
+test "Out of order loses its whole bunch in 7 laps" {
+  var exhibit = playing(:out_of_order)
+  exhibit.finish_run()
+  losses = exhibit.run.entries.map(entry => entry.losses)
+  expect losses.size == 7 and losses.sum() == 2400
+  expect is_about(losses[0], 855) and is_about(losses[1], 1127) and is_about(losses[2], 296)
+}
+
+test "Hairpins loses some early, then none, and then the rest on the outer wall" {
+  set_time_limit(2m)
+  var exhibit = playing(:hairpins)
+  exhibit.finish_run()
+  losses = exhibit.run.entries.map(entry => entry.losses)
+  expect is_about(losses[..13].sum(), 510) and is_about(losses[29..].sum(), 1870)
+  expect losses[14..20].sum() == 0
+
+  lap_33 = exhibit.run.entries[32]
+  expect lap_33.pacer.speed.is_near(2.0, 0.05)
+  expect lap_33.marks[beam.patches_per_wall..].sum() == lap_33.losses > 0
+}
+
+test "an Inject that's refused begins no lap" {
+  var exhibit = hopeless()
+  for _ in 0..3 { exhibit.inject() }
+  expect exhibit.run.entries.map(entry => entry.injected) == [2400, 4800, 7200]
+}
+
+test "what's done during a rest is in neither run's flags" {
+  var exhibit = hopeless()
+  exhibit.finish_run()
+  ended = copy exhibit.run
+  exhibit.nudge()
+  exhibit.keep_up_with(Track(samples.regular(50)))
+  expect exhibit.run == ended
+
+  _ = exhibit.time_rest()
+  [first] = exhibit.run.entries else panic("a new run has one lap")
+  expect first.flags.is_empty() and first.ring == samples.regular(50) and first.lost == 0
+}
+
+// A plain version of the record. It sees no reports, and only looks at the whole machine, of which
+// it keeps a copy from before the run and from the end of every lap.
+data Diary { before: Machine, laps: List<(Machine, List<Flag>)> = [], laps_before_bunch: Int = 0 }
+
+fn Diary.look_at(edit self, machine: Machine, flags: [Flag] = []) {
+  lap = @laps_before_bunch + max(Readings.of(machine).lap, 1)
+  if lap > @laps.size { @laps.push((machine, [])) }
+  @laps[lap - 1] = (machine, @laps[lap - 1].1 + flags)
+}
+
+fn Diary.expect_to_match(self, run: Run) {
+  expect run.entries.size == @laps.size
+  for k, entry in run.entries {
+    (start, end) = (if k == 0 { @before } else { @laps[k - 1].0 }, @laps[k].0)
+    expect entry.lap == k + 1
+    expect entry.injected == end.beam.injected - @before.beam.injected
+    expect entry.delivered == end.beam.delivered - @before.beam.delivered
+    expect entry.lost == end.beam.lost - @before.beam.lost
+    expect entry.circulating == end.beam.circulating.size
+    expect entry.losses == end.beam.lost - start.beam.lost
+    expect entry.marks
+      == List.filled_by(patch_count, at => end.beam.scars[at] - start.beam.scars[at])
+    expect entry.ring == end.track.layout and entry.knobs == end.track.knobs
+    expect entry.pacer == end.pacer and entry.score == end.score()
+    expect Flag.all.all(flag => entry.flags.has(flag) == @laps[k].1.has(flag))
+  }
+}
+
+type Deed = inject | nudge | build(Edit) | turn(Knobs)
+type Frames = Int where 0 <= it <= 700
+type Visit = List<(Deed, Frames)> where it.size <= 6
+
+// A small bunch keeps this quick, and one loss brings it down to what a sweep would take.
+const small_bunch = 25
+
+// Each deed is followed by some frames, which are so short that each is one step of the machine.
+fn expect_a_true_record(ring: Layout, visit: [(Deed, Int)]) -> Run {
+  empty = Machine(Track(ring))
+  var exhibit = Exhibit { run: Run(empty), machine: empty }, diary = Diary { before: empty }
+  for (deed, frames) in [(Deed.inject, 0)] + visit {
+    was = copy exhibit.machine
+    var flags = List<Flag>()
+    match deed {
+      :inject => {
+        exhibit.inject(size: small_bunch)
+        if was.is_empty() { diary = Diary { before: was } } else { flags.push(:injected) }
+        diary.laps_before_bunch = diary.laps.size
+      }
+      :nudge => {
+        exhibit.nudge()
+        flags.push(:nudged)
+      }
+      :build(change) => exhibit.keep_up_with(
+        Track(samples.edited(was.track.layout, [change]), knobs: was.track.knobs)
+      )
+      :turn(dials) => exhibit.keep_up_with(Track(was.track.layout, knobs: dials))
+    }
+
+    if exhibit.machine.track.layout != was.track.layout { flags.push(:rebuilt) }
+    if exhibit.machine.track.knobs != was.track.knobs { flags.push(:turned) }
+    if not exhibit.machine.is_empty() { diary.look_at(exhibit.machine, flags: flags) }
+    for _ in 0..frames {
+      if exhibit.machine.is_empty() { break }
+      was_due = exhibit.machine.sweep is :due(_)
+      _ = exhibit.advance(0.018, :normal)
+      diary.look_at(exhibit.machine)
+      if was_due and exhibit.machine.sweep is :under_way {
+        diary.look_at(exhibit.machine, flags: [:swept])
+      }
+    }
+
+    diary.expect_to_match(exhibit.run)
+  }
+
+  exhibit.run
+}
+
+// This brings a bunch to full speed in about a dozen laps.
+fn hurried() -> Layout {
+  push = layout.Part { kind: :push, setting: 100 }
+  samples.regular(50, [(4, push), (12, push), (20, push), (28, push), (32, push)])
+}
+
+test "whatever a visitor does, each entry has what the machine held at the end of its lap" (
+  visit: Visit,
+) {
+  set_time_limit(3m)
+  _ = expect_a_true_record(hurried(), visit.map(((deed, frames)) => (deed, Int(frames))))
+}
+
+test "a run that follows a delivery and a sweep has only its own counts and marks" {
+  delivered = expect_a_true_record(hurried(), [(:inject, 3000)])
+  expect delivered.latest().delivered > 0 and delivered.latest().circulating == 0
+
+  swept = expect_a_true_record(hurried(), [
+    (:inject, 3000), (:inject, 50), (:nudge, 0), (:nudge, 0), (:nudge, 3000),
+  ])
+  expect swept.entries.count(entry => entry.flags.has(:swept)) == 1
+  expect swept.latest().lost == swept.latest().injected == small_bunch
 }

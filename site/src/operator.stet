@@ -86,8 +86,8 @@ fn obey(edit running: Exhibit) {
   if @orders.is_empty() { return }
   for wish in replace(edit @orders, []) {
     match wish {
-      :inject => running.machine.inject()
-      :nudge => running.machine.nudge()
+      :inject => running.inject()
+      :nudge => running.nudge()
       :start_over => running = Exhibit(workshop.track)
     }
   }

@@ -26,7 +26,7 @@ pub fn Readings.of(machine: Machine) -> Readings {
     circulating: machine.beam.circulating.size,
     delivered: machine.beam.delivered,
     lost: machine.beam.lost,
-    lap: machine.pacer.laps.ceil().to_int_clamped(),
+    lap: machine.pacer.lap(),
     speed: machine.pacer.speed.round_to(2),
     has_room: machine.has_room(),
   }

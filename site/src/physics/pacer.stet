@@ -15,6 +15,9 @@ const easing_laps = 4.0
 // `laps` is negative while the bunch is still on its way from the source.
 pub data Pacer { laps: F64 = 0.0, speed: F64 = 1.0 }
 
+// The number of the lap that it's in, which is 0 in the feed pipe.
+pub fn Pacer.lap(self) -> Int { @laps.ceil().to_int_clamped() }
+
 pub fn Pacer.is_at_full_speed(self) -> Bool { @speed >= full_speed }
 
 // How far into its swing the push is when the pacer meets it. At 0.0 the pacer gains nothing.
