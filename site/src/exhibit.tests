@@ -106,7 +106,7 @@ test "Out of order loses its whole bunch in 7 laps" {
   var exhibit = playing(:out_of_order)
   exhibit.finish_run()
   losses = exhibit.run.entries.map(entry => entry.losses)
-  expect losses.size == 7 and losses.sum() == 2400
+  expect losses.size == 7 and losses.sum() == 2400 and exhibit.run.worst_lap == 2
   expect is_about(losses[0], 855) and is_about(losses[1], 1127) and is_about(losses[2], 296)
 }
 
@@ -116,11 +116,22 @@ test "Hairpins loses some early, then none, and then the rest on the outer wall"
   exhibit.finish_run()
   losses = exhibit.run.entries.map(entry => entry.losses)
   expect is_about(losses[..13].sum(), 510) and is_about(losses[29..].sum(), 1870)
-  expect losses[14..20].sum() == 0
+  expect losses[14..20].sum() == 0 and 33 <= exhibit.run.worst_lap <= 35
 
   lap_33 = exhibit.run.entries[32]
   expect lap_33.pacer.speed.is_near(2.0, 0.05)
   expect lap_33.marks[beam.patches_per_wall..].sum() == lap_33.losses > 0
+}
+
+test "in lap 150 of Pinwheel, laps 1 to 50 are one entry" {
+  set_time_limit(3m)
+  var exhibit = playing(:pinwheel)
+  while exhibit.machine.pacer.lap() < 150 { _ = exhibit.advance(0.05, :fast) }
+  entries = exhibit.run.entries
+  expect entries.map(entry => entry.lap) == List.filled_by(101, k => 50 + k)
+  expect is_about(entries[0].losses, 215) and is_about(entries[100].lost, 800)
+  expect List.filled_by(patch_count, at => entries.sum(entry => entry.marks[at]))
+    == exhibit.machine.beam.scars
 }
 
 test "an Inject that's refused begins no lap" {

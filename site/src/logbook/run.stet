@@ -6,6 +6,8 @@ import ../physics/machine { Machine }
 import ../physics/pacer { Pacer }
 import ../physics/track { Track }
 
+pub const kept_laps = 100
+
 pub table Flag | words: Str {
   rebuilt      | "The ring changed."
   turned       | "A knob changed."
@@ -16,8 +18,10 @@ pub table Flag | words: Str {
 
 // How things stood at the end of a lap. The four counts and the score are the run's so far.
 // `losses` and `flags` are the lap's own, and `marks` has those losses for each patch of wall.
+// A pooled entry stands for every lap up to its own, and has the losses and flags of them all.
 pub type Entry {
   pub readonly lap: Int = 1,
+  pub readonly is_pooled: Bool = false,
   pub readonly ring: Layout,
   pub readonly knobs: Knobs,
   pub readonly pacer: Pacer,
@@ -31,8 +35,13 @@ pub type Entry {
   pub readonly flags: Set<Flag> = Set(),
 }
 
-// The last entry is the lap that's being written.
-pub type Run { pub readonly entries: List<Entry> }
+// The last entry is the lap that's being written. The worst lap is remembered even once it's been
+// pooled.
+pub type Run {
+  pub readonly entries: List<Entry>,
+  pub readonly worst_lap: Int = 1,
+  pub readonly worst_losses: Int = 0,
+}
 
 // The machine has just been given the run's first bunch.
 pub fn Run.new(machine: Machine) -> Run {
@@ -58,6 +67,7 @@ pub fn Run.record(edit self, report: Report, machine: Machine) {
   entry.delivered += report.leaving.size
   entry.circulating -= report.hits.size + report.leaving.size
   (entry.pacer, entry.score) = (machine.pacer, machine.score())
+  if entry.losses > @worst_losses { (@worst_lap, @worst_losses) = (entry.lap, entry.losses) }
 }
 
 pub fn Run.begin_lap(edit self) {
@@ -69,6 +79,18 @@ pub fn Run.begin_lap(edit self) {
     marks: List.filled(patch_count, 0),
     flags: Set(),
   })
+
+  if @entries.size > kept_laps + 1 {
+    earlier = @entries.remove(0)
+    @entries[0].pool_with(earlier)
+  }
+}
+
+fn Entry.pool_with(edit self, earlier: Entry) {
+  @is_pooled = true
+  for patch, count in earlier.marks { @marks[patch] += count }
+  @losses += earlier.losses
+  for flag in earlier.flags { _ = @flags.add(flag) }
 }
 
 pub fn Run.flag(edit self, flag: Flag) { _ = @entries[@entries.size - 1].flags.add(flag) }
