@@ -6,6 +6,7 @@
   --circulating: #6cc4ff;
   --delivered: #52e39a;
   --lost: #ff8a45;
+  --past: #e9c891;
 }
 
 /* The controls take on the blue of the hall. */
@@ -36,7 +37,7 @@ aside .line { display: flex; align-items: center; gap: 0.5rem; }
   aside { border-left: 0; border-top: 1px solid #1c2742; }
 }
 
-.story select { background-color: #131c33; flex: 1; min-width: 0; font-weight: 600; }
+aside select { background-color: #131c33; flex: 1; min-width: 0; font-weight: 600; }
 .story .goal { color: var(--delivered); }
 
 /* The lamp's words keep their height, so that a knob doesn't move while it's being turned. */
@@ -82,8 +83,11 @@ aside .selection { gap: 0; margin-right: -0.75rem; min-height: 2.6rem; }
 
 aside .dials { gap: 0.1rem; padding-top: 0.6rem; border-top: 1px solid #1c2742; }
 
+aside .transport { gap: 0.3rem; }
 .transport { padding: 0.5rem 1.25rem 0.8rem; }
-.transport > button { flex: 1; }
+.transport > button { flex: auto; padding-inline: 0; }
+.transport > button[aria-expanded=true] { color: #1a1206; background: var(--past); }
+.transport .segmented button { padding-inline: 0.45rem; }
 
 /* A short window packs the panel closer, so that the last knob shows too. */
 @media (max-height: 730px) and (min-aspect-ratio: 1) {

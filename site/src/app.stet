@@ -1,9 +1,11 @@
 // The page: the stage that the GPU draws, and a panel beside it.
 import widgets/toasts
 import widgets/tooltips
+import ./archive
 import ./keys
 import ./panel/controls { Dials, Transport }
 import ./panel/help { Help }
+import ./panel/logbook_view { OpenLogbook }
 import ./panel/status { Status }
 import ./panel/story { Story }
 import ./panel/toolbox { Toolbox }
@@ -20,8 +22,12 @@ view Page() {
         </div>
         <Story/>
         <Status/>
-        <Toolbox/>
-        <Dials/>
+        if archive.chosen is some(record) {
+          <OpenLogbook record={record}/>
+        } else {
+          <Toolbox/>
+          <Dials/>
+        }
       </div>
       <Transport/>
     </aside>

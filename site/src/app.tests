@@ -3,7 +3,7 @@ import vectors { vec2 }
 import ./scene/stage
 import ./visitor {
   beside, brightest_near, brightness, color_at, drag, draw_frames, hold_through, open_with_gpu,
-  slide, tap,
+  pace_in, slide, tally, tap,
 }
 import ./challenges
 import ./exhibit { Pace }
@@ -236,14 +236,6 @@ test "a browser with no GPU is told so" {
   expect open_tab("/").is_visible("This page needs WebGPU.")
 }
 
-// The numbers circulating, delivered, lost and injected, as the panel shows them.
-fn tally(tab: BrowserTab) -> (Int, Int, Int, Int) {
-  counts = tab.texts(css(".tally dd")).filter_map(text => text.replace(",", "").to_int())
-  [circulating, delivered, lost, injected] = counts else panic("there are four counts")
-  expect circulating + delivered + lost == injected
-  (circulating, delivered, lost, injected)
-}
-
 test "the Focus knob changes the lamp, and saves enough of the bunch to solve the first puzzle" {
   set_time_limit(3m)
   tab = open_tab("/")
@@ -325,9 +317,6 @@ test "a paused ring stands still, and takes no more than three bunches" {
   wait(1s)
   expect tab.is_visible("Lap 1")
 }
-
-// The label of the pace button that's lit.
-fn pace_in(tab: BrowserTab) -> Text { tab.name_of(css(".transport [aria-pressed=true]")) }
 
 test "carrying on goes back to the pace that was last running" {
   tab = open_tab("/")

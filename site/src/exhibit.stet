@@ -70,8 +70,12 @@ pub fn Exhibit.nudge(edit self) {
   if not @machine.is_empty() { @run.flag(:nudged) }
 }
 
-// Returns the run's score if it has just ended.
-pub fn Exhibit.advance(edit self, real_seconds: F64, pace: Pace) -> Int? {
+pub fn Exhibit.run_under_way(self) -> Run? {
+  if @machine.is_empty() { none } else { @run }
+}
+
+// Returns the run if it has just ended.
+pub fn Exhibit.advance(edit self, real_seconds: F64, pace: Pace) -> Run? {
   // The magnets stay as they are, and no scar fades, even as one run gives way to the next.
   claim identical(@machine.track, old @machine.track)
   claim every patch in 0..patch_count {
@@ -97,7 +101,7 @@ pub fn Exhibit.advance(edit self, real_seconds: F64, pace: Pace) -> Int? {
   @seconds_empty = 0.0
   steps = (stride / longest_stride).ceil()
   for _ in 0..steps.to_int_clamped() { @step(stride / steps) }
-  if @machine.is_empty() { @machine.score() } else { none }
+  if @machine.is_empty() { @run } else { none }
 }
 
 // A step belongs to the lap that it ends in, which is the one that the panel then shows.

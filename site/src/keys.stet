@@ -3,7 +3,7 @@ import widgets/shortcuts { Command }
 import ./operator
 import ./workshop { Move }
 
-pub type Action = build(Move) | run(operator.Order) | toggle_pause
+pub type Action = build(Move) | run(operator.Order) | toggle_pause | toggle_logbook
 
 pub const commands: List<Command<Action>> = [
   Command { id: :build(:select_next(true)), label: "Select the next socket", keys: "d" },
@@ -19,6 +19,7 @@ pub const commands: List<Command<Action>> = [
   Command { id: :run(:nudge), label: "Nudge the bunch", keys: "n" },
   Command { id: :run(:inject), label: "Inject a bunch", keys: "i" },
   Command { id: :toggle_pause, label: "Pause or carry on", keys: "p" },
+  Command { id: :toggle_logbook, label: "Open or close the logbook", keys: "l" },
 ]
 
 var listener = shortcuts.Listener()
@@ -30,5 +31,6 @@ pub fn press(key: KeyEvent) {
     :build(move) => workshop.make(move)
     :run(wish) => operator.order(wish)
     :toggle_pause => operator.toggle_pause()
+    :toggle_logbook => operator.toggle_logbook()
   }
 }

@@ -4,12 +4,13 @@ import browser
 import gpu
 import graphics
 import widgets/toasts
+import ./archive
 import ./challenges { Challenge }
 import ./exhibit { Exhibit, Pace }
 import ./readings { Readings }
 import ./workshop
 
-pub type Order = inject | nudge | start_over
+pub type Order = inject | nudge | start_over | show_logbook
 
 pub var has_gpu: Bool? = none
 pub var latest = Readings()
@@ -17,21 +18,37 @@ pub var best_scores = Map<Challenge, Int>()
 var screen: HTMLCanvasElement? = none
 var orders: List<Order> = []
 
-// A pause leaves the running pace alone, so that's the one to carry on at.
+// A pause leaves the running pace alone, so that's the one to carry on at. The logbook leaves both
+// alone.
 var running_pace = Pace.normal
 var is_paused = false
-pub live pace = if @is_paused { Pace.paused } else { @running_pace }
+pub live pace = if @is_paused or archive.is_open { Pace.paused } else { @running_pace }
 
 pub fn draw_on(canvas: HTMLCanvasElement) { @screen = canvas }
 
 pub fn set_pace(chosen: Pace) {
+  if archive.is_open { return }
   @is_paused = chosen is :paused
   if not @is_paused { @running_pace = chosen }
 }
 
-pub fn toggle_pause() { @is_paused = not @is_paused }
+pub fn toggle_pause() {
+  if not archive.is_open { @is_paused = not @is_paused }
+}
 
-pub fn order(wish: Order) { @orders.push(wish) }
+pub fn order(wish: Order) {
+  if not archive.is_open { @orders.push(wish) }
+}
+
+pub fn toggle_logbook() {
+  if archive.is_open {
+    archive.close()
+  } else {
+    workshop.let_go()
+    order(:show_logbook)
+    archive.open()
+  }
+}
 
 pub fn start(challenge: Challenge) {
   workshop.open(challenge)
@@ -44,6 +61,7 @@ pub fn start_over() {
 }
 
 fn run_afresh() {
+  archive.close()
   @orders = [:start_over]
   @is_paused = false
 }
@@ -67,11 +85,16 @@ task find_gpu {
 
 // Nothing that matters is kept on the GPU, so the run carries on without one.
 task play {
-  var running = Exhibit(workshop.track), last_frame = await Window.next_frame()
+  var running = Exhibit(workshop.track), playing = copy workshop.challenge
+  var last_frame = await Window.next_frame()
   loop {
     now = await Window.next_frame()
-    obey(edit running)
-    if running.advance((now - last_frame) / 1000.0, @pace) is some(score) { announce(score) }
+    obey(edit running, edit playing)
+    if running.advance((now - last_frame) / 1000.0, @pace) is some(ended) {
+      announce(ended.latest().score)
+      archive.file_finished(playing, ended)
+    }
+
     last_frame = now
     @latest = Readings.of(running.machine)
     if @has_gpu == true and @screen is some(canvas) {
@@ -81,14 +104,20 @@ task play {
   }
 }
 
-fn obey(edit running: Exhibit) {
-  running.keep_up_with(workshop.track)
+// `playing` is the exhibit's challenge, which the visitor may just have left.
+fn obey(edit running: Exhibit, edit playing: Challenge) {
+  // A run that's being stopped ends with its own ring, and not the next run's.
+  if not @orders.has(:start_over) { running.keep_up_with(workshop.track) }
   if @orders.is_empty() { return }
   for wish in replace(edit @orders, []) {
     match wish {
       :inject => running.inject()
       :nudge => running.nudge()
-      :start_over => running = Exhibit(workshop.track)
+      :start_over => {
+        if running.run_under_way() is some(stopped) { archive.file_stopped(playing, stopped) }
+        (running, playing) = (Exhibit(workshop.track), workshop.challenge)
+      }
+      :show_logbook => archive.lay_out(playing, running.run_under_way())
     }
   }
 }

@@ -81,3 +81,14 @@ pub fn slide(tab: BrowserTab, slider: Str, shares: [F64]) {
   hold_through(tab, slider, shares)
   tab.pointer_up()
 }
+
+// The numbers circulating, delivered, lost and injected, as the panel shows them.
+pub fn tally(tab: BrowserTab) -> (Int, Int, Int, Int) {
+  counts = tab.texts(css(".tally dd")).filter_map(text => text.replace(",", "").to_int())
+  [circulating, delivered, lost, injected] = counts else panic("there are four counts")
+  expect circulating + delivered + lost == injected
+  (circulating, delivered, lost, injected)
+}
+
+// The label of the pace button that's lit.
+pub fn pace_in(tab: BrowserTab) -> Text { tab.name_of(css(".transport [aria-pressed=true]")) }

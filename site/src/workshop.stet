@@ -1,5 +1,6 @@
-// The page's state for what the visitor is building.
+// The page's state for what the visitor is building, which waits while the logbook is open.
 import widgets/toasts
+import ./archive
 import ./bench { Bench }
 import ./challenges { Challenge }
 import ./physics/knobs { Knobs }
@@ -19,9 +20,13 @@ pub live dials = @work.knobs
 pub live track = Track(@ring, knobs: @dials)
 pub live optics = Optics.of(@track)
 
-pub fn open(chosen: Challenge) {
+pub fn let_go() {
   @work.release()
   @work.leave()
+}
+
+pub fn open(chosen: Challenge) {
+  let_go()
   @set_aside[@challenge] = @work
   @challenge = chosen
   @work = @set_aside.get(chosen) else as_given(chosen)
@@ -41,7 +46,9 @@ fn choose_first_tool() {
   @work.choose(if @challenge is :hairpins { :bend } else { :focus })
 }
 
-pub fn set_dials(turned: Knobs) { @work.turn(turned) }
+pub fn set_dials(turned: Knobs) {
+  if not archive.is_open { @work.turn(turned) }
+}
 
 // Everything that a visitor can do to the ring.
 pub type Move =
@@ -59,6 +66,7 @@ pub type Move =
   | redo
 
 pub fn make(move: Move) {
+  if archive.is_open { return }
   apply(edit @work, move) catch Refusal(refusal) { toasts.show(refusal.reason, kind: :warning) }
 }
 

@@ -1,5 +1,6 @@
 // The knobs, and the buttons that run the machine.
 import icons { Icon }
+import ../archive
 import ../exhibit { Pace }
 import ../operator
 import ../physics/knobs { Gain, Knobs, Percent }
@@ -92,20 +93,22 @@ pub view Transport() {
           aria-label={pace.label}
           data-tip={pace.label}
           aria-pressed={operator.pace == pace}
+          disabled={archive.is_open}
           on.click={operator.set_pace(pace)}
         >
           <Icon name={icon_of(pace)}/>
         </button>
       }
     </div>
-    <button data-tip="Knock the bunch sideways" on.click={operator.order(:nudge)}>"Nudge"</button>
+    <button data-tip="Knock the bunch sideways" disabled={archive.is_open} on.click={operator.order(:nudge)}>"Nudge"</button>
     <button
       data-tip="Send in a new bunch, and turn the magnets down to suit it"
-      disabled={not operator.latest.has_room}
+      disabled={archive.is_open or not operator.latest.has_room}
       on.click={operator.order(:inject)}
     >
       "Inject"
     </button>
+    <button aria-expanded={archive.is_open} on.click={operator.toggle_logbook()}>"Logbook"</button>
   </section>
 }
 

@@ -1,0 +1,44 @@
+// The page's state for the logbooks: what each challenge's holds, and where the visitor is looking.
+import ./challenges { Challenge }
+import ./logbook/logbook { Logbook, Record }
+import ./logbook/run { Run }
+
+var logbooks = Map<Challenge, Logbook>()
+
+// The runs to choose from, with the oldest first. They come a frame after the logbook opens, since
+// the exhibit has to hand over the one that's under way.
+pub var is_open = false
+pub var records: List<Record> = []
+var position = 0
+
+pub live chosen = @records.get(@position)
+
+pub fn file_finished(challenge: Challenge, take ended: Run) {
+  @logbooks.get_or_insert(challenge, Logbook()).file_finished(ended)
+}
+
+pub fn file_stopped(challenge: Challenge, take ended: Run) {
+  @logbooks.get_or_insert(challenge, Logbook()).file_stopped(ended)
+}
+
+pub fn is_best(challenge: Challenge, record: Record) -> Bool {
+  @logbooks.get(challenge) is some(book) and book.is_best(record)
+}
+
+pub fn open() { @is_open = true }
+
+pub fn close() { (@is_open, @records) = (false, []) }
+
+pub fn lay_out(challenge: Challenge, take under_way: Run?) {
+  if not @is_open { return }
+  book = @logbooks.get(challenge) else Logbook()
+  @records = book.records
+  if take under_way is some(so_far) { @records.push(book.next_record(so_far)) }
+  choose_run(
+    @records.last()?.number else panic("the ring is only empty after a run has been filed")
+  )
+}
+
+pub fn choose_run(number: Int) {
+  @position = @records.find_where(record => record.number == number) else panic("it was offered")
+}
