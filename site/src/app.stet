@@ -3,6 +3,7 @@ import widgets/toasts
 import widgets/tooltips
 import ./archive
 import ./keys
+import ./operator
 import ./panel/controls { Dials, Transport }
 import ./panel/help { Help }
 import ./panel/logbook_view { OpenLogbook }
@@ -10,6 +11,7 @@ import ./panel/status { Status }
 import ./panel/story { Story }
 import ./panel/toolbox { Toolbox }
 import ./stage_view { Stage }
+import ./workshop
 
 view Page() {
   <main class="dark" on.keydown={keys.press(event)}>
@@ -21,10 +23,10 @@ view Page() {
           <Help/>
         </div>
         <Story/>
-        <Status/>
-        if archive.chosen is some(record) {
-          <OpenLogbook record={record}/>
+        if archive.chosen is some(record) and archive.shown is some(shown) {
+          <OpenLogbook record={record} shown={shown}/>
         } else {
+          <Status magnets={workshop.track} ring={workshop.optics} now={operator.latest}/>
           <Toolbox/>
           <Dials/>
         }

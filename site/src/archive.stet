@@ -1,5 +1,6 @@
 // The page's state for the logbooks: what each challenge's holds, and where the visitor is looking.
 import ./challenges { Challenge }
+import ./logbook/flashback { Flashback }
 import ./logbook/logbook { Logbook, Record }
 import ./logbook/run { Run }
 
@@ -9,9 +10,11 @@ var logbooks = Map<Challenge, Logbook>()
 // the exhibit has to hand over the one that's under way.
 pub var is_open = false
 pub var records: List<Record> = []
-var position = 0
+pub var run_position = 0
+pub var entry_position = 0
 
-pub live chosen = @records.get(@position)
+pub live chosen = @records.get(@run_position)
+pub live shown = @chosen.map(record => Flashback.of(record.run, @entry_position))
 
 pub fn file_finished(challenge: Challenge, take ended: Run) {
   @logbooks.get_or_insert(challenge, Logbook()).file_finished(ended)
@@ -34,11 +37,13 @@ pub fn lay_out(challenge: Challenge, take under_way: Run?) {
   book = @logbooks.get(challenge) else Logbook()
   @records = book.records
   if take under_way is some(so_far) { @records.push(book.next_record(so_far)) }
-  choose_run(
-    @records.last()?.number else panic("the ring is only empty after a run has been filed")
-  )
+
+  // There's always one, since the ring is only empty after a run has been filed.
+  choose_run(@records.size - 1)
 }
 
-pub fn choose_run(number: Int) {
-  @position = @records.find_where(record => record.number == number) else panic("it was offered")
+pub fn choose_run(position: Int) {
+  (@run_position, @entry_position) = (position, @records[position].run.entries.size - 1)
 }
+
+pub fn choose_entry(position: Int) { @entry_position = position }

@@ -94,7 +94,10 @@ test "nothing can be built, undone, nudged, injected or set running while the lo
   before = tab.texts(css(".scroller"))
 
   open_logbook(tab)
-  for key in ["i", "n", "n", "n", "n", "x", "p", "ctrl+z", "d", "3"] { tab.press(key) }
+  for key in ["left", "home", "right", "i", "n", "n", "n", "n", "x", "p", "ctrl+z", "d", "3"] {
+    tab.press(key)
+  }
+
   drag(tab, beside(ring, 6, 0.0), beside(ring, 6, -2.0))
   for _ in 0..4 { tap(tab, vec2(0.0, -4.0)) }
   expect ["Pause", "Slow", "Normal", "Fast", "Nudge", "Inject"].all(
@@ -133,4 +136,133 @@ test "opening the logbook lets go of a bend or a knob, as one step" {
   expect tab.texts(css(".lamp")) == held and held != given
   tab.click("Undo")
   expect tab.texts(css(".lamp")) == given and tab.is_disabled("Undo")
+}
+
+// The slider counts entries from 0, so this is for a run that has no pool.
+fn rewind_to(tab: BrowserTab, lap: Int) {
+  tab.type("Lap", "{lap - 1}")
+  expect tab.attribute("Lap", "aria-valuetext") == "Lap {lap}" and tab.is_visible("Lap {lap}")
+}
+
+fn lap_count(tab: BrowserTab) -> Int {
+  (tab.attribute("Lap", "max")?.to_int() else panic("the slider has an end")) + 1
+}
+
+fn events_in(tab: BrowserTab) -> Text { tab.texts(css(".events")).join("") }
+
+// Each lap of the chosen run that has a flag, and its words.
+fn flags_in(tab: BrowserTab) -> List<(Int, Text)> {
+  var flags = List<(Int, Text)>()
+  for lap in 1..=lap_count(tab) {
+    rewind_to(tab, lap)
+    events = events_in(tab)
+    if events.cut_text(". ").1 is some(words) { flags.push((lap, words)) }
+  }
+
+  flags
+}
+
+test "Out of order rewinds to its worst lap" {
+  tab = playing("5. Out of order")
+  finish_runs(tab, 1)
+  open_logbook(tab)
+  expect summary_in(tab) == "Scored 0%. The worst lap was lap 2, which lost 1,127."
+  expect tab.is_visible("Lap 7") and tally(tab) == (0, 0, 2400, 2400)
+
+  // The slider has the focus.
+  for _ in 0..5 { tab.press("left") }
+  expect events_in(tab) == "Lap 2 lost 1,127." and tally(tab) == (417, 0, 1983, 2400)
+  expect tab.texts(css(".lamp.red h2")) == ["Unstable"]
+}
+
+test "Hairpins rewinds to the speed and the warning that it had" {
+  set_time_limit(3m)
+  tab = playing("3. Hairpins")
+  finish_runs(tab, 1)
+  tab.type("Timing", "0")
+  open_logbook(tab)
+  rewind_to(tab, 33)
+  expect tab.texts(css(".speed span")) == ["Lap 33", "1.99× of 2.5× speed"]
+  expect tab.texts(css(".lamp .warning")) == ["The sharpest bend will give way at 1.83× speed."]
+  expect tab.texts(css(".settings span"))
+    == ["Focus 95.0%", "Timing 45%", "Crowding 30%", "Flaws 30%"]
+  rewind_to(tab, 17)
+  expect events_in(tab) == "Lap 17 lost none."
+}
+
+test "a knob that's turned in lap 10 flags that lap, and changes the lamp from there on" {
+  set_time_limit(3m)
+  tab = playing("1. Three arms")
+  run_to_lap(tab, 10)
+  tab.type("Focus knob", "1000")
+  finish_runs(tab, 1)
+  open_logbook(tab)
+  expect summary_in(tab).starts_with("Scored 98%.") and flags_in(tab) == [(10, "A knob changed.")]
+  rewind_to(tab, 10)
+  expect tab.is_visible("Focus 100.0%") and tab.texts(css(".lamp:not(.amber) h2")) == ["Stable"]
+  rewind_to(tab, 9)
+  expect tab.is_visible("Focus 109.0%") and tab.texts(css(".lamp.amber h2")) == ["Near a resonance"]
+}
+
+test "each of Bare floor's runs has its own sweep and its own counts" {
+  set_time_limit(3m)
+  tab = playing("Free play: Bare floor")
+  finish_runs(tab, 7)
+  open_logbook(tab)
+  expect runs_in(tab) == ["Run 7: Scored 0% (best)"] + [6, 5, 4, 3].map(n => "Run {n}: Scored 0%")
+  for label in runs_in(tab) {
+    tab.type("Run", label)
+    expect tally(tab) == (0, 0, 2400, 2400)
+    expect flags_in(tab).map(((_, words)) => words) == ["A sweep began."]
+  }
+
+  tab.press("l")
+  expect tally(tab) == (0, 0, 16_800, 16_800)
+  while tally(tab).0 == 0 { wait(50ms) }
+  open_logbook(tab)
+  expect runs_in(tab).size == 6 and runs_in(tab)[0] == "Run 8: Under way"
+  expect tally(tab) == (2400, 0, 0, 2400) and events_in(tab) == "Lap 1 lost none."
+}
+
+test "an Inject in mid-run begins the next lap, and starting over stops the run" {
+  tab = playing("Free play: Roller coaster")
+  run_to_lap(tab, 3)
+  tab.click("Inject")
+  wait(50ms)
+  run_to_lap(tab, 2)
+  for _ in 0..2 {
+    tab.click(role(:button, "Start over"))
+    open_logbook(tab)
+    expect runs_in(tab) == ["Run 2: Under way", "Run 1: Stopped"]
+  }
+
+  tab.type("Run", "Run 1: Stopped")
+  expect tab.is_visible("Lap 5") and tab.value("Lap") == "4"
+  expect tally(tab).0 > 4000 and tally(tab).3 == 4800
+  expect flags_in(tab) == [(4, "Another bunch was injected.")]
+  for (lap, injected) in [(3, 2400), (4, 4800)] {
+    rewind_to(tab, lap)
+    expect tally(tab).3 == injected
+  }
+}
+
+test "a stopped run ends with its own ring, and not the one that replaced it" {
+  tab = playing("1. Three arms")
+  for key in ["d", "d", "d", "4", "n"] { tab.press(key) }
+  tab.type("Focus knob", "1000")
+  run_to_lap(tab, 2)
+  if each(true, false) {
+    tab.click("Start over")
+  } else {
+    tab.click("Next")
+    wait(100ms)
+    tab.type("Challenge", "1. Three arms")
+  }
+
+  open_logbook(tab)
+  tab.type("Run", "Run 1: Stopped")
+  expect tab.is_visible("Lap 2")
+    and tab.is_visible("Focus 100.0%")
+    and tab.is_visible("Crowding 12%")
+  expect flags_in(tab) == [(1, "The ring changed. A knob changed. The bunch was nudged.")]
 }

@@ -1,4 +1,5 @@
 // What the panel says about the machine.
+import ./logbook/run { Entry }
 import ./physics/machine { Machine }
 import ./physics/optics { Optics, Resonance }
 import ./physics/track { Track, full_speed }
@@ -29,6 +30,18 @@ pub fn Readings.of(machine: Machine) -> Readings {
     lap: machine.pacer.lap(),
     speed: machine.pacer.speed.round_to(2),
     has_room: machine.has_room(),
+  }
+}
+
+// One run's own readings, at the end of one of its laps.
+pub fn Readings.at(entry: Entry) -> Readings {
+  Readings {
+    injected: entry.injected,
+    circulating: entry.circulating,
+    delivered: entry.delivered,
+    lost: entry.lost,
+    lap: entry.lap,
+    speed: entry.pacer.speed.round_to(2),
   }
 }
 

@@ -1,39 +1,36 @@
 // The lamp in words, and the count of every particle.
-import ../operator
-import ../physics/track { full_speed }
-import ../readings
-import ../workshop
+import ../physics/optics { Optics }
+import ../physics/track { Track, full_speed }
+import ../readings { Readings }
 
-pub view Status() {
-  live lamp = workshop.optics.lamp()
+pub view Status(magnets: Track, ring: Optics, now: Readings) {
+  live lamp = ring.lamp()
 
   <section class="lamp" class.amber={@lamp is :amber(_)} class.red={@lamp is :red}>
-    <h2 role="status">{readings.verdict(workshop.optics)}</h2>
-    <p>{readings.explanation(workshop.optics)}</p>
-    if readings.warning(workshop.track) is some(why) { <p class="warning">{why}</p> }
+    <h2 role="status">{readings.verdict(ring)}</h2>
+    <p>{readings.explanation(ring)}</p>
+    if readings.warning(magnets) is some(why) { <p class="warning">{why}</p> }
   </section>
-  <Tally/>
+  <Tally now={now}/>
 }
 
-view Tally() {
-  live now = operator.latest
-
+view Tally(now: Readings) {
   <section class="tally">
     <div class="bar" aria-hidden="true">
-      <span class="circulating" style.flex-grow={@now.circulating}></span>
-      <span class="delivered" style.flex-grow={@now.delivered}></span>
-      <span class="lost" style.flex-grow={@now.lost}></span>
+      <span class="circulating" style.flex-grow={now.circulating}></span>
+      <span class="delivered" style.flex-grow={now.delivered}></span>
+      <span class="lost" style.flex-grow={now.lost}></span>
     </div>
     <dl>
-      <div class="circulating"><dt>"Circulating"</dt><dd>{@now.circulating.with_commas()}</dd></div>
-      <div class="delivered"><dt>"Delivered"</dt><dd>{@now.delivered.with_commas()}</dd></div>
-      <div class="lost"><dt>"Lost"</dt><dd>{@now.lost.with_commas()}</dd></div>
-      <div class="injected"><dt>"Injected"</dt><dd>{@now.injected.with_commas()}</dd></div>
+      <div class="circulating"><dt>"Circulating"</dt><dd>{now.circulating.with_commas()}</dd></div>
+      <div class="delivered"><dt>"Delivered"</dt><dd>{now.delivered.with_commas()}</dd></div>
+      <div class="lost"><dt>"Lost"</dt><dd>{now.lost.with_commas()}</dd></div>
+      <div class="injected"><dt>"Injected"</dt><dd>{now.injected.with_commas()}</dd></div>
     </dl>
     <div class="line speed">
-      <span>"Lap {@now.lap}"</span>
-      <progress aria-label="Speed" max={full_speed - 1.0} value={@now.speed - 1.0}></progress>
-      <span>"{@now.speed.to_fixed(2)}× of {full_speed.to_fixed(1)}× speed"</span>
+      <span>"Lap {now.lap}"</span>
+      <progress aria-label="Speed" max={full_speed - 1.0} value={now.speed - 1.0}></progress>
+      <span>"{now.speed.to_fixed(2)}× of {full_speed.to_fixed(1)}× speed"</span>
     </div>
   </section>
 }

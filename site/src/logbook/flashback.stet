@@ -1,0 +1,22 @@
+// The end of one lap, as the page shows it. The panel and the stage both go by this.
+import ../physics/beam { patch_count }
+import ../physics/optics { Optics }
+import ../physics/track { Track }
+import ./run { Entry, Run }
+
+// `scars` counts the run's losses so far on each patch of wall.
+pub type Flashback {
+  pub readonly entry: Entry,
+  pub readonly track: Track,
+  pub readonly optics: Optics,
+  pub readonly scars: List<Int>,
+}
+
+pub fn Flashback.of(kept: Run, position: Int) -> Flashback {
+  require 0 <= position < kept.entries.size
+
+  (entry, so_far) = (kept.entries[position], kept.entries[..position + 1])
+  scars = List.filled_by(patch_count, patch => so_far.sum(it => it.marks[patch]))
+  magnets = Track(entry.ring, knobs: entry.knobs)
+  Flashback { entry, optics: Optics.of(magnets), track: magnets, scars }
+}
