@@ -60,7 +60,7 @@ pub fn Exhibit.keep_up_with(edit self, built: Track) {
 pub fn Exhibit.inject(edit self, size: Size = source.bunch_size) {
   if not @machine.has_room() { return }
   is_joining = not @machine.is_empty()
-  if is_joining { @run.begin_lap() }
+  if is_joining { @run.begin_lap(@scene.portrait.sketch(@machine)) }
   @machine.inject(size: size)
   if is_joining { @run.add_bunch(size, @machine.pacer) } else { @run = Run(@machine) }
 }
@@ -71,7 +71,13 @@ pub fn Exhibit.nudge(edit self) {
 }
 
 pub fn Exhibit.run_under_way(self) -> Run? {
-  if @machine.is_empty() { none } else { @run }
+  if @machine.is_empty() { none } else { @run_so_far() }
+}
+
+fn Exhibit.run_so_far(self) -> Run {
+  var so_far = @run
+  so_far.keep_sketch(@scene.portrait.sketch(@machine))
+  so_far
 }
 
 // Returns the run if it has just ended.
@@ -101,14 +107,14 @@ pub fn Exhibit.advance(edit self, real_seconds: F64, pace: Pace) -> Run? {
   @seconds_empty = 0.0
   steps = (stride / longest_stride).ceil()
   for _ in 0..steps.to_int_clamped() { @step(stride / steps) }
-  if @machine.is_empty() { @run } else { none }
+  if @machine.is_empty() { @run_so_far() } else { none }
 }
 
 // A step belongs to the lap that it ends in, which is the one that the panel then shows.
 fn Exhibit.step(edit self, stride: F64) {
   (lap, was_sweeping) = (max(@machine.pacer.lap(), 1), @machine.sweep is :under_way)
   report = @machine.step(stride)
-  if @machine.pacer.lap() > lap { @run.begin_lap() }
+  if @machine.pacer.lap() > lap { @run.begin_lap(@scene.portrait.sketch(@machine)) }
   if @machine.sweep is :under_way and not was_sweeping { @run.flag(:swept) }
   @run.record(report, @machine)
   @scene.record(report, @machine)

@@ -4,6 +4,7 @@ import ./physics/knobs { Knobs }
 import ./physics/layout { Layout }
 import ./physics/samples { Edit }
 import ./readings { Readings }
+import ./scene/portrait { Sketch }
 
 fn laps_after_a_second(pace: Pace) -> F64 {
   var exhibit = Exhibit(Track(samples.regular(50)))
@@ -132,6 +133,21 @@ test "in lap 150 of Pinwheel, laps 1 to 50 are one entry" {
   expect is_about(entries[0].losses, 215) and is_about(entries[100].lost, 800)
   expect List.filled_by(patch_count, at => entries.sum(entry => entry.marks[at]))
     == exhibit.machine.beam.scars
+}
+
+test "each lap keeps the portrait as it stood at its end, though an Inject wipes it" {
+  var exhibit = Exhibit(Track(samples.regular(50))), sketches = List<Sketch>()
+  while exhibit.machine.pacer.laps < 1.5 {
+    before = exhibit.scene.portrait.sketch(exhibit.machine)
+    _ = exhibit.advance(0.018, :normal)
+    if exhibit.machine.pacer.lap() == 2 and sketches.is_empty() { sketches.push(before) }
+  }
+
+  sketches.push(exhibit.scene.portrait.sketch(exhibit.machine))
+  expect sketches[0] != sketches[1] and not sketches.has(Sketch())
+  expect exhibit.run_so_far().entries.map(entry => entry.sketch) == sketches
+  exhibit.inject()
+  expect exhibit.run_so_far().entries.map(entry => entry.sketch) == sketches + [Sketch()]
 }
 
 test "an Inject that's refused begins no lap" {

@@ -5,6 +5,7 @@ import ../physics/layout { Layout }
 import ../physics/machine { Machine }
 import ../physics/pacer { Pacer }
 import ../physics/track { Track }
+import ../scene/portrait { Sketch }
 
 pub const kept_laps = 100
 
@@ -33,6 +34,7 @@ pub type Entry {
   pub readonly losses: Int = 0,
   pub readonly marks: List<Int> = List.filled(patch_count, 0),
   pub readonly flags: Set<Flag> = Set(),
+  pub readonly sketch: Sketch = Sketch(),
 }
 
 // The last entry is the lap that's being written. The worst lap is remembered even once it's been
@@ -70,7 +72,13 @@ pub fn Run.record(edit self, report: Report, machine: Machine) {
   if entry.losses > @worst_losses { (@worst_lap, @worst_losses) = (entry.lap, entry.losses) }
 }
 
-pub fn Run.begin_lap(edit self) {
+pub fn Run.keep_sketch(edit self, take sketch: Sketch) {
+  @entries[@entries.size - 1].sketch = sketch
+}
+
+// `parting` is the portrait at the end of the lap before.
+pub fn Run.begin_lap(edit self, take parting: Sketch) {
+  @keep_sketch(parting)
   ended = @latest()
   @entries.push(Entry {
     ..ended,
@@ -78,6 +86,7 @@ pub fn Run.begin_lap(edit self) {
     losses: 0,
     marks: List.filled(patch_count, 0),
     flags: Set(),
+    sketch: Sketch(),
   })
 
   if @entries.size > kept_laps + 1 {

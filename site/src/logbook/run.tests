@@ -25,6 +25,6 @@ test "the pool is never the worst lap, though one of its laps can be" {
 test "the pool keeps its laps' flags" {
   var run = losing([0])
   run.flag(:nudged)
-  for _ in 0..120 { run.begin_lap() }
+  for _ in 0..120 { run.begin_lap(Sketch()) }
   expect run.entries[0].flags.has(:nudged) and run.entries.sum(entry => entry.flags.size) == 1
 }

@@ -3,6 +3,7 @@ import ../physics/beam { Report }
 import ../physics/machine { Machine }
 import ../physics/samples { square }
 import ../physics/track { Track }
+import ../scene/portrait { Sketch }
 import ./run { Run }
 
 // A run of one bunch whose laps lose these many. Each loses them on the patch that has its number.
@@ -11,7 +12,7 @@ pub fn losing(losses: [Size]) -> Run {
   machine.inject()
   var made = Run(machine)
   for k, count in losses {
-    if k > 0 { made.begin_lap() }
+    if k > 0 { made.begin_lap(Sketch()) }
     made.record(Report { hits: List.filled(count, beam.middle_of(k + 1)) }, machine)
   }
 

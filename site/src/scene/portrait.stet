@@ -78,7 +78,7 @@ pub fn Portrait.draw(self, edit pass: RenderPass, ring: Shape, viewport: Viewpor
 // The latest lap is in color, and the ones before it sink into a blue haze.
 fn Mark.dot(self, lap: F32, radius: F32) -> Dot {
   age = lap - @lap
-  fresh = smoothstep(1.3, 0.85, age) * (1 + exp(-age * 7) * 0.8)
+  fresh = smoothstep(fresh_laps, 0.85, age) * (1 + exp(-age * 7) * 0.8)
   color = colors.of_particle(@hue) * (fresh * 1.1) + rgb(0.04, 0.12, 0.4) * exp(-age * 0.22)
 
   // The few that stray far from the crowd are the ones to watch.
@@ -96,4 +96,51 @@ fn screen_color(at: Vec2, radius: F32, viewport: Viewport) -> Rgba {
   dashes = smoothstep(0.02, 0.012, repeat_distance(at.x.atan2(at.y), 0.06545))
   danger = rgb(0.5, 0.11, 0.02) * (viewport.line(from_middle - wall, 0.035) * dashes)
   light(viewport.instrument(from_middle - radius), graticule + danger)
+}
+
+// ## Sketches
+
+// A thinned copy of a portrait. The logbooks can hold thousands, so each mark is just four small
+// numbers: its x, y, hue and age, in thousandths.
+pub type Sketch { numbers: List<i16> = [] }
+
+// A mark is in color until it's this many laps old, and too faint to see once it's that many.
+const fresh_laps = 1.3
+const faded_laps = 30.0
+
+// It's the marks in color that show the arms, so a sketch keeps more of those.
+const most_fresh_marks = 2400
+const most_hazy_marks = 1200
+
+pub fn Sketch.new() -> Sketch { Sketch {} }
+
+pub fn Portrait.sketch(self, machine: Machine) -> Sketch {
+  // A new bunch's clean sheet only comes with its first step.
+  if F32(machine.pacer.laps) < @lap { return Sketch() }
+
+  seen = @marks.filter(mark => mark.at.length() < 1 and @lap - mark.lap < faded_laps)
+  fresh = thinned(seen.filter(mark => @lap - mark.lap < fresh_laps), most_fresh_marks)
+  hazy = thinned(seen.filter(mark => @lap - mark.lap >= fresh_laps), most_hazy_marks)
+  var numbers = List.filled(4 * (fresh.size + hazy.size), i16(0))
+  for k, mark in fresh + hazy {
+    for part, number in [mark.at.x, mark.at.y, mark.hue, @lap - mark.lap] {
+      numbers[4 * k + part] = i16((number * 1000).round().to_int() else panic("it can be seen"))
+    }
+  }
+
+  Sketch { numbers }
+}
+
+fn thinned(marks: [Mark], most: Size) -> List<Mark> {
+  kept = min(marks.size, most)
+  List.filled_by(kept, k => marks[k * marks.size / kept])
+}
+
+pub fn Sketch.portrait(self) -> Portrait {
+  marks = List.filled_by(@numbers.size / 4, k => {
+    parts = @numbers[4 * k..4 * k + 4].map(number => F32(number) / 1000)
+    Mark { at: vec2(parts[0], parts[1]), hue: parts[2], lap: -parts[3] }
+  })
+
+  Portrait { marks, next: marks.size }
 }

@@ -1,3 +1,4 @@
+import ../challenges
 import ../physics/knobs { Knobs }
 import ../physics/pipe { Spot }
 import ../physics/samples { Edit }
@@ -30,4 +31,25 @@ test "the portrait is clear of the magnets in any ring" (edits: List<Edit>) {
   ring = Shape.of(samples.edited(samples.square(), edits))
   radius = F64(radius_in(ring))
   expect radius > 3.5 and ring.nodes.all(node => node.at.length() > radius + 1.5)
+}
+
+fn Portrait.arms(self) -> List<Mark> {
+  @marks.filter(mark => 0.4 < mark.at.length() < 0.97 and @lap - mark.lap < 1)
+}
+
+test "a sketch is thinned, but keeps the arms where they were" {
+  var machine =
+    Machine(Track(challenges.layout_of(:three_arms), knobs: challenges.knobs_of(:three_arms)))
+  var whole = Portrait()
+  machine.inject()
+  while machine.pacer.laps < 11.0 { whole.add(machine.step(0.8).passing, machine) }
+
+  thin = whole.sketch(machine).portrait()
+  expect whole.marks.size == 14_000 and thin.marks.size == 3600
+  expect thin.arms().size > whole.arms().size / 2 > 100
+  expect thin.arms().all(kept => whole.marks.any(mark => {
+    (mark.at - kept.at).length() < 0.001
+      and (mark.hue - kept.hue).abs() < 0.001
+      and (whole.lap - mark.lap + kept.lap).abs() < 0.001
+  }))
 }

@@ -30,7 +30,7 @@ const exit_slowdown = 0.25
 pub type Scene {
   heat: Heat = Heat(),
   sparks: Sparks = Sparks(),
-  portrait: Portrait = Portrait(),
+  pub readonly portrait: Portrait = Portrait(),
   time: F64 = 0.0,
   meters_undrawn: F64 = 0.0,
 }
