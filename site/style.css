@@ -20,6 +20,8 @@ main { position: fixed; inset: 0; display: grid; grid-template-columns: minmax(0
 .stage canvas.holding { cursor: grabbing; }
 .stage svg { position: absolute; inset: 0; width: 100%; height: 100%; pointer-events: none; user-select: none; }
 .stage text { font-size: var(--label-size, 0.42px); text-anchor: middle; text-rendering: geometricPrecision; fill: #93a5c9; }
+.stage.past svg { box-shadow: inset 0 0 0 2px var(--past); }
+.stage text.when { font-size: calc(var(--label-size, 0.42px) + 0.25px); font-weight: 600; fill: var(--past); }
 .stage .alert { position: absolute; inset: 45% 2rem auto; }
 
 /* The bottom buttons stay in view, and the rest of the panel scrolls above them if it has to. */

@@ -2,7 +2,7 @@ import test_tabs { BrowserTab, TestColor, becomes_true, css, open_blank_tab, ope
 import vectors { vec2 }
 import ./scene/stage
 import ./visitor {
-  beside, brightest_near, brightness, color_at, drag, draw_frames, hold_through, open_with_gpu,
+  beside, brightest_near, brightness, color_at, drag, draw_frames, hold_through, lamp_color, open_with_gpu,
   pace_in, slide, tally, tap,
 }
 import ./challenges
@@ -16,10 +16,6 @@ import ./physics/track { Track }
 import ./scene/scars
 
 with test_tabs
-
-fn lamp_color(tab: BrowserTab) -> TestColor {
-  color_at(tab, stage.lamp_at.to_f64() + vec2(0.3, 0.3))
-}
 
 test "the pipe and the parts are drawn where the layout has them" {
   set_time_limit(3m)

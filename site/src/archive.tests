@@ -2,7 +2,15 @@
 import test_tabs { BrowserTab, css, open_tab, role, wait }
 import vectors { vec2 }
 import ./challenges
-import ./visitor { beside, drag, hold_through, pace_in, point_at, tally, tap }
+import ./exhibit { Exhibit }
+import ./physics/beam { patch_count }
+import ./physics/shape { Point }
+import ./physics/track { Track }
+import ./scene/scars
+import ./visitor {
+  beside, brightest_near, brightness, color_at, drag, draw_frames, hold_through, lamp_color,
+  open_with_gpu, pace_in, point_at, tally, tap,
+}
 
 with test_tabs
 
@@ -265,4 +273,73 @@ test "a stopped run ends with its own ring, and not the one that replaced it" {
     and tab.is_visible("Focus 100.0%")
     and tab.is_visible("Crowding 12%")
   expect flags_in(tab) == [(1, "The ring changed. A knob changed. The bunch was nudged.")]
+}
+
+test "the stage shows the lap's own ring, lamp and portrait, and no live bunch" {
+  set_time_limit(3m)
+  (tab, ring) = (open_with_gpu(), challenges.layout_of(:three_arms))
+
+  // The bunch is then at socket 18, in its second lap.
+  wait(2570ms)
+  tab.click("Pause")
+  for key in ["d", "d", "d", "5"] { tab.press(key) }
+  tab.type("Focus knob", "1000")
+  draw_frames(tab)
+  (bunch, push, floor) = (beside(ring, 18, 0.0), beside(ring, 3, 1.18), vec2(-13.0, 0.0))
+  live_colors = [bunch, push, floor].map(at => color_at(tab, at))
+  expect brightness(live_colors[0]) > 600 and live_colors[2].b > live_colors[2].r
+
+  open_logbook(tab)
+  draw_frames(tab)
+  expect tab.texts(css(".when")) == ["Looking back at run 1, lap 2"]
+  expect brightness(color_at(tab, bunch)) < 150 and color_at(tab, floor).r > color_at(tab, floor).b
+  expect color_at(tab, push).r > 130 and lamp_color(tab).g > lamp_color(tab).r + 80
+
+  rewind_to(tab, 1)
+  draw_frames(tab)
+  expect color_at(tab, push).r < 80 and lamp_color(tab).r > lamp_color(tab).g
+  expect brightest_near(tab, vec2(0.5, 0.5)) > 350
+
+  tab.press("l")
+  draw_frames(tab)
+  expect [bunch, push, floor].map(at => color_at(tab, at)) == live_colors
+    and tab.count(css(".when")) == 0
+}
+
+// Where the most particles are lost in this lap of Hairpins.
+fn worst_wall_in(lap: Int) -> Point {
+  magnets = Track(challenges.layout_of(:hairpins), knobs: challenges.knobs_of(:hairpins))
+  var running = Exhibit(magnets)
+  while running.machine.pacer.lap() <= lap { _ = running.advance(0.05, :fast) }
+  so_far = running.run_under_way() else panic("it has 41 laps")
+  patch = List.filled_by(patch_count, at => at).max_by(at => so_far.entries[lap - 1].marks[at])
+  scars.place_of(beam.middle_of(patch else panic("there are walls")), magnets.shape)
+}
+
+test "a loss is white-hot in its own lap, an ember after it, and not there before or in another run" {
+  set_time_limit(5m)
+  (tab, worst) = (open_with_gpu(), worst_wall_in(9))
+  tab.set_frame_rate(20)
+  tab.type("Challenge", "3. Hairpins")
+  tab.click("Fast")
+  finish_runs(tab, 1)
+  tab.click("Inject")
+  open_logbook(tab)
+  draw_frames(tab, time: 100ms)
+  bare = color_at(tab, worst)
+  expect bare.b > bare.r
+
+  tab.type("Run", "Run 1: Scored 0% (best)")
+  [before, own, after] = [1, 9, 17].map(lap => {
+    rewind_to(tab, lap)
+    draw_frames(tab, time: 100ms)
+    color_at(tab, worst)
+  }) else panic("there are three")
+
+  expect before.b > before.r and brightness(own) > 700
+  expect after.r > after.b + 40 and brightness(after) < 600
+
+  rewind_to(tab, 33)
+  draw_frames(tab, time: 100ms)
+  expect brightness(color_at(tab, worst_wall_in(33))) > 700
 }

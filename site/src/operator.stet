@@ -8,6 +8,7 @@ import ./archive
 import ./challenges { Challenge }
 import ./exhibit { Exhibit, Pace }
 import ./readings { Readings }
+import ./scene/past
 import ./workshop
 
 pub type Order = inject | nudge | start_over | show_logbook
@@ -99,7 +100,11 @@ task play {
     @latest = Readings.of(running.machine)
     if @has_gpu == true and @screen is some(canvas) {
       graphics.resize_to_display(canvas)
-      running.scene.draw(canvas, running.machine, workshop.work)
+      if archive.shown is some(shown) {
+        past.draw(canvas, shown)
+      } else {
+        running.scene.draw(canvas, running.machine, workshop.work)
+      }
     }
   }
 }

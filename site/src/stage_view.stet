@@ -1,5 +1,6 @@
 // The canvas, the labels that lie over it, and what the pointer does there.
 import browser
+import ./archive
 import ./operator
 import ./physics/shape { Point }
 import ./scene/portrait
@@ -9,7 +10,7 @@ import ./workshop
 pub view Stage() {
   // Only the first finger down can build.
   var pressing: Int? = none
-  live portrait_radius = portrait.radius_in(workshop.track.shape)
+  live portrait_radius = portrait.radius_in(archive.shown?.track.shape else workshop.track.shape)
 
   fn press(event: PointerEvent) {
     if event.button != 0 or @pressing is not none { return }
@@ -26,7 +27,7 @@ pub view Stage() {
     workshop.make(:release)
   }
 
-  <div class="stage">
+  <div class="stage" class.past={archive.shown is not none}>
     <canvas
       role="img"
       aria-label="A ring of magnets, with a bunch of particles going round inside it"
@@ -62,5 +63,10 @@ view Labels(portrait_radius: F32) {
     <text x={lamp_at.x} y={lamp_at.y + 2.95}>"Stability"</text>
     <text x={surf_at.x} y={surf_at.y + 2.5}>"Riding the push"</text>
     <text x="0" y={portrait_radius + 0.6}>"Lap-by-lap portrait"</text>
+    if archive.chosen is some(record) and archive.shown is some(shown) {
+      <text class="when" x="0" y={0.85 - height / 2.0}>
+        "Looking back at run {record.number}, lap {shown.entry.lap}"
+      </text>
+    }
   </svg>
 }

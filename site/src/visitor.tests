@@ -33,6 +33,10 @@ pub fn color_at(tab: BrowserTab, at: Point) -> TestColor {
   tab.color_at(css("canvas"), pixel.x, pixel.y)
 }
 
+pub fn lamp_color(tab: BrowserTab) -> TestColor {
+  color_at(tab, stage.lamp_at.to_f64() + vec2(0.3, 0.3))
+}
+
 // The place that's this far out from the middle of the pipe, at a socket.
 pub fn beside(ring: Layout, socket: Socket, meters_out: F64) -> Point {
   node = Shape.of(ring).socket(socket)

@@ -2,6 +2,7 @@
 import ../physics/beam { patch_count }
 import ../physics/optics { Optics }
 import ../physics/track { Track }
+import ../scene/portrait { Portrait }
 import ./run { Entry, Run }
 
 // `scars` counts the run's losses so far on each patch of wall.
@@ -10,6 +11,7 @@ pub type Flashback {
   pub readonly track: Track,
   pub readonly optics: Optics,
   pub readonly scars: List<Int>,
+  pub readonly portrait: Portrait,
 }
 
 pub fn Flashback.of(kept: Run, position: Int) -> Flashback {
@@ -18,5 +20,11 @@ pub fn Flashback.of(kept: Run, position: Int) -> Flashback {
   (entry, so_far) = (kept.entries[position], kept.entries[..position + 1])
   scars = List.filled_by(patch_count, patch => so_far.sum(it => it.marks[patch]))
   magnets = Track(entry.ring, knobs: entry.knobs)
-  Flashback { entry, optics: Optics.of(magnets), track: magnets, scars }
+  Flashback {
+    entry,
+    optics: Optics.of(magnets),
+    track: magnets,
+    scars,
+    portrait: entry.sketch.portrait(),
+  }
 }

@@ -100,7 +100,13 @@ pub view Transport() {
         </button>
       }
     </div>
-    <button data-tip="Knock the bunch sideways" disabled={archive.is_open} on.click={operator.order(:nudge)}>"Nudge"</button>
+    <button
+      data-tip="Knock the bunch sideways"
+      disabled={archive.is_open}
+      on.click={operator.order(:nudge)}
+    >
+      "Nudge"
+    </button>
     <button
       data-tip="Send in a new bunch, and turn the magnets down to suit it"
       disabled={archive.is_open or not operator.latest.has_room}

@@ -3,9 +3,9 @@ import gpu
 import graphics { RenderPass }
 import shading { Quad, Rgba, Vec2, exp, noise, rgb, sin, smoothstep, transparent, vec2 }
 import ../physics/layout { Kind, Part, Socket, socket_count }
-import ../physics/machine { Machine }
+import ../physics/pacer { Pacer }
 import ../physics/shape { bend_half_length, nodes_per_socket }
-import ../physics/track { full_speed }
+import ../physics/track { Track, full_speed }
 import ./colors { light, paint, steel }
 import ./ribbon { Strand }
 import ./stage { Viewport, box_distance, repeat_distance }
@@ -19,14 +19,15 @@ const overload = rgb(1.2, 0.06, 0.03)
 // Anything but a bend. `swing` is how hard a push is pushing just now.
 data Fitting { at: Vec2, outward: Vec2, kind: Kind?, strength: F32 = 0.0, swing: F32 = 0.0 }
 
-pub fn draw(edit pass: RenderPass, machine: Machine, time: F32, viewport: Viewport) {
+// An empty ring has no pacer.
+pub fn draw(edit pass: RenderPass, track: Track, pacer: Pacer?, time: F32, viewport: Viewport) {
   var fittings = List<Fitting>()
   for socket in 1..socket_count {
-    part = machine.track.layout.parts[socket]
+    part = track.layout.parts[socket]
     if part?.kind == :bend {
-      draw_bend(edit pass, machine, socket, viewport)
+      draw_bend(edit pass, track, pacer, socket, viewport)
     } else {
-      fittings.push(fitting_in(machine, socket, part))
+      fittings.push(fitting_in(track, pacer, socket, part))
     }
   }
 
@@ -42,9 +43,9 @@ pub fn draw(edit pass: RenderPass, machine: Machine, time: F32, viewport: Viewpo
   )
 }
 
-fn fitting_in(machine: Machine, socket: Socket, part: Part?) -> Fitting {
-  node = machine.track.shape.socket(socket)
-  swing = if machine.is_empty() { 0.0 } else { machine.pacer.swing(machine.track, node.distance) }
+fn fitting_in(track: Track, pacer: Pacer?, socket: Socket, part: Part?) -> Fitting {
+  node = track.shape.socket(socket)
+  swing = pacer.map(it => it.swing(track, node.distance)) else 0.0
   Fitting {
     at: node.at.to_f32(),
     outward: node.outward.to_f32(),
@@ -96,13 +97,19 @@ fn Fitting.cavity(self, at: Vec2, time: F32, viewport: Viewport) -> Rgba {
 }
 
 // `value` is the strain on the bend, which is 1.0 when it has no more strength to give.
-fn draw_bend(edit pass: RenderPass, machine: Machine, socket: Socket, viewport: Viewport) {
-  speed = if machine.is_empty() { 1.0 } else { machine.pacer.speed }
-  top_speed = machine.track.kick_at(socket).top_speed
+fn draw_bend(
+  edit pass: RenderPass,
+  track: Track,
+  pacer: Pacer?,
+  socket: Socket,
+  viewport: Viewport,
+) {
+  speed = pacer?.speed else 1.0
+  top_speed = track.kick_at(socket).top_speed
   (strain, is_too_sharp) = (speed / top_speed, top_speed < full_speed)
   ribs = List.filled_by(2 * bend_half_length + 1, k => {
     step = k - bend_half_length
-    ribbon.rib_at(machine.track.shape, socket * nodes_per_socket + step, F64(step), value: strain)
+    ribbon.rib_at(track.shape, socket * nodes_per_socket + step, F64(step), value: strain)
   })
 
   ribbon.draw(edit pass, ribs, reach + 0.1, strand => bend_color(strand, is_too_sharp, viewport))

@@ -11,6 +11,8 @@ import ../physics/shape { Point, Shape }
 const cooling_seconds = 0.9
 const ember = rgb(1, 0.17, 0.02)
 const flash = rgb(1, 0.55, 0.16)
+const white_heat = rgb(1, 0.9, 0.6)
+const old_ember = rgb(0.34, 0.022, 0.003)
 
 // How many particles have hit each patch lately.
 pub type Heat { pub readonly recent: List<F32> = List.filled(patch_count, 0.0) }
@@ -38,15 +40,17 @@ spec fn center_of(patch: Int, ring: Shape) -> Vec2 {
   ring.place(middle.along, if middle.wall is :outer { 0.72 } else { -0.72 }).to_f32()
 }
 
-fn Heat.glows(self, marked: Beam, ring: Shape) -> List<Glow> {
+fn glows_of(scars: [Int], ring: Shape, color_of: fn(Int) -> Rgb) -> List<Glow> {
+  require scars.size == patch_count
+
   // Each patch that has a mark gets one glow, at its middle, and no other place gets any.
-  spec scarred = range_list(0, patch_count).filter(patch => marked.scars[patch] > 0)
+  spec scarred = range_list(0, patch_count).filter(patch => scars[patch] != 0)
   claim result.size == scarred.size
   claim every k, glow in result { identical(glow.at, center_of(scarred[k], ring)) }
 
   var glows = List<Glow>()
-  for patch, count in marked.scars {
-    spec done = range_list(0, patch).filter(earlier => marked.scars[earlier] > 0)
+  for patch, count in scars {
+    spec done = range_list(0, patch).filter(earlier => scars[earlier] != 0)
 
     invariant glows.size == done.size
     invariant every k, glow in glows { identical(glow.at, center_of(done[k], ring)) }
@@ -56,16 +60,41 @@ fn Heat.glows(self, marked: Beam, ring: Shape) -> List<Glow> {
     glows.push(Glow {
       at: place_of(middle, ring).to_f32(),
       outward: ring.nodes[pipe.segment_of(middle.along)].outward.to_f32(),
-      color: ember * (0.35 + ln(F32(count)) * 0.2) + flash * (ln(1 + @recent[patch]) * 1.2),
+      color: color_of(patch),
     })
   }
 
   glows
 }
 
+fn Heat.glows(self, marked: Beam, ring: Shape) -> List<Glow> {
+  glows_of(marked.scars, ring, patch => {
+    ember * (0.35 + ln(F32(marked.scars[patch])) * 0.2) + flash * (ln(1 + @recent[patch]) * 1.2)
+  })
+}
+
+// Of a run's `scars`, those that are one lap's `own` are white-hot, and the rest are a dull red.
+fn past_glows(scars: [Int], own: [Int], ring: Shape) -> List<Glow> {
+  glows_of(scars, ring, patch => {
+    if own[patch] > 0 {
+      white_heat * (1.8 + ln(F32(own[patch])) * 0.6)
+    } else {
+      old_ember * (1 + ln(F32(scars[patch])) * 0.1)
+    }
+  })
+}
+
 pub fn Heat.draw(self, edit pass: RenderPass, machine: Machine) {
+  draw_glows(edit pass, @glows(machine.beam, machine.track.shape))
+}
+
+pub fn draw_past(edit pass: RenderPass, scars: [Int], own: [Int], ring: Shape) {
+  draw_glows(edit pass, past_glows(scars, own, ring))
+}
+
+fn draw_glows(edit pass: RenderPass, glows: [Glow]) {
   pass.draw_quads(
-    gpu.Buffer.of(@glows(machine.beam, machine.track.shape)),
+    gpu.Buffer.of(glows),
     :add,
     glow => Quad { center: glow.at, across: glow.outward.perpendicular(), down: glow.outward },
     (pixel, glow) => {

@@ -60,3 +60,10 @@ test "a patch flashes as it's hit, and then keeps an ember that's brighter for m
   [single, double] = heat.glows(marked, flat_top.shape) else panic("there are two")
   expect double.color.r > single.color.r > 0.3
 }
+
+test "in the logbook, one loss of the lap's own outshines a whole bunch from before" {
+  var so_far = List.filled(patch_count, 0), own = List.filled(patch_count, 0)
+  (so_far[5], so_far[900], own[900]) = (2400, 1, 1)
+  [earlier, latest] = past_glows(so_far, own, flat_top.shape) else panic("there are two")
+  expect latest.color.r > 2 * earlier.color.r and latest.color.g > 10 * earlier.color.g
+}

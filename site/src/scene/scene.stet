@@ -60,19 +60,20 @@ pub fn Scene.draw(edit self, canvas: HTMLCanvasElement, machine: Machine, work: 
 
   var frame = Frame.new(canvas)
   viewport = Viewport.fitting(F64(frame.width), F64(frame.height))
-  ring = tube.ribs(machine)
+  ring = tube.ribs(machine.track.shape, machine.optics)
+  pacer = if machine.is_empty() { none } else { some(machine.pacer) }
   threads = bunch.threads(edit frame, machine, replace(edit @meters_undrawn, 0.0))
   picture = frame.render_to_texture(frame.width, frame.height, transparent, (edit pass) => {
     pass.camera = viewport.camera
     pass.fill(pixel => floor.color_at(pixel.position_2d(), viewport))
     @portrait.draw(edit pass, machine.track.shape, viewport)
     lamp.draw(edit pass, machine.optics, viewport)
-    surf.draw(edit pass, machine, viewport)
+    surf.draw(edit pass, machine.track, machine.pacer, viewport)
     sidings.draw_pipes(edit pass, machine.track.shape, viewport)
     tube.draw(edit pass, ring, viewport)
     bunch.draw_threads(edit pass, ring, threads)
-    magnets.draw(edit pass, machine, F32(@time), viewport)
-    sidings.draw_buildings(edit pass, machine, viewport)
+    magnets.draw(edit pass, machine.track, pacer, F32(@time), viewport)
+    sidings.draw_buildings(edit pass, machine.track.shape, pacer, machine.score(), viewport)
     @heat.draw(edit pass, machine)
     dots.draw(edit pass, @dots(machine), viewport)
     cursor.draw(edit pass, work, machine.track.shape, viewport)

@@ -4,7 +4,7 @@ import graphics { RenderPass }
 import math { tau }
 import shading { Quad, Rgba, Vec2, exp, fract, rgb, rgba, smoothstep, transparent, vec2 }
 import ../physics/layout { station }
-import ../physics/machine { Machine }
+import ../physics/pacer { Pacer }
 import ../physics/shape { Shape }
 import ./colors { dark_glass, light, paint, steel }
 import ./ribbon { Rib }
@@ -58,14 +58,21 @@ type Building = source | gate | target
 // `level` is how lit up it is, from 0.0 to 1.0.
 data Placed { building: Building, at: Vec2, heading: Vec2 = vec2(1, 0), level: F32 }
 
-pub fn draw_buildings(edit pass: RenderPass, machine: Machine, viewport: Viewport) {
-  (at, heading) = station_of(machine.track.shape)
-  is_feeding = machine.pacer.laps < 0.0 and not machine.is_empty()
-  is_open = machine.pacer.is_at_full_speed() and not machine.is_empty()
+// An empty ring has no pacer.
+pub fn draw_buildings(
+  edit pass: RenderPass,
+  ring: Shape,
+  pacer: Pacer?,
+  score: Int,
+  viewport: Viewport,
+) {
+  (at, heading) = station_of(ring)
+  is_feeding = pacer is some(it) and it.laps < 0.0
+  is_open = pacer is some(it) and it.is_at_full_speed()
   buildings = [
     Placed { building: :source, at: stage.source_at, level: if is_feeding { 1 } else { 0.1 } },
     Placed { building: :gate, at, heading, level: if is_open { 1 } else { 0 } },
-    Placed { building: :target, at: stage.target_at, level: F32(machine.score()) / 100 },
+    Placed { building: :target, at: stage.target_at, level: F32(score) / 100 },
   ]
 
   pass.draw_quads(

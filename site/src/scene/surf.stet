@@ -5,6 +5,8 @@ import graphics { RenderPass }
 import math { pi }
 import shading { Quad, Rgba, Vec2, cos, exp, sin, vec2 }
 import ../physics/machine { Machine }
+import ../physics/pacer { Pacer }
+import ../physics/track { Track }
 import ./colors { light, steel }
 import ./dots { Dot }
 import ./stage { Viewport, box_distance, surf_at }
@@ -16,10 +18,10 @@ const speed_range = 0.11
 
 data Wave { phase: F32, height: F32 }
 
-pub fn draw(edit pass: RenderPass, machine: Machine, viewport: Viewport) {
+pub fn draw(edit pass: RenderPass, track: Track, pacer: Pacer, viewport: Viewport) {
   wave = Wave {
-    phase: F32(machine.pacer.phase(machine.track)),
-    height: F32((machine.track.total_push() * 14.0).tanh()) * half_size.y * 0.9,
+    phase: F32(pacer.phase(track)),
+    height: F32((track.total_push() * 14.0).tanh()) * half_size.y * 0.9,
   }
 
   pass.draw_quads(

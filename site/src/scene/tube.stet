@@ -1,8 +1,9 @@
 // The pipe, seen from above with its lid off.
 import graphics { RenderPass }
 import shading { Rgba, exp, rgb, smoothstep, transparent }
-import ../physics/machine { Machine }
+import ../physics/optics { Optics }
 import ../physics/pipe { segment_count }
+import ../physics/shape { Shape }
 import ../physics/source
 import ./colors { dark_glass, light, paint, steel }
 import ./ribbon { Rib, Strand }
@@ -13,10 +14,9 @@ const wall_thickness: F32 = 0.12
 
 // Ribs all round the ring. Each one's `along` is its fraction of a lap, and its `value` is how far
 // a new bunch should spread there, or 0.0 if the ring is unstable.
-pub fn ribs(machine: Machine) -> List<Rib> {
-  ring = machine.track.shape
+pub fn ribs(ring: Shape, lenses: Optics) -> List<Rib> {
   List.filled_by(segment_count + 1, node => {
-    beta = if machine.optics is :stable(weave) { weave.betas[node] } else { 0.0 }
+    beta = if lenses is :stable(weave) { weave.betas[node] } else { 0.0 }
     spread = 3.0 * (beta * source.emittance).sqrt()
     along = if node == segment_count { 1.0 } else { ring.nodes[node].distance / ring.length }
     ribbon.rib_at(ring, node, along, value: spread)

@@ -1,0 +1,38 @@
+// Draws a lap from the logbook, on a floor that's as brown as an old photograph. It's given nothing
+// of the live machine, so it can neither show it nor change it.
+import browser
+import graphics { Frame }
+import shading { Rgb, rgb, transparent }
+import ../logbook/flashback { Flashback }
+import ./film
+import ./floor
+import ./lamp
+import ./magnets
+import ./scars
+import ./sidings
+import ./stage { Viewport }
+import ./surf
+import ./tube
+
+pub fn draw(canvas: HTMLCanvasElement, shown: Flashback) {
+  var frame = Frame.new(canvas)
+  viewport = Viewport.fitting(F64(frame.width), F64(frame.height))
+  (entry, ring) = (shown.entry, shown.track.shape)
+  pacer = if entry.circulating == 0 { none } else { some(entry.pacer) }
+  picture = frame.render_to_texture(frame.width, frame.height, transparent, (edit pass) => {
+    pass.camera = viewport.camera
+    pass.fill(pixel => sepia(floor.color_at(pixel.position_2d(), viewport)))
+    shown.portrait.draw(edit pass, ring, viewport)
+    lamp.draw(edit pass, shown.optics, viewport)
+    surf.draw(edit pass, shown.track, entry.pacer, viewport)
+    sidings.draw_pipes(edit pass, ring, viewport)
+    tube.draw(edit pass, tube.ribs(ring, shown.optics), viewport)
+    magnets.draw(edit pass, shown.track, pacer, 0, viewport)
+    sidings.draw_buildings(edit pass, ring, pacer, entry.score, viewport)
+    scars.draw_past(edit pass, shown.scars, entry.marks, ring)
+  })
+
+  film.develop(frame, picture)
+}
+
+fn sepia(color: Rgb) -> Rgb { rgb(0.5, 0.32, 0.15) * (color.r + color.g + color.b) }
