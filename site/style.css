@@ -85,6 +85,20 @@ aside .selection { gap: 0; margin-right: -0.75rem; min-height: 2.6rem; }
 
 aside .dials { gap: 0.1rem; padding-top: 0.6rem; border-top: 1px solid #1c2742; }
 
+aside .logbook { gap: 0.3rem; }
+.chart { width: 100%; height: 5.6rem; background: #131c33; }
+.chart * { vector-effect: non-scaling-stroke; }
+.chart .chosen { fill: var(--past); fill-opacity: 0.3; }
+.chart .loss { fill: var(--lost); }
+.chart .pooled { fill: none; stroke: var(--lost); }
+.chart .flag { fill: white; stroke: white; }
+.chart polyline { fill: none; stroke: var(--circulating); stroke-width: 2; }
+.chart .previous { stroke: #aab7d1; stroke-opacity: 0.5; stroke-dasharray: 3 2; }
+aside .legend, aside .settings { display: flex; flex-wrap: wrap; justify-content: space-between; column-gap: 0.3rem; font-size: 0.75rem; }
+.legend .lost { color: var(--lost); }
+.legend .circulating { color: var(--circulating); }
+.rewind input { display: block; width: 100%; }
+
 aside .transport { gap: 0.3rem; }
 .transport { padding: 0.5rem 1.25rem 0.8rem; }
 .transport > button { flex: auto; padding-inline: 0; }

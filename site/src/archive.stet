@@ -1,5 +1,6 @@
 // The page's state for the logbooks: what each challenge's holds, and where the visitor is looking.
 import ./challenges { Challenge }
+import ./logbook/chart { Chart }
 import ./logbook/flashback { Flashback }
 import ./logbook/logbook { Logbook, Record }
 import ./logbook/run { Run }
@@ -15,6 +16,14 @@ pub var entry_position = 0
 
 pub live chosen = @records.get(@run_position)
 pub live shown = @chosen.map(record => Flashback.of(record.run, @entry_position))
+
+pub live plot = @chosen.map(record => {
+  if @run_position == 0 {
+    Chart.of(record.run, none)
+  } else {
+    Chart.of(record.run, @records[@run_position - 1].run.value)
+  }
+})
 
 pub fn file_finished(challenge: Challenge, take ended: Run) {
   @logbooks.get_or_insert(challenge, Logbook()).file_finished(ended)

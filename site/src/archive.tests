@@ -343,3 +343,37 @@ test "a loss is white-hot in its own lap, an ember after it, and not there befor
   draw_frames(tab, time: 100ms)
   expect brightness(color_at(tab, worst_wall_in(33))) > 700
 }
+
+test "the chart has a bar for each lap, its flags, the chosen lap and the run before" {
+  tab = playing("5. Out of order")
+  finish_runs(tab, 1)
+  open_logbook(tab)
+  first_line = tab.attribute(css(".chart .circulating"), "points")
+  expect tab.count(css(".chart .loss")) == 7 and tab.count(css(".chart .flag")) == 0
+  expect tab.attribute(css(".chart .previous"), "points") == ""
+  rewind_to(tab, 2)
+  expect tab.attribute(css(".chart .chosen + .loss"), "height") == "80"
+
+  for key in ["l", "i"] { tab.press(key) }
+  run_to_lap(tab, 2)
+  tab.press("n")
+  open_logbook(tab)
+  expect tab.count(css(".chart .loss")) == 2 and tab.count(css(".chart .flag")) == 1
+  expect tab.count(css(".chart .chosen + .loss + .flag")) == 1
+  expect tab.attribute(css(".chart .previous"), "points") == first_line
+}
+
+test "in lap 150 of Pinwheel, the slider has the pool and each lap after it" {
+  set_time_limit(3m)
+  tab = playing("Free play: Pinwheel")
+  run_to_lap(tab, 150)
+  open_logbook(tab)
+  expect tab.is_visible("Lap 150") and 770 < tally(tab).2 < 830
+  expect tab.count(css(".chart .loss")) == 101 and tab.count(css(".chart .pooled")) == 1
+  tab.press("home")
+  expect events_in(tab) == "Laps 1 to 50 lost {tally(tab).2}." and 205 < tally(tab).2 < 225
+  for lap in 51..=150 {
+    tab.press("right")
+    expect events_in(tab).starts_with("Lap {lap} lost")
+  }
+}

@@ -1,5 +1,6 @@
 // The open logbook, which takes the place of the tools and the knobs.
 import ../archive
+import ../logbook/chart { Chart, flag_height, height, width }
 import ../logbook/flashback { Flashback }
 import ../logbook/logbook { Record }
 import ../logbook/words
@@ -15,6 +16,7 @@ pub view OpenLogbook(record: Record, shown: Flashback) {
       }
     </select>
     <p class="summary">"{words.outcome(record.outcome)}. {words.worst_lap(record.run)}"</p>
+    if archive.plot is some(plot) { <Plot plot={plot}/> }
   </section>
   <div class="rewind">
     <input
@@ -33,6 +35,46 @@ pub view OpenLogbook(record: Record, shown: Flashback) {
   <p class="settings">
     for setting in words.settings(shown.track.knobs) { <span>{setting}</span> }
   </p>
+}
+
+view Plot(plot: Chart) {
+  <svg
+    class="chart"
+    viewBox="0 0 {width} {height}"
+    preserveAspectRatio="none"
+    role="img"
+    aria-label="A chart of each lap's losses, and of the number circulating"
+  >
+    for position, column in plot.columns key position {
+      if position == archive.entry_position {
+        <rect class="chosen" x={column.left} width={plot.column_width} height={height}/>
+      }
+      <rect
+        class="loss"
+        class.pooled={column.is_pooled}
+        x={column.left + plot.column_width * 0.1}
+        y={height - column.bar_height}
+        width={plot.column_width * 0.8}
+        height={column.bar_height}
+      />
+      if column.has_flag {
+        <path class="flag" d="M{column.left + plot.column_width / 2.0} {flag_height}V1l5 2.5l-5 2.5"/>
+      }
+    }
+    <polyline class="previous" points={points_of(plot.previous_line)}/>
+    <polyline class="circulating" points={points_of(plot.line)}/>
+  </svg>
+  <p class="legend">
+    <span>"lap 1"</span>
+    <span class="lost">"▮ Losses"</span>
+    <span class="circulating">"━ Circulating"</span>
+    if not plot.previous_line.is_empty() { <span>"┅ Run before"</span> }
+    <span>"lap {plot.last_lap}"</span>
+  </p>
+}
+
+fn points_of(line: [(F64, F64)]) -> Text {
+  line.map(((x, y)) => "{x.to_fixed(1)},{y.to_fixed(1)}").join(" ")
 }
 
 fn label_of(record: Record) -> Text {
