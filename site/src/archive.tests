@@ -108,9 +108,8 @@ test "nothing can be built, undone, nudged, injected or set running while the lo
 
   drag(tab, beside(ring, 6, 0.0), beside(ring, 6, -2.0))
   for _ in 0..4 { tap(tab, vec2(0.0, -4.0)) }
-  expect ["Pause", "Slow", "Normal", "Fast", "Nudge", "Inject"].all(
-    button => tab.is_disabled(role(:button, button))
-  )
+  expect ["Pause", "Slow", "Normal", "Fast"].all(button => tab.is_disabled(role(:button, button)))
+  expect tab.texts(css(".transport > button")) == ["Use this ring", "Logbook"]
   wait(10s)
 
   tab.press("l")
@@ -210,6 +209,32 @@ test "a knob that's turned in lap 10 flags that lap, and changes the lamp from t
   expect tab.is_visible("Focus 100.0%") and tab.texts(css(".lamp:not(.amber) h2")) == ["Stable"]
   rewind_to(tab, 9)
   expect tab.is_visible("Focus 109.0%") and tab.texts(css(".lamp.amber h2")) == ["Near a resonance"]
+
+  tab.click("Use this ring")
+  expect runs_in(tab).is_empty() and tab.value("Focus knob") == "1090"
+  tab.click("Undo")
+  expect tab.value("Focus knob") == "1000"
+}
+
+test "using a ring is one step for its parts and knobs, or none, and the beam carries on" {
+  tab = playing("1. Three arms")
+  given = tab.texts(css(".lamp, .dials output"))
+  run_to_lap(tab, 2)
+  open_logbook(tab)
+  tab.click("Use this ring")
+  expect tab.is_disabled("Undo") and pace_in(tab) == "Fast"
+
+  for key in ["p", "d", "d", "d", "3"] { tab.press(key) }
+  tab.type("Timing", "20")
+  changed = tab.texts(css(".lamp, .dials output"))
+  open_logbook(tab)
+  rewind_to(tab, 1)
+  tab.click("Use this ring")
+  wait(1s)
+  expect tab.texts(css(".lamp, .dials output")) == given and pace_in(tab) == "Pause"
+  expect tab.is_visible("Lap 2") and tally(tab) == (2400, 0, 0, 2400)
+  tab.click("Undo")
+  expect tab.texts(css(".lamp, .dials output")) == changed
 }
 
 test "each of Bare floor's runs has its own sweep and its own counts" {

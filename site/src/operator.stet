@@ -51,6 +51,12 @@ pub fn toggle_logbook() {
   }
 }
 
+pub fn use_shown_ring() {
+  shown = archive.shown else return
+  workshop.put_back(shown.track.layout, shown.track.knobs)
+  archive.close()
+}
+
 pub fn start(challenge: Challenge) {
   workshop.open(challenge)
   run_afresh()

@@ -4,7 +4,7 @@ import ./archive
 import ./bench { Bench }
 import ./challenges { Challenge }
 import ./physics/knobs { Knobs }
-import ./physics/layout { Kind, Refusal, Setting }
+import ./physics/layout { Kind, Layout, Refusal, Setting }
 import ./physics/optics { Optics }
 import ./physics/shape { Point }
 import ./physics/track { Track }
@@ -37,6 +37,8 @@ pub fn start_over() {
   @work.start_over(challenges.layout_of(@challenge), challenges.knobs_of(@challenge))
   choose_first_tool()
 }
+
+pub fn put_back(earlier: Layout, turned: Knobs) { @work.start_over(earlier, turned) }
 
 fn as_given(given: Challenge) -> Bench {
   Bench(challenges.layout_of(given), knobs: challenges.knobs_of(given))

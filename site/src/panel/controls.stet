@@ -100,20 +100,18 @@ pub view Transport() {
         </button>
       }
     </div>
-    <button
-      data-tip="Knock the bunch sideways"
-      disabled={archive.is_open}
-      on.click={operator.order(:nudge)}
-    >
-      "Nudge"
-    </button>
-    <button
-      data-tip="Send in a new bunch, and turn the magnets down to suit it"
-      disabled={archive.is_open or not operator.latest.has_room}
-      on.click={operator.order(:inject)}
-    >
-      "Inject"
-    </button>
+    if archive.is_open {
+      <button on.click={operator.use_shown_ring()}>"Use this ring"</button>
+    } else {
+      <button data-tip="Knock the bunch sideways" on.click={operator.order(:nudge)}>"Nudge"</button>
+      <button
+        data-tip="Send in a new bunch, and turn the magnets down to suit it"
+        disabled={not operator.latest.has_room}
+        on.click={operator.order(:inject)}
+      >
+        "Inject"
+      </button>
+    }
     <button aria-expanded={archive.is_open} on.click={operator.toggle_logbook()}>"Logbook"</button>
   </section>
 }
