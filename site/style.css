@@ -20,7 +20,7 @@ main { position: fixed; inset: 0; display: grid; grid-template-columns: minmax(0
 .stage canvas.holding { cursor: grabbing; }
 .stage svg { position: absolute; inset: 0; width: 100%; height: 100%; pointer-events: none; user-select: none; }
 .stage text { font-size: var(--label-size, 0.42px); text-anchor: middle; text-rendering: geometricPrecision; fill: #93a5c9; }
-.stage.past svg { box-shadow: inset 0 0 0 2px var(--past); }
+.past .stage svg { box-shadow: inset 0 0 0 2px var(--past); }
 .stage text.when { font-size: calc(var(--label-size, 0.42px) + 0.25px); font-weight: 600; fill: var(--past); }
 .stage .alert { position: absolute; inset: 45% 2rem auto; }
 
@@ -97,13 +97,26 @@ aside .logbook { gap: 0.3rem; }
 aside .legend, aside .settings { display: flex; flex-wrap: wrap; justify-content: space-between; column-gap: 0.3rem; font-size: 0.75rem; }
 .legend .lost { color: var(--lost); }
 .legend .circulating { color: var(--circulating); }
+.past .story p { display: none; }
+aside .events { flex: none; min-height: 2.55rem; color: var(--past); }
+
+/* The logbook's slider stays in view however the panel is scrolled, and no toast lies over it. */
+.rewind { position: sticky; inset-block: -0.2rem; z-index: 1; background: #0a1020; }
 .rewind input { display: block; width: 100%; }
+.past .toasts { visibility: hidden; }
+@media (max-aspect-ratio: 1) {
+  .past .scroller > :is(.line, .story) { order: 1; }
+}
 
 aside .transport { gap: 0.3rem; }
 .transport { padding: 0.5rem 1.25rem 0.8rem; }
 .transport > button { flex: auto; padding-inline: 0; }
 .transport > button[aria-expanded=true] { color: #1a1206; background: var(--past); }
 .transport .segmented button { padding-inline: 0.45rem; }
+@media (max-width: 380px) {
+  .transport { padding-inline: 0.5rem; }
+  .transport > button { font-size: 0.875rem; }
+}
 
 /* A short window packs the panel closer, so that the last knob shows too. */
 @media (max-height: 730px) and (min-aspect-ratio: 1) {

@@ -14,7 +14,7 @@ import ./stage_view { Stage }
 import ./workshop
 
 view Page() {
-  <main class="dark" on.keydown={keys.press(event)}>
+  <main class="dark" class.past={archive.shown is not none} on.keydown={keys.press(event)}>
     <Stage/>
     <aside>
       <div class="scroller">

@@ -588,7 +588,7 @@ test "whatever a visitor leaves behind, Undo finds it in its own challenge" (dee
   expect left.all(work => found.has(work))
 }
 
-const bottom_buttons: List<Text> = ["Pause", "Slow", "Normal", "Fast", "Nudge", "Inject"]
+const bottom_buttons: List<Text> = ["Pause", "Slow", "Normal", "Fast", "Nudge", "Inject", "Logbook"]
 
 fn expect_in_view(tab: BrowserTab, controls: [Text], width: Int, height: Int) {
   for control in controls {
@@ -641,6 +641,7 @@ test "the placard opens and closes" {
   tab.click("How it works")
   expect tab.is_visible("The portrait") and tab.is_visible("Nudge the bunch")
   expect tab.has_text(css(".help"), "When 24 particles or fewer have been circling for three laps")
+  expect tab.is_visible("The logbook") and tab.is_visible("Open or close the logbook")
   tab.click("Close")
   expect not tab.is_visible("The portrait")
 }

@@ -27,7 +27,7 @@ pub view Stage() {
     workshop.make(:release)
   }
 
-  <div class="stage" class.past={archive.shown is not none}>
+  <div class="stage">
     <canvas
       role="img"
       aria-label="A ring of magnets, with a bunch of particles going round inside it"
@@ -64,7 +64,7 @@ view Labels(portrait_radius: F32) {
     <text x={surf_at.x} y={surf_at.y + 2.5}>"Riding the push"</text>
     <text x="0" y={portrait_radius + 0.6}>"Lap-by-lap portrait"</text>
     if archive.chosen is some(record) and archive.shown is some(shown) {
-      <text class="when" x="0" y={0.85 - height / 2.0}>
+      <text class="when" x="0" y={1.0 - height / 2.0}>
         "Looking back at run {record.number}, lap {shown.entry.lap}"
       </text>
     }

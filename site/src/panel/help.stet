@@ -3,6 +3,7 @@ import icons { Icon }
 import widgets/dialog
 import widgets/shortcuts
 import ../keys
+import ../logbook/run
 import ../physics/sweep
 
 pub view Help() {
@@ -67,5 +68,17 @@ view Placard() {
     "When {sweep.most_strays} particles or fewer have been circling for three laps, "
     "the machine steers them into the wall to make way for a new bunch. They count as lost. "
     "No sweep begins at full speed, and Inject calls one off."
+  </p>
+  <h3>"The logbook"</h3>
+  <p>
+    "The Logbook button pauses the machine, and charts this run, any of the last five, or your best. "
+    "The bars are each lap's losses, the line is the number circulating, and the faint one is the run before. "
+    "A flag marks a change, a nudge, another bunch or a sweep. "
+    "Laps before the last {run.kept_laps} share one hollow bar, which shows their average."
+  </p>
+  <p>
+    "The slider rewinds to the end of any lap. "
+    "The floor turns brown, that lap's losses glow white, and the run's earlier ones glow red. "
+    "Looking changes nothing, but Use this ring puts back that lap's ring and knobs."
   </p>
 }

@@ -9,14 +9,14 @@ import ../workshop
 import ./status { Status }
 
 pub view OpenLogbook(record: Record, shown: Flashback) {
-  <section class="logbook">
+  <section class="logbook" id="logbook" on.mount={Window.scroll_into_view("logbook")}>
     <select aria-label="Run" value={archive.run_position} on.change={archive.choose_run(value)}>
       for position, choice in reverse archive.records {
         <option value={position}>{label_of(choice)}</option>
       }
     </select>
     <p class="summary">"{words.outcome(record.outcome)}. {words.worst_lap(record.run)}"</p>
-    if archive.plot is some(plot) { <Plot plot={plot}/> }
+    if archive.plot is some(plot) { <Plot plot={plot} first_laps={words.laps(record.run.entries[0])}/> }
   </section>
   <div class="rewind">
     <input
@@ -37,7 +37,7 @@ pub view OpenLogbook(record: Record, shown: Flashback) {
   </p>
 }
 
-view Plot(plot: Chart) {
+view Plot(plot: Chart, first_laps: Str) {
   <svg
     class="chart"
     viewBox="0 0 {width} {height}"
@@ -65,7 +65,7 @@ view Plot(plot: Chart) {
     <polyline class="circulating" points={points_of(plot.line)}/>
   </svg>
   <p class="legend">
-    <span>"lap 1"</span>
+    <span>{first_laps.lower_ascii()}</span>
     <span class="lost">"▮ Losses"</span>
     <span class="circulating">"━ Circulating"</span>
     if not plot.previous_line.is_empty() { <span>"┅ Run before"</span> }
