@@ -9,7 +9,7 @@ A particle ring that you build like a roller coaster. A bunch of 2,400 particles
 - **Look back.** The Logbook button, or the key "l", pauses the machine and charts a run. A slider rewinds the page to the end of any lap, and Use this ring puts that lap's ring and knobs back.
 - **Solve six puzzles** by delivering 90% of a bunch, or play freely with three more rings. If several bunches share the ring, the best one counts.
 
-The page's **?** button explains the instruments and lists the keys. The pace buttons, Nudge and Inject stay in view, and in a small window the rest of the panel scrolls above them. Nothing is saved between visits. It's written in Stet, and needs a browser that has WebGPU.
+The page's **?** button explains the instruments and lists the keys. The pace buttons, Nudge, Inject and Logbook stay in view, and in a small window the rest of the panel scrolls above them. Nothing is saved between visits. It's written in Stet, and needs a browser that has WebGPU.
 
     stet run --watch    # serves it at http://127.0.0.1:8080
     stet prove          # proves the claims
@@ -66,6 +66,16 @@ The proofs are about calls that return. None says that the page never panics, or
 
 **At every lap, a run's circulating, delivered and lost total its injected.** Each loss is in exactly one entry, marked where it first hit the wall. **The lamp that's shown is always worked out from the magnets that are shown.**
 
+The logbook is only tested. Generated visits compare each entry with a copy of the machine from the end of its lap, and the page's tests read back its words, its chart and its picture.
+
+These were left open, and decided as follows:
+- The worst lap is remembered even once it's been pooled. The pool's bar is hollow, and shows the average of its laps.
+- A stopped run is one of the previous five, but is never the best.
+- A change or a nudge during a rest flags no lap, and an Inject that's refused begins none. A nudge is flagged even if the bunch is still in the feed pipe.
+- Opening the logbook lets go of a part or a knob that's being held, and hides any toast.
+
+At 1100 by 680 the logbook needs no scrolling. On a phone, its slider stays in view under the ring.
+
 ## Settled questions
 
 - **A particle that reaches the open exit is delivered, whatever its own speed.** The exit opens when the machine reaches full speed. Hairpins with the Timing knob at 100% delivers 3%, some of it at 1.8× while the panel says 2.5×.
@@ -80,8 +90,9 @@ The world is flat, so a lens has only one direction to squeeze, and there's no r
 It's all in site/src.
 
 - **physics/** has the rules, and draws nothing. Start with pipe.stet, particle.stet and beam.stet, which have the claims about losses. track.stet and optics.stet have those about the lamp, and machine.stet puts it all together and has those about the sweep.
-- **scene/** has the shaders, a file for each thing on the stage. Start with scene.stet.
+- **scene/** has the shaders, a file for each thing on the stage. Start with scene.stet. past.stet draws a lap from the logbook.
+- **logbook/** has the record of a run, in run.stet, which runs are kept, and what's shown of them.
 - **bench.stet** builds rings, **challenges.stet** has the ones to start from, and **exhibit.stet** runs the machine in real time.
-- **workshop.stet** and **operator.stet** hold the page's state, and **app.stet**, **stage_view.stet** and **panel/** have its views.
+- **workshop.stet**, **operator.stet** and **archive.stet** hold the page's state, and **app.stet**, **stage_view.stet** and **panel/** have its views.
 
-The page uses Stet's look, icons, dialog, toasts, tooltips, shortcuts and undo. It leaves extra/sortable, which drags rows of markup, since the parts here are drawn on a canvas.
+The page uses Stet's look, icons, dialog, toasts, tooltips, shortcuts and undo. It leaves extra/sortable, which drags rows of markup, since the parts here are drawn on a canvas. Stet has no part for charts, so the logbook's is plain SVG.
