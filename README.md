@@ -66,7 +66,14 @@ The proofs are about calls that return. None says that the page never panics, or
 
 **At every lap, a run's circulating, delivered and lost total its injected.** Each loss is in exactly one entry, marked where it first hit the wall. **The lamp that's shown is always worked out from the magnets that are shown.**
 
-The logbook is only tested. Generated visits compare each entry with a copy of the machine from the end of its lap, and the page's tests read back its words, its chart and its picture.
+These things are proved:
+- Every entry's circulating, delivered and lost total its injected. Its lost is the previous entry's plus its own losses, and its marks total those losses.
+- Recording a step adds one mark for each hit, on the patch that holds it, and leaves the laps that have ended alone. Pooling two entries adds their marks patch by patch.
+- No lap is left out of a run, and none of its last 100 is pooled.
+- A rewound lap's lamp is worked out from that entry's ring and knobs, and the stage is given no other lamp or magnets to draw.
+- A frame at the pace Pause changes nothing in the exhibit.
+
+The rest is only tested, including that every step and change reaches the record, that the open logbook pauses the machine and refuses every control, which runs are kept, and the worst lap. Generated visits compare each entry with a copy of the machine from the end of its lap, and the page's tests read back its words, its chart and its picture.
 
 These were left open, and decided as follows:
 - The worst lap is remembered even once it's been pooled. The pool's bar is hollow, and shows the average of its laps.

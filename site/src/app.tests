@@ -2,8 +2,8 @@ import test_tabs { BrowserTab, TestColor, becomes_true, css, open_blank_tab, ope
 import vectors { vec2 }
 import ./scene/stage
 import ./visitor {
-  beside, brightest_near, brightness, color_at, drag, draw_frames, hold_through, lamp_color, open_with_gpu,
-  pace_in, slide, tally, tap,
+  beside, brightest_near, brightness, color_at, drag, draw_frames, hold_through, lamp_color,
+  open_with_gpu, pace_in, slide, tally, tap,
 }
 import ./challenges
 import ./exhibit { Pace }

@@ -93,6 +93,9 @@ pub fn Exhibit.advance(edit self, real_seconds: F64, pace: Pace) -> Run? {
   claim @machine.beam.injected == old @machine.beam.injected
     or not (old @seconds_empty + min(real_seconds, longest_frame_seconds) < rest_seconds)
 
+  // A pause, such as the logbook's, changes nothing at all.
+  claim if pace is :paused { identical(self, old self) }
+
   if pace is :paused { return none }
   seconds = min(real_seconds, longest_frame_seconds)
   stride = seconds * pace.rate * meters_per_second

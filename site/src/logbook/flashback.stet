@@ -13,9 +13,14 @@ pub type Flashback {
   pub readonly scars: List<Int>,
   pub readonly portrait: Portrait,
 }
+  // The magnets are the lap's own, and the lamp is worked out from them.
+  claim @track.layout == @entry.ring and @track.knobs == @entry.knobs
+  claim identical(@optics, Optics.of(@track))
+  claim (@optics.lamp() is :red) == optics.is_unstable(@track)
 
 pub fn Flashback.of(kept: Run, position: Int) -> Flashback {
   require 0 <= position < kept.entries.size
+  claim identical(result.entry, kept.entries[position])
 
   (entry, so_far) = (kept.entries[position], kept.entries[..position + 1])
   scars = List.filled_by(patch_count, patch => so_far.sum(it => it.marks[patch]))

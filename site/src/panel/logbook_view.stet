@@ -16,7 +16,9 @@ pub view OpenLogbook(record: Record, shown: Flashback) {
       }
     </select>
     <p class="summary">"{words.outcome(record.outcome)}. {words.worst_lap(record.run)}"</p>
-    if archive.plot is some(plot) { <Plot plot={plot} first_laps={words.laps(record.run.entries[0])}/> }
+    if archive.plot is some(plot) {
+      <Plot plot={plot} first_laps={words.laps(record.run.entries[0])}/>
+    }
   </section>
   <div class="rewind">
     <input
@@ -58,7 +60,10 @@ view Plot(plot: Chart, first_laps: Str) {
         height={column.bar_height}
       />
       if column.has_flag {
-        <path class="flag" d="M{column.left + plot.column_width / 2.0} {flag_height}V1l5 2.5l-5 2.5"/>
+        <path
+          class="flag"
+          d="M{column.left + plot.column_width / 2.0} {flag_height}V1l5 2.5l-5 2.5"
+        />
       }
     }
     <polyline class="previous" points={points_of(plot.previous_line)}/>

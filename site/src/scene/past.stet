@@ -15,6 +15,9 @@ import ./surf
 import ./tube
 
 pub fn draw(canvas: HTMLCanvasElement, shown: Flashback) {
+  claim before lamp.draw(_, lit, _) { identical(lit, shown.optics) }
+  claim before magnets.draw(_, built, _, _, _) { identical(built, shown.track) }
+
   var frame = Frame.new(canvas)
   viewport = Viewport.fitting(F64(frame.width), F64(frame.height))
   (entry, ring) = (shown.entry, shown.track.shape)
