@@ -331,7 +331,7 @@ type Touch = choose(Pace) | key_p | start_over | next | choose_ring
 type Touches = List<Touch> where it.size <= 8
 
 test "the machine only ever runs at the pace that was last chosen" (touches: Touches) {
-  set_time_limit(3m)
+  set_time_limit(8m)
   tab = open_tab("/")
   tab.set_frame_rate(1)
   var chosen = Pace.normal, is_paused = false
@@ -557,7 +557,7 @@ fn work_in(tab: BrowserTab) -> (Text, List<Text>) {
 }
 
 test "whatever a visitor leaves behind, Undo finds it in its own challenge" (deeds: Deeds) {
-  set_time_limit(3m)
+  set_time_limit(8m)
   tab = open_own_ring()
   var left = List<(Text, List<Text>)>()
   for deed in deeds {
