@@ -6,6 +6,7 @@ A particle ring that you build like a roller coaster. A bunch of 2,400 particles
 - **Turn the knobs** for the focus and the push's timing, and in free play for the crowding and the magnets' flaws.
 - **Change your mind.** Undo takes back a change to the ring, a slide of any slider, or starting over, and Redo puts it back. A slide lasts from taking hold to letting go, or for one press of a key. Each challenge stays as you left it while you try another.
 - **Meddle.** Tap the portrait to nudge the bunch, inject another, or change the pace. After a pause, carrying on, starting over or choosing a ring goes back to the pace that was last running.
+- **Wipe the walls.** The Wipe button, or the key "w", takes every glow off the walls and begins the panel's count again. The ring, the beam, the scores and the logbook are left alone.
 - **Look back.** The Logbook button, or the key "l", pauses the machine and charts a run. A slider rewinds the page to the end of any lap, and Use this ring puts that lap's ring and knobs back.
 - **Solve six puzzles** by delivering 90% of a bunch, or play freely with three more rings. If several bunches share the ring, the best one counts.
 
@@ -62,7 +63,7 @@ The proofs are about calls that return. None says that the page never panics, or
 
 **Rewinding** shows the end of a lap: its portrait, which is thinned, its ring, knobs, speed and lamp, and the counts for that run alone. The walls glow with that run's losses so far, and the lap's own stand out. The live bunch isn't drawn.
 
-**Looking changes nothing.** While the logbook is open the machine is paused, and nothing can be built, undone, nudged, injected or set running. Closing it goes back to the pace, or the pause, that it interrupted. Starting over or choosing a ring closes it. So does Use this ring, which is one step for Undo, or none if nothing differs, and the live beam carries on through it.
+**Looking changes nothing.** While the logbook is open the machine is paused, and nothing can be built, undone, nudged, injected, wiped or set running. Closing it goes back to the pace, or the pause, that it interrupted. Starting over or choosing a ring closes it. So does Use this ring, which is one step for Undo, or none if nothing differs, and the live beam carries on through it.
 
 **At every lap, a run's circulating, delivered and lost total its injected.** Each loss is in exactly one entry, marked where it first hit the wall. **The lamp that's shown is always worked out from the magnets that are shown.**
 
@@ -82,6 +83,21 @@ These were left open, and decided as follows:
 - Opening the logbook lets go of a part or a knob that's being held, and hides any toast.
 
 At 1100 by 680 the logbook needs no scrolling. On a phone, its slider stays in view under the ring.
+
+## Wiping
+
+Wipe takes every glow off the walls, and the panel's count begins again with Delivered and Lost at 0. Later losses glow and are counted as usual. It works at once, at any pace, and a paused machine stays paused. It does nothing while the logbook is open.
+
+**Wiping changes nothing that any particle does, and no score.** The beam, the lap, the speed, the portrait, the ring, the knobs and the selected part are left alone, and a rest or a sweep ends when it would have. It isn't a step for Undo and doesn't use up Redo, and neither of them brings the glows back.
+
+**The logbook shows the same, whether or not anyone wiped.** It keeps every run whole, and a wipe begins no run or lap, and flags none.
+
+These were left open, and decided as follows:
+- After a wipe in mid-run, Injected begins again at the number circulating, so that the counts still add up. The run is still scored on its whole bunch, so it can score 55% though the panel has lost none.
+- The sparks that losses throw from the wall go with the glows, since in a pause they would hang there. The burst at the target and its lit rim stay.
+- The open logbook has no Wipe button, since the counts there are one run's own.
+
+Wipe is beside the counts, so it's in view whenever they are. At 1100 by 680 that needs no scrolling.
 
 ## Settled questions
 
