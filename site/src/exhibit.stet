@@ -70,6 +70,23 @@ pub fn Exhibit.nudge(edit self) {
   if not @machine.is_empty() { @run.flag(:nudged) }
 }
 
+// The run's record has its own counts and marks, so it isn't told.
+pub fn Exhibit.wipe(edit self) {
+  claim @machine.beam.delivered == 0 and @machine.beam.lost == 0
+  claim every count in @machine.beam.scars { count == 0 }
+
+  // It costs the visitor no particle, no score and none of the record, and holds nothing up.
+  claim identical(@machine.beam.circulating, old @machine.beam.circulating)
+  claim identical(@machine.track, old @machine.track) and @machine.score() == old @machine.score()
+  claim identical(@run, old @run) and identical(@scene.portrait, old @scene.portrait)
+  claim identical(@machine.pacer, old @machine.pacer)
+  claim identical(@machine.sweep, old @machine.sweep)
+  claim identical(@seconds_empty, old @seconds_empty)
+
+  @machine.wipe()
+  @scene.wipe()
+}
+
 pub fn Exhibit.run_under_way(self) -> Run? {
   if @machine.is_empty() { none } else { @run_so_far() }
 }

@@ -269,3 +269,84 @@ test "a run that follows a delivery and a sweep has only its own counts and mark
   expect swept.entries.count(entry => entry.flags.has(:swept)) == 1
   expect swept.latest().lost == swept.latest().injected == small_bunch
 }
+
+// ## Wiping
+
+type Wipes = List<(Deed?, Frames)> where it.size <= 6
+
+// Two exhibits get the same deeds and frames, but only one is wiped, which it is wherever there's
+// no deed. Its counts and marks should be what the other has gained since. Returns that other one
+// as it was at each wipe.
+fn expect_only_to_clean(visit: [(Deed?, Int)]) -> List<Machine> {
+  empty = Machine(Track(hurried()))
+  var plain = Exhibit { run: Run(empty), machine: empty }
+  var wiped = copy plain, at_wipes = List<Machine>()
+  for (deed, frames) in [(some(Deed.inject), 0)] + visit {
+    if deed is some(shared) {
+      plain.carry_out(shared)
+      wiped.carry_out(shared)
+    } else {
+      wiped.wipe()
+      at_wipes.push(plain.machine)
+    }
+
+    for _ in 0..frames {
+      // A whole bunch would be slow, so this stops once a rest has brought one.
+      if plain.machine.beam.circulating.size >= 2400 { break }
+      expect wiped.advance(0.018, :normal) == plain.advance(0.018, :normal)
+    }
+
+    (seen, whole) = (wiped.machine, plain.machine)
+    expect seen.beam.circulating == whole.beam.circulating and seen.score() == whole.score()
+    expect seen.pacer == whole.pacer and seen.sweep == whole.sweep
+    expect wiped.run_so_far() == plain.run_so_far() and wiped.scene.portrait == plain.scene.portrait
+    expect wiped.seconds_empty == plain.seconds_empty
+
+    (start, panel) = ((at_wipes.last() else empty).beam, Readings.of(seen))
+    expect panel.delivered == whole.beam.delivered - start.delivered
+    expect panel.lost == whole.beam.lost - start.lost
+    expect panel.injected == whole.beam.injected - start.injected + start.circulating.size
+    expect seen.beam.scars
+      == List.filled_by(patch_count, at => whole.beam.scars[at] - start.scars[at])
+  }
+
+  at_wipes
+}
+
+fn Exhibit.carry_out(edit self, deed: Deed) {
+  (ring, dials) = (copy @machine.track.layout, copy @machine.track.knobs)
+  match deed {
+    :inject => @inject(size: small_bunch)
+    :nudge => @nudge()
+    :build(change) => @keep_up_with(Track(samples.edited(ring, [change]), knobs: dials))
+    :turn(turned) => @keep_up_with(Track(ring, knobs: turned))
+  }
+}
+
+test "whatever a visitor does, wiping changes only the counts and the marks" (
+  before: Visit,
+  after: Wipes,
+) {
+  set_time_limit(3m)
+  visit = before.map(((deed, frames)) => (some(deed), Int(frames)))
+    + [(none, 20)]
+    + after.map(((deed, frames)) => (deed, Int(frames)))
+  _ = expect_only_to_clean(visit)
+}
+
+fn wipes_every(frames: Int, count: Int) -> List<(Deed?, Int)> { List.filled(count, (none, frames)) }
+
+test "wipes all through a delivery and a rest change no score, and delay no bunch" {
+  set_time_limit(2m)
+  at_wipes = expect_only_to_clean(wipes_every(1, 1200))
+  expect at_wipes.any(it => it.beam.delivered > 0 and not it.is_empty())
+  expect at_wipes.any(it => it.is_empty()) and at_wipes.any(it => it.beam.circulating.size == 2400)
+}
+
+test "wipes neither put off a sweep nor stop one" {
+  set_time_limit(2m)
+  at_wipes =
+    expect_only_to_clean([(none, 50), (:nudge, 0), (:nudge, 0), (:nudge, 0)] + wipes_every(5, 200))
+  expect at_wipes.any(it => it.sweep is :due(_))
+  expect at_wipes.any(it => it.sweep is :under_way and not it.is_empty())
+}

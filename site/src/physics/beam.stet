@@ -24,7 +24,8 @@ pub fn middle_of(patch: Int) -> Hit {
   Hit { along, wall: if patch >= patches_per_wall { :outer } else { :inner } }
 }
 
-// `scars` counts the particles that have been lost on each patch of wall.
+// `scars` counts the particles that have been lost on each patch of wall. Like the other counts, it
+// goes back only to the last wipe.
 pub type Beam {
   pub readonly circulating: List<Particle> = [],
   pub readonly injected: Int = 0,
@@ -52,6 +53,16 @@ pub fn Beam.inject(edit self, bunch: [Particle]) {
 
   @circulating.extend(bunch)
   @injected += bunch.size
+}
+
+// Begins the count again on clean walls, as if the particles in the ring were the first.
+pub fn Beam.wipe(edit self) {
+  claim identical(@circulating, old @circulating)
+  claim @delivered == 0 and @lost == 0 and @injected == @circulating.size
+  claim every count in @scars { count == 0 }
+
+  (@injected, @delivered, @lost) = (@circulating.size, 0, 0)
+  @scars = List.filled(patch_count, 0)
 }
 
 // What happened in one tick. `passing` has the particles that passed the station, as they were

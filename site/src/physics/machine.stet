@@ -84,6 +84,16 @@ pub fn Machine.nudge(edit self) {
   @beam.deflect(_ => (nudge_slope, 0.0))
 }
 
+pub fn Machine.wipe(edit self) {
+  claim @beam.delivered == 0 and @beam.lost == 0
+
+  // Only the beam's counts and marks change.
+  claim identical(self, Machine { ..old self, beam: @beam })
+  claim identical(@beam.circulating, old @beam.circulating)
+
+  @beam.wipe()
+}
+
 // `stride` is the meters that a particle at injection speed goes in this step.
 pub fn Machine.step(edit self, stride: F64) -> Report {
   claim @beam.injected == old @beam.injected

@@ -1,5 +1,5 @@
-// The glow on the walls. A patch flashes as it's hit, and then keeps an ember for good, which is
-// brighter the more particles have been lost there.
+// The glow on the walls. A patch flashes as it's hit, and then keeps an ember until it's wiped,
+// which is brighter the more particles have been lost there.
 import gpu
 import graphics { RenderPass }
 import shading { Quad, Rgb, Vec2, exp, ln, rgb }

@@ -47,6 +47,12 @@ pub fn Scene.record(edit self, report: Report, machine: Machine) {
   @portrait.add(report.passing, machine)
 }
 
+// A glow goes with the beam's mark. This takes away the rest of what a loss leaves at the wall.
+pub fn Scene.wipe(edit self) {
+  @heat = Heat()
+  @sparks.remove_losses()
+}
+
 // Moves on by this many seconds, in which the bunch has gone this many meters.
 pub fn Scene.age(edit self, seconds: F64, meters: F64) {
   @time = (@time + seconds).floor_mod(clock_seconds)

@@ -1,5 +1,6 @@
-import ../physics/beam
-import ../physics/pipe { Hit }
+import ../physics/beam { Leaver }
+import ../physics/particle { Particle }
+import ../physics/pipe { Hit, Spot }
 import ../physics/samples
 import ../physics/track { Track }
 
@@ -15,4 +16,21 @@ test "each loss that's reported flashes on its own patch, and throws a spark fro
   ring = machine.track.shape
   expect scene.dots(machine).map(dot => dot.at)
     == [ring.place(5500, -0.72).to_f32(), ring.place(70_200, 0.72).to_f32()]
+}
+
+test "a wipe takes a loss's flash and spark, and leaves the deliveries" {
+  machine = Machine(Track(samples.square()))
+  particle = Particle { spot: Spot { along: 0, offset: 0 } }
+  var scene = Scene()
+
+  // One has burst at the target, and the other is still on its way.
+  leaving = [20.0, 5.0].map(meters_gone => Leaver { particle, meters_gone })
+  scene.record(Report { leaving }, machine)
+  scene.age(0.1, 0.0)
+  deliveries = scene.dots(machine)
+  scene.record(Report { hits: [Hit { along: 5500, wall: :inner }] }, machine)
+  expect deliveries.size == 2 and scene.dots(machine).size == 3
+
+  scene.wipe()
+  expect scene.dots(machine) == deliveries and scene.heat == Heat()
 }

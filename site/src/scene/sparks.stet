@@ -18,7 +18,7 @@ const most_sparks = 3000
 const drag = 2.2
 
 // `life` runs down from 1.0 to 0.0 over `seconds`.
-data Spark { at: Vec2, velocity: Vec2, color: Rgb, seconds: F32, life: F32 = 1.0 }
+data Spark { at: Vec2, velocity: Vec2, color: Rgb, is_loss: Bool, seconds: F32, life: F32 = 1.0 }
 
 pub type Sparks { flying: List<Spark> = [], riders: List<Leaver> = [], rng: Rng = random.new(2) }
 
@@ -31,14 +31,16 @@ pub fn Sparks.add_loss(edit self, hit: Hit, ring: Shape) {
   (forward, sideways) = @rng.float32_pair()
   velocity =
     outward.perpendicular() * (0.5 + forward * 5) + away * (0.3 + sideways * sideways * 3.5)
-  @launch(scars.place_of(hit, ring).to_f32(), velocity, rgb(2.2, 0.75, 0.12))
+  @launch(scars.place_of(hit, ring).to_f32(), velocity, rgb(2.2, 0.75, 0.12), is_loss: true)
 }
+
+pub fn Sparks.remove_losses(edit self) { @flying.retain(spark => not spark.is_loss) }
 
 pub fn Sparks.add_delivery(edit self, leaver: Leaver) { @riders.push(leaver) }
 
-fn Sparks.launch(edit self, at: Vec2, velocity: Vec2, color: Rgb) {
+fn Sparks.launch(edit self, at: Vec2, velocity: Vec2, color: Rgb, is_loss: Bool = false) {
   if @flying.size >= most_sparks { return }
-  @flying.push(Spark { at, velocity, color, seconds: 0.7 + F32(@rng.float()) * 1.6 })
+  @flying.push(Spark { at, velocity, color, is_loss, seconds: 0.7 + F32(@rng.float()) * 1.6 })
 }
 
 // The riders go `meters`, and the sparks fly for `seconds`.
