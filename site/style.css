@@ -53,9 +53,9 @@ aside .lamp.red { --lamp: #ff6a62; }
 .tally .circulating { color: var(--circulating); }
 .tally .delivered { color: var(--delivered); }
 .tally .lost { color: var(--lost); }
-.tally .bar { display: flex; height: 0.5rem; border-radius: 1rem; overflow: hidden; }
+.tally .bar { display: flex; height: 0.5rem; border-radius: 1rem; overflow: hidden; background: #131c33; }
 .tally .bar span { background: currentColor; }
-.tally dl { display: grid; grid-template-columns: repeat(4, 1fr); gap: 0; text-align: center; }
+.tally dl { flex: 1; display: grid; grid-template-columns: repeat(4, 1fr); gap: 0; text-align: center; }
 .tally dl div { position: relative; display: block; }
 .tally dl div + div::before { content: "+"; position: absolute; left: -0.3em; bottom: 0.15rem; color: #7484a5; }
 .tally dl .injected::before { content: "="; }

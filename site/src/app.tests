@@ -642,6 +642,8 @@ test "the placard opens and closes" {
   expect tab.is_visible("The portrait") and tab.is_visible("Nudge the bunch")
   expect tab.has_text(css(".help"), "When 24 particles or fewer have been circling for three laps")
   expect tab.is_visible("The logbook") and tab.is_visible("Open or close the logbook")
+  expect tab.has_text(css(".help"), "Wipe takes every glow off the walls")
+  expect tab.is_visible("Wipe the walls and the counts") and tab.is_visible(css("kbd", text: "W"))
   tab.click("Close")
   expect not tab.is_visible("The portrait")
 }

@@ -1,5 +1,5 @@
 // The logbook, as a visitor meets it on the page.
-import test_tabs { BrowserTab, css, open_blank_tab, open_tab, role, wait }
+import test_tabs { BrowserTab, css, open_blank_tab, role, wait }
 import vectors { vec2 }
 import ./challenges
 import ./exhibit { Exhibit }
@@ -9,36 +9,10 @@ import ./physics/track { Track }
 import ./scene/scars
 import ./visitor {
   beside, brightest_near, brightness, color_at, drag, draw_frames, hold_through, lamp_color,
-  open_with_gpu, pace_in, point_at, tally, tap,
+  finish_runs, open_logbook, open_with_gpu, pace_in, playing, point_at, run_to_lap, tally, tap,
 }
 
 with test_tabs
-
-fn playing(challenge: Str) -> BrowserTab {
-  tab = open_tab("/")
-  tab.set_frame_rate(20)
-  tab.type("Challenge", challenge)
-  tab.click("Fast")
-  wait(100ms)
-  tab
-}
-
-fn open_logbook(tab: BrowserTab) {
-  tab.press("l")
-  wait(100ms)
-}
-
-fn run_to_lap(tab: BrowserTab, lap: Int) {
-  while not tab.is_visible("Lap {lap}") { wait(50ms) }
-}
-
-// This stops in the rest after the last of them.
-fn finish_runs(tab: BrowserTab, count: Int) {
-  for _ in 0..count {
-    while tally(tab).0 == 0 { wait(200ms) }
-    while tally(tab).0 > 0 { wait(200ms) }
-  }
-}
 
 fn runs_in(tab: BrowserTab) -> List<Text> { tab.texts(css(".logbook option")) }
 

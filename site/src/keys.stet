@@ -18,6 +18,7 @@ pub const commands: List<Command<Action>> = [
   Command { id: :build(:redo), label: "Redo", keys: "mod+shift+z" },
   Command { id: :run(:nudge), label: "Nudge the bunch", keys: "n" },
   Command { id: :run(:inject), label: "Inject a bunch", keys: "i" },
+  Command { id: :run(:wipe), label: "Wipe the walls and the counts", keys: "w" },
   Command { id: :toggle_pause, label: "Pause or carry on", keys: "p" },
   Command { id: :toggle_logbook, label: "Open or close the logbook", keys: "l" },
 ]

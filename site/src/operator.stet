@@ -11,7 +11,7 @@ import ./readings { Readings }
 import ./scene/past
 import ./workshop
 
-pub type Order = inject | nudge | start_over | show_logbook
+pub type Order = inject | nudge | wipe | start_over | show_logbook
 
 pub var has_gpu: Bool? = none
 pub var latest = Readings()
@@ -124,6 +124,7 @@ fn obey(edit running: Exhibit, edit playing: Challenge) {
     match wish {
       :inject => running.inject()
       :nudge => running.nudge()
+      :wipe => running.wipe()
       :start_over => {
         if running.run_under_way() is some(stopped) { archive.file_stopped(playing, stopped) }
         (running, playing) = (Exhibit(workshop.track), workshop.challenge)

@@ -1,5 +1,5 @@
-// What the page's tests share: ways to look at a place on the stage, and to touch it.
-import test_tabs { BrowserTab, TestColor, css, open_blank_tab, wait }
+// What the page's tests share: ways to look at a place on the stage, to touch it, and to play on.
+import test_tabs { BrowserTab, TestColor, css, open_blank_tab, open_tab, wait }
 import vectors { vec2 }
 import ./physics/layout { Layout, Socket }
 import ./physics/shape { Point, Shape }
@@ -96,3 +96,29 @@ pub fn tally(tab: BrowserTab) -> (Int, Int, Int, Int) {
 
 // The label of the pace button that's lit.
 pub fn pace_in(tab: BrowserTab) -> Text { tab.name_of(css(".transport [aria-pressed=true]")) }
+
+pub fn playing(challenge: Str) -> BrowserTab {
+  tab = open_tab("/")
+  tab.set_frame_rate(20)
+  tab.type("Challenge", challenge)
+  tab.click("Fast")
+  wait(100ms)
+  tab
+}
+
+pub fn open_logbook(tab: BrowserTab) {
+  tab.press("l")
+  wait(100ms)
+}
+
+pub fn run_to_lap(tab: BrowserTab, lap: Int) {
+  while not tab.is_visible("Lap {lap}") { wait(50ms) }
+}
+
+// This stops in the rest after the last of them.
+pub fn finish_runs(tab: BrowserTab, count: Int) {
+  for _ in 0..count {
+    while tally(tab).0 == 0 { wait(200ms) }
+    while tally(tab).0 > 0 { wait(200ms) }
+  }
+}

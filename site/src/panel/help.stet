@@ -61,7 +61,11 @@ view Placard() {
   <h3>"The walls"</h3>
   <p>
     "The dashed lines in the pipe show how wide a new bunch will be. "
-    "An orange glow stays wherever a particle has hit the wall, until you start over."
+    "An orange glow stays wherever a particle has hit the wall, until you wipe it or start over."
+  </p>
+  <p>
+    "Wipe takes every glow off the walls, and begins the count again from the particles that are circulating. "
+    "Your ring, the beam, your scores and the logbook stay as they are."
   </p>
   <h3>"The sweep"</h3>
   <p>

@@ -1,4 +1,6 @@
 // The lamp in words, and the count of every particle.
+import ../archive
+import ../operator
 import ../physics/optics { Optics }
 import ../physics/track { Track, full_speed }
 import ../readings { Readings }
@@ -21,12 +23,25 @@ view Tally(now: Readings) {
       <span class="delivered" style.flex-grow={now.delivered}></span>
       <span class="lost" style.flex-grow={now.lost}></span>
     </div>
-    <dl>
-      <div class="circulating"><dt>"Circulating"</dt><dd>{now.circulating.with_commas()}</dd></div>
-      <div class="delivered"><dt>"Delivered"</dt><dd>{now.delivered.with_commas()}</dd></div>
-      <div class="lost"><dt>"Lost"</dt><dd>{now.lost.with_commas()}</dd></div>
-      <div class="injected"><dt>"Injected"</dt><dd>{now.injected.with_commas()}</dd></div>
-    </dl>
+    <div class="line counts">
+      <dl>
+        <div class="circulating">
+          <dt>"Circulating"</dt><dd>{now.circulating.with_commas()}</dd>
+        </div>
+        <div class="delivered"><dt>"Delivered"</dt><dd>{now.delivered.with_commas()}</dd></div>
+        <div class="lost"><dt>"Lost"</dt><dd>{now.lost.with_commas()}</dd></div>
+        <div class="injected"><dt>"Injected"</dt><dd>{now.injected.with_commas()}</dd></div>
+      </dl>
+      if not archive.is_open {
+        <button
+          class="small"
+          data-tip="Clean the walls, and begin the count again"
+          on.click={operator.order(:wipe)}
+        >
+          "Wipe"
+        </button>
+      }
+    </div>
     <div class="line speed">
       <span>"Lap {now.lap}"</span>
       <progress aria-label="Speed" max={full_speed - 1.0} value={now.speed - 1.0}></progress>
