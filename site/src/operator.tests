@@ -1,6 +1,13 @@
 // Wiping, as a visitor meets it on the page.
-import test_tabs { BrowserTab, css, role, wait }
-import ./visitor { finish_runs, open_logbook, pace_in, playing, run_to_lap, tally }
+import test_tabs { BrowserTab, TestColor, css, role, wait }
+import vectors { vec2 }
+import ./physics/beam
+import ./physics/shape { Shape }
+import ./scene/scars
+import ./visitor {
+  brightness, color_at, draw_frames, finish_runs, open_logbook, open_with_gpu, pace_in, playing,
+  run_to_lap, tally,
+}
 
 with test_tabs
 
@@ -137,4 +144,78 @@ test "a wipe isn't lost if the logbook opens before the next frame" {
   expect tally(tab) == (0, 0, 2400, 2400)
   tab.press("l")
   expect tally(tab) == (0, 0, 0, 0)
+}
+
+// ## The picture
+
+fn playing_with_gpu(challenge: Str) -> BrowserTab {
+  tab = open_with_gpu()
+  tab.set_frame_rate(20)
+  tab.type("Challenge", challenge)
+  tab.click("Fast")
+  wait(2 * one_frame)
+  tab
+}
+
+// How many of 48 places on the two walls are orange or white-hot, and not the steel's own blue.
+fn glows_in(tab: BrowserTab, challenge: Challenge) -> Int {
+  draw_frames(tab, time: 2 * one_frame)
+  ring = Shape.of(challenges.layout_of(challenge))
+  places = List.filled_by(48, k => scars.place_of(beam.middle_of(k * 36 + 12), ring))
+  places.map(at => color_at(tab, at)).count(color => color.r > color.b + 30)
+}
+
+fn portrait_in(tab: BrowserTab) -> List<TestColor> {
+  List.filled_by(16, k => color_at(tab, vec2(0.2, 0.1) * F64(k - 8)))
+}
+
+test "a paused wipe cleans the walls at once, for good, and leaves the portrait" {
+  set_time_limit(5m)
+  tab = playing_with_gpu("1. Three arms")
+  finish_runs(tab, 1)
+  tab.click("Pause")
+  tab.type("Focus knob", "1000")
+  tab.click("Undo")
+  expect glows_in(tab, :three_arms) > 3
+  portrait = portrait_in(tab)
+  expect portrait.any(color => brightness(color) > 350)
+
+  for button in ["Wipe", "Redo", "Undo", "Wipe"] {
+    tab.click(button)
+    expect glows_in(tab, :three_arms) == 0 and portrait_in(tab) == portrait
+  }
+
+  // A perfect run leaves them clean.
+  for button in ["Redo", "Fast"] { tab.click(button) }
+  finish_runs(tab, 1)
+  expect glows_in(tab, :three_arms) == 0
+}
+
+test "the logbook keeps the glows that are wiped, and later losses glow as usual" {
+  set_time_limit(5m)
+  tab = playing_with_gpu("5. Out of order")
+  finish_runs(tab, 1)
+  open_logbook(tab)
+  recorded = glows_in(tab, :out_of_order)
+  for key in ["w", "l"] { tab.press(key) }
+  expect recorded > 3 and glows_in(tab, :out_of_order) > 3
+
+  wipe(tab)
+  open_logbook(tab)
+  expect glows_in(tab, :out_of_order) == recorded
+  tab.press("l")
+  expect glows_in(tab, :out_of_order) == 0
+  finish_runs(tab, 1)
+  expect glows_in(tab, :out_of_order) > 3
+}
+
+test "Bare floor's walls are clean after a wipe, and glow again after the next run" {
+  set_time_limit(5m)
+  tab = playing_with_gpu("Free play: Bare floor")
+  finish_runs(tab, 2)
+  expect glows_in(tab, :bare_floor) > 3
+  wipe(tab)
+  expect glows_in(tab, :bare_floor) == 0
+  finish_runs(tab, 1)
+  expect glows_in(tab, :bare_floor) > 3
 }
