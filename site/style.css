@@ -50,17 +50,20 @@ aside .lamp.red { --lamp: #ff6a62; }
 .lamp h2::before { content: ""; display: inline-block; width: 0.6em; height: 0.6em; margin-right: 0.5em; border-radius: 50%; background: currentColor; box-shadow: 0 0 0.6em currentColor; }
 .lamp .warning { color: #ffc145; }
 
+/* Wipe is as tall as the counts, so that they scroll out of view together. Long ones shrink to fit beside it. */
+aside .counts { align-items: stretch; }
+.counts button { height: auto; }
 .tally .circulating { color: var(--circulating); }
 .tally .delivered { color: var(--delivered); }
 .tally .lost { color: var(--lost); }
 .tally .bar { display: flex; height: 0.5rem; border-radius: 1rem; overflow: hidden; background: #131c33; }
 .tally .bar span { background: currentColor; }
-.tally dl { flex: 1; display: grid; grid-template-columns: repeat(4, 1fr); gap: 0; text-align: center; }
+.tally dl { flex: 1; container-type: inline-size; display: grid; grid-template-columns: repeat(4, 1fr); gap: 0; text-align: center; }
 .tally dl div { position: relative; display: block; }
 .tally dl div + div::before { content: "+"; position: absolute; left: -0.3em; bottom: 0.15rem; color: #7484a5; }
 .tally dl .injected::before { content: "="; }
-.tally dt { font-size: 0.75rem; color: #aab7d1; }
-.tally dd { margin: 0; font-size: 1.15rem; font-weight: 600; color: inherit; font-variant-numeric: tabular-nums; }
+.tally dt { font-size: min(0.75rem, 4.8cqi); color: #aab7d1; }
+.tally dd { margin: 0; font-size: min(1.15rem, 25cqi / (0.52 * var(--figures) + 0.8)); line-height: 1.645rem; font-weight: 600; color: inherit; font-variant-numeric: tabular-nums; }
 .speed { font-size: 0.8rem; color: #aab7d1; font-variant-numeric: tabular-nums; white-space: nowrap; }
 .speed span:first-child { min-width: 3rem; }
 .speed progress { flex: 1; min-width: 0; height: 0.3rem; }

@@ -625,6 +625,40 @@ test "at 1100 by 680 or larger, the bottom buttons are in view in every challeng
   }
 }
 
+test "at 1100 by 680, Wipe needs no scrolling in any challenge, with a bend selected" {
+  set_time_limit(3m)
+  tab = open_tab("/")
+  tab.resize(1100, 680)
+  tab.set_frame_rate(1)
+  for challenge in challenges.Challenge.all {
+    ring = challenges.layout_of(challenge)
+    (socket, _) =
+      ring.placed().first_where(((_, part)) => part.kind is :bend) else panic("it has one")
+    tap(tab, beside(ring, socket, 0.0))
+    expect tab.value("Challenge") == challenge.name and tab.is_visible("Reach")
+    expect_in_view(tab, bottom_buttons, 1100, 680)
+    expect_in_view(tab, ["Wipe"], 1100, tab.bounding_box(css(".scroller")).height.to_int_clamped())
+    tab.click("Next")
+  }
+}
+
+test "on a phone, Wipe is level with the counts, and the bottom buttons are in view" {
+  (tab, (width, height)) = (open_blank_tab(), each((390, 800), (320, 520)))
+  tab.add_touch_screen()
+  tab.resize(width, height)
+  tab.visit("/")
+  tab.type("Challenge", "Free play: Roller coaster")
+  tap(tab, beside(challenges.layout_of(:roller_coaster), 5, 0.0))
+  expect tab.is_visible("Reach")
+  for scroll in [0.0, 1000.0] {
+    tab.scroll_by(css(".scroller"), 0.0, scroll)
+    (wipe, counts) = (tab.bounding_box("Wipe"), tab.bounding_box(css(".tally dl")))
+    expect wipe.y == counts.y and wipe.height == counts.height
+    expect counts.x + counts.width <= wipe.x and wipe.x + wipe.width <= F64(width)
+    expect_in_view(tab, bottom_buttons, width, height)
+  }
+}
+
 test "a toast covers none of the bottom buttons" {
   (tab, (width, height)) = (open_tab("/"), each((1100, 680), (1100, 1100), (390, 800)))
   tab.resize(width, height)

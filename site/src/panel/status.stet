@@ -24,7 +24,7 @@ view Tally(now: Readings) {
       <span class="lost" style.flex-grow={now.lost}></span>
     </div>
     <div class="line counts">
-      <dl>
+      <dl style.--figures={now.injected.with_commas().size}>
         <div class="circulating">
           <dt>"Circulating"</dt><dd>{now.circulating.with_commas()}</dd>
         </div>
