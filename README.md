@@ -27,7 +27,7 @@ The page's **?** button explains the instruments and lists the keys. The pace bu
 - Each loss adds one mark to the patch of wall that holds its hit. The marks total the losses, and neither running the machine nor rebuilding it takes one away.
 - The list of glows has one for each marked patch, at the middle of that patch, and no others.
 
-Which way and how far each flight goes is only tested. A lap at injection speed, in generated rings without pushes, has to end on the very step that a plain version's does. Where a place in the pipe is on the floor, how bright a glow is, and the drawing itself are also only tested. In the picture, a lone loss has to glow at its own place, and not 20 cm away. Starting over, or choosing another ring, begins a new count on clean walls.
+Which way and how far each flight goes is only tested. A lap at injection speed, in generated rings without pushes, has to end on the very step that a plain version's does. Where a place in the pipe is on the floor, how bright a glow is, and the drawing itself are also only tested. In the picture, a lone loss has to glow at its own place, and not 20 cm away. Starting over, or choosing another ring, begins a new count on clean walls, and so does Wipe.
 
 **The last strays are swept out.** When 24 particles or fewer have been circulating for three whole laps of the machine, it steers them into the nearer wall, and the ring is empty within one more lap, whatever the magnets are. They're counted and marked like any other loss, and the run ends, rests and starts again. So a ring that's down to 24 always gets a new bunch by itself, unless it's paused. A run with more than 24 goes on for as long as it likes, as Pinwheel's does.
 
@@ -91,6 +91,12 @@ Wipe takes every glow off the walls, and the panel's count begins again with Del
 **Wiping changes nothing that any particle does, and no score.** The beam, the lap, the speed, the portrait, the ring, the knobs and the selected part are left alone, and a rest or a sweep ends when it would have. It isn't a step for Undo and doesn't use up Redo, and neither of them brings the glows back.
 
 **The logbook shows the same, whether or not anyone wiped.** It keeps every run whole, and a wipe begins no run or lap, and flags none.
+
+These things are proved of the wipe itself:
+- It leaves no mark on any wall, with Delivered and Lost at 0, and the counts still add up.
+- Every particle in the ring stays exactly as it was. So do the magnets, the lap, the speed, the sweep, the time left in a rest, the portrait, the run's score and its record.
+
+That the run then goes on just as it would have is only tested. Generated visits are played on two exhibits, of which one is wiped, and their particles, scores and records have to match. It's also only tested that the button and the key do the wipe, that the open logbook refuses it, that the pause, the selection, Undo and Redo are left alone, and that the picture is clean.
 
 These were left open, and decided as follows:
 - After a wipe in mid-run, Injected begins again at the number circulating, so that the counts still add up. The run is still scored on its whole bunch, so it can score 55% though the panel has lost none.
