@@ -18,40 +18,42 @@ The page's **?** button explains the instruments and lists the keys. The pace bu
 
 ## The rules
 
-**Circulating, delivered and lost particles always total the number injected.** This is proved of the beam, and of any readings that the panel can be given. A particle in the feed pipe counts as circulating. It's also proved that none is delivered before the machine reaches full speed, though a particle itself may be slower. That the survivors are delivered then, that the panel prints each number under its own label, and that a bunch's score counts just its own particles, are only tested.
+The proofs, here and in the next two sections, are about the machine and its record. The page around them is only tested: that a tap, a drag or a key asks for the right thing, and that the panel and the picture show the right counts, glows and lamp. No proof says that the page never crashes or hangs, or that a run ends.
 
-**Each loss is marked where the particle first hit the wall.** A particle's path is a chain of straight flights, in whole numbers. These things are proved:
-- A flight reports a hit exactly when it touches a wall, and gives the first step at which it does, and which wall.
-- Each flight starts where the one before it ended. Injecting, nudging, repelling and rebuilding move no particle.
+**Circulating, delivered and lost particles always total the number injected.** This is proved. A particle in the feed pipe counts as circulating. It's also proved that none is delivered before the machine reaches full speed, though a particle itself may be slower. It's only tested that the survivors are delivered then, and that a bunch's score counts just its own particles.
+
+**Each loss is marked where the particle first hit the wall.** A particle's path is a chain of short, straight flights. Places are measured along and across the pipe, so when a bend is dragged, the particles and the marks move with the pipe. These things are proved:
+- A flight reports a hit exactly when it touches a wall, and gives the first place where it does.
+- Each flight starts where the one before it ended. Injecting, nudging, repelling and rebuilding leave each particle at its place in the pipe.
 - A particle is lost exactly when one of its flights hits. It flies no farther, and it's that particle which leaves the ring. Every other one stays as its own flight left it, unless it's delivered.
 - Each loss adds one mark to the patch of wall that holds its hit. The marks total the losses, and neither running the machine nor rebuilding it takes one away.
-- The list of glows has one for each marked patch, at the middle of that patch, and no others.
+- Turning marks into glows gives one at the middle of each marked patch, and no others.
 
-Which way and how far each flight goes is only tested. A lap at injection speed, in generated rings without pushes, has to end on the very step that a plain version's does. Where a place in the pipe is on the floor, how bright a glow is, and the drawing itself are also only tested. In the picture, a lone loss has to glow at its own place, and not 20 cm away. Starting over, or choosing another ring, begins a new count on clean walls, and so does Wipe.
+Which way and how far each flight goes is only tested, and that includes all that the magnets do to a particle. It's also only tested that the glows are made from the beam's own marks, and drawn in the right place on the floor.
+
+Starting over, or choosing another ring, begins a new count on clean walls, and so does Wipe.
 
 **The last strays are swept out.** When 24 particles or fewer have been circulating for three whole laps of the machine, it steers them into the nearer wall, and the ring is empty within one more lap, whatever the magnets are. They're counted and marked like any other loss, and the run ends, rests and starts again. So a ring that's down to 24 always gets a new bunch by itself, unless it's paused. A run with more than 24 goes on for as long as it likes, as Pinwheel's does.
 
 No sweep begins once the machine is at full speed. One that has begun carries on, though a particle that reaches the open exit first is delivered. Inject calls off a sweep that's due or under way, and the three laps are counted afresh. These things are proved:
-- A ring that holds more than 24 particles is never told to sweep.
-- A sweep falls due three laps after the step that leaves 24 or fewer. It begins then, and no sooner, unless the machine is at full speed.
+- No sweep is ever due or under way in a ring that holds more than 24 particles.
+- A sweep falls due three laps after the ring is down to 24 or fewer. It begins then, and no sooner, unless the machine is at full speed.
 - Injecting calls it off, and rebuilding, nudging and running on don't.
 
 The steering is only tested, in generated rings, and so is that the ring then empties in time and gets its new bunch.
 
 **The stability lamp is worked out from the magnets in their actual order.** These things are proved:
-- Each focus and spread in the layout acts once, at its own socket, with its own setting and the Focus knob's. Nothing else counts as a lens.
-- The lamp is red exactly when a lap through those lenses, in the order of their sockets, fails the textbook's test, which is that the trace of its matrix lies between -2 and 2. That's the trace as floating-point numbers give it.
-- A machine's lamp is always that of the magnets which its beam is flying through, and the stage is given no other lamp to draw. Once the exhibit has been handed a ring, it runs that ring's layout and knobs.
+- The lamp counts each focus and spread once, at its own socket, with its own setting and the Focus knob's. It counts nothing else as a lens.
+- The lamp is red exactly when a lap through those lenses, in the order of their sockets, fails the textbook's test of stability. To pass, the trace of the lap's matrix, in floating point, has to lie between -2 and 2.
+- The lamp on the stage is worked out from the ring and knobs that the machine is running.
 
-The distances between the sockets, the tune, the growth and the choice between green and amber are only tested. The tests compare the lamp with the textbook's formula, with a plain version, and with a particle that's flown through generated rings. It's also only tested that the page hands each change to the exhibit, and shows the lamp in the right color.
+It's only tested that the particles behave as the lamp predicts, and that the panel's words agree with it. The distances between the sockets, the panel's figures for the weave and its growth, and the choice between green and amber are only tested too.
 
 The lamp is about a lone particle near the middle of the pipe, so it goes by the lenses and the distances between them. It doesn't see crowding, twists or flaws. A green ring can still lose its bunch, and one that's only just red can deliver most of it. Three arms with the Focus knob at 50% is red, and delivers about 79%. That's mostly the work of the crowding and the flaws, without which it delivers under 20%.
 
-**The ring always closes.** Every change to the layout is checked as the page runs. It's proved that placing, moving or removing a part is refused exactly when it would leave ten sockets in a row without a bend, two bends touching, or a part on the station. It's also proved that no layout escapes that check, and that such a change disturbs no socket but those involved. That the pipe then turns once round, with smooth walls and clear of the portrait, is only tested.
+**The ring always closes.** Every change to the ring is checked as the page runs. It's proved that placing, moving or removing a part is refused exactly when it would leave ten sockets in a row without a bend, two bends touching, or a part on the station. It's also proved that no ring escapes that check, and that placing, moving or removing a part leaves the other sockets alone. That the pipe then turns once round, with smooth walls and clear of the portrait, is only tested.
 
 The rest is only tested: that the particles repel without pushing the bunch as a whole, that the push gathers stragglers, that each puzzle is lost as it stands and can be won, that the last 200 changes in each challenge can be undone, that each slide is one of them, that a pause keeps the pace, that the bottom buttons are in view, and that each kind of thing is drawn in its place. The pictures have only been seen on a GPU that's drawn in software.
-
-The proofs are about calls that return. None says that the page never panics, or that a run ends.
 
 ## The logbook
 
@@ -68,13 +70,13 @@ The proofs are about calls that return. None says that the page never panics, or
 **At every lap, a run's circulating, delivered and lost total its injected.** Each loss is in exactly one entry, marked where it first hit the wall. **The lamp that's shown is always worked out from the magnets that are shown.**
 
 These things are proved:
-- Every entry's circulating, delivered and lost total its injected. Its lost is the previous entry's plus its own losses, and its marks total those losses.
-- Recording a step adds one mark for each hit, on the patch that holds it, and leaves the laps that have ended alone. Pooling two entries adds their marks patch by patch.
-- No lap is left out of a run, and none of its last 100 is pooled.
-- A rewound lap's lamp is worked out from that entry's ring and knobs, and the stage is given no other lamp or magnets to draw.
-- A frame at the pace Pause changes nothing in the exhibit.
+- At every recorded lap, circulating, delivered and lost total injected. Lost goes up by that lap's losses, and the lap has that many marks.
+- Recording a hit marks the patch of wall that holds it, and leaves earlier laps alone. Pooling laps keeps each mark on its patch.
+- A run's recorded laps are numbered from 1 with no gaps, and none of the last 100 is pooled.
+- The magnets and the lamp that are drawn for a rewound lap both come from the ring and knobs recorded for it.
+- Time passing in a pause changes nothing in the machine or its record.
 
-The rest is only tested, including that every step and change reaches the record, that the open logbook pauses the machine and refuses every control, which runs are kept, and the worst lap. Generated visits compare each entry with a copy of the machine from the end of its lap, and the page's tests read back its words, its chart and its picture.
+That the record matches what really happened is only tested: that every loss and change reaches it, and that its laps begin when the machine's do. Generated visits compare each recorded lap with a copy of the machine from the end of that lap. The rest is only tested too: which glows a rewound lap shows, which runs are kept, which lap is the worst, and that the open logbook pauses the machine and refuses every control.
 
 These were left open, and decided as follows:
 - The worst lap is remembered even once it's been pooled. The pool's bar is hollow, and shows the average of its laps.
@@ -96,7 +98,7 @@ These things are proved of the wipe itself:
 - It leaves no mark on any wall, with Delivered and Lost at 0, and the counts still add up.
 - Every particle in the ring stays exactly as it was. So do the magnets, the lap, the speed, the sweep, the time left in a rest, the portrait, the run's score and its record.
 
-That the run then goes on just as it would have is only tested. Generated visits are played on two exhibits, of which one is wiped, and their particles, scores and records have to match. It's also only tested that the button and the key do the wipe, that the open logbook refuses it, that the pause, the selection, Undo and Redo are left alone, and that the picture is clean.
+That the run then goes on just as it would have is only tested. Generated visits are played on two exhibits, of which one is wiped, and their particles, scores and records have to match. It's also only tested that the open logbook refuses a wipe, and that the pause, the selection, Undo and Redo are left alone.
 
 These were left open, and decided as follows:
 - After a wipe in mid-run, Injected begins again at the number circulating, so that the counts still add up. The run is still scored on its whole bunch, so it can score 55% though the panel has lost none.
