@@ -2,8 +2,8 @@ import test_tabs { BrowserTab, TestColor, becomes_true, css, open_blank_tab, ope
 import vectors { vec2 }
 import ./scene/stage
 import ./visitor {
-  beside, brightest_near, brightness, color_at, drag, draw_frames, hold_through, lamp_color,
-  open_with_gpu, pace_in, slide, tally, tap,
+  beside, bottom_buttons, brightest_near, brightness, color_at, drag, draw_frames, expect_in_view,
+  hold_through, lamp_color, open_with_gpu, pace_in, slide, tally, tap,
 }
 import ./challenges
 import ./exhibit { Pace }
@@ -586,16 +586,6 @@ test "whatever a visitor leaves behind, Undo finds it in its own challenge" (dee
   }
 
   expect left.all(work => found.has(work))
-}
-
-const bottom_buttons: List<Text> = ["Pause", "Slow", "Normal", "Fast", "Nudge", "Inject", "Logbook"]
-
-fn expect_in_view(tab: BrowserTab, controls: [Text], width: Int, height: Int) {
-  for control in controls {
-    box = tab.bounding_box(control)
-    expect 0.0 <= box.x and box.x + box.width <= F64(width)
-    expect 0.0 <= box.y and box.y + box.height <= F64(height)
-  }
 }
 
 test "at 1100 by 680, Bare floor's bottom buttons are in view after a tap on a bend" {

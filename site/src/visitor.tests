@@ -16,6 +16,29 @@ pub fn open_with_gpu() -> BrowserTab {
   tab
 }
 
+pub data Screen { width: Int, height: Int, has_touch: Bool = false }
+
+pub fn open_on(screen: Screen) -> BrowserTab {
+  tab = open_blank_tab()
+  if screen.has_touch { tab.add_touch_screen() }
+  tab.resize(screen.width, screen.height)
+  tab.set_frame_rate(10)
+  tab.visit("/")
+  tab
+}
+
+pub const bottom_buttons: List<Text> = [
+  "Pause", "Slow", "Normal", "Fast", "Nudge", "Inject", "Logbook",
+]
+
+pub fn expect_in_view(tab: BrowserTab, controls: [Text], width: Int, height: Int) {
+  for control in controls {
+    box = tab.bounding_box(control)
+    expect 0.0 <= box.x and box.x + box.width <= F64(width)
+    expect 0.0 <= box.y and box.y + box.height <= F64(height)
+  }
+}
+
 pub fn draw_frames(tab: BrowserTab, time: Duration = 34ms) {
   tab.set_gpu_drawing(true)
   wait(time)
@@ -23,7 +46,7 @@ pub fn draw_frames(tab: BrowserTab, time: Duration = 34ms) {
 }
 
 // Where a place on the stage is on the canvas.
-fn pixel_of(tab: BrowserTab, at: Point) -> Point {
+pub fn pixel_of(tab: BrowserTab, at: Point) -> Point {
   box = tab.bounding_box(css("canvas"))
   vec2(box.width, box.height) / 2.0 + at * min(box.width / stage.width, box.height / stage.height)
 }

@@ -1,0 +1,54 @@
+// The scores and refusals, as a visitor meets them on the page.
+import test_tabs { BoundingBox, BrowserTab, css }
+import vectors { vec2 }
+import ./visitor { Screen, expect_in_view, finish_runs, open_on, pace_in, pixel_of }
+
+with test_tabs
+
+fn messages_in(tab: BrowserTab) -> List<Text> { tab.texts(css(".toast > :first-child")) }
+
+// The square that holds every socket of every ring. A bend stands up to 11.6 meters from the
+// middle, and takes a press from 1.7 farther out.
+fn room_for_sockets(tab: BrowserTab) -> BoundingBox {
+  (canvas, corner) = (tab.bounding_box(css("canvas")), vec2(13.3, 13.3))
+  (from, to) = (pixel_of(tab, corner * -1.0), pixel_of(tab, corner))
+  BoundingBox {
+    x: canvas.x + from.x,
+    y: canvas.y + from.y,
+    width: to.x - from.x,
+    height: to.y - from.y,
+  }
+}
+
+fn expect_whole_and_clear(tab: BrowserTab, message: Str, width: Int, height: Int) {
+  expect messages_in(tab) == [message]
+  expect_in_view(tab, [css(".toast"), message], width, height)
+  expect not tab.overflows_horizontally(css(".toasts, .toast, .toast > :first-child"))
+  toast = tab.bounding_box(css(".toast"))
+  expect not toast.overlaps(room_for_sockets(tab))
+  expect tab.bounding_boxes(css(".transport button")).all(button => not button.overlaps(toast))
+}
+
+test "on a small phone, the score can be read whole, and Pause can be tapped while it shows" {
+  set_time_limit(5m)
+  tab = open_on(Screen { width: 667, height: 375, has_touch: true })
+  tab.tap("Fast")
+  finish_runs(tab, 1)
+  for (width, height) in [(667, 375), (640, 360), (568, 320), (844, 390), (320, 568)] {
+    tab.resize(width, height)
+    tab.tap("Normal")
+    expect_whole_and_clear(tab, "55% delivered.", width, height)
+    tab.tap("Pause")
+    expect pace_in(tab) == "Pause" and messages_in(tab) == ["55% delivered."]
+  }
+}
+
+test "at 568 by 320, the whole of a win can be read" {
+  set_time_limit(5m)
+  tab = open_on(Screen { width: 568, height: 320, has_touch: true })
+  tab.tap("Fast")
+  finish_runs(tab, 1)
+  tab.type("Focus knob", "1000")
+  finish_runs(tab, 1)
+  expect_whole_and_clear(tab, "100% delivered. You solved Three arms!", 568, 320)
+}
