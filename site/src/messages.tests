@@ -1,7 +1,7 @@
 // The scores and refusals, as a visitor meets them on the page.
 import test_tabs { BoundingBox, BrowserTab, css }
 import vectors { vec2 }
-import ./visitor { Screen, expect_in_view, finish_runs, open_on, pace_in, pixel_of }
+import ./visitor { Screen, expect_in_view, finish_runs, open_on, pace_in, pixel_of, windows }
 
 with test_tabs
 
@@ -22,7 +22,7 @@ fn room_for_sockets(tab: BrowserTab) -> BoundingBox {
 
 fn expect_whole_and_clear(tab: BrowserTab, message: Str, width: Int, height: Int) {
   expect messages_in(tab) == [message]
-  expect_in_view(tab, [css(".toast"), message], width, height)
+  expect_in_view(tab, [css(".toast"), css(".toast > :first-child")], width, height)
   expect not tab.overflows_horizontally(css(".toasts, .toast, .toast > :first-child"))
   toast = tab.bounding_box(css(".toast"))
   expect not toast.overlaps(room_for_sockets(tab))
@@ -51,4 +51,18 @@ test "at 568 by 320, the whole of a win can be read" {
   tab.type("Focus knob", "1000")
   finish_runs(tab, 1)
   expect_whole_and_clear(tab, "100% delivered. You solved Three arms!", 568, 320)
+}
+
+// No message is longer than this one.
+const open_ring = "The ring wouldn't close without a bend near there."
+
+test "in any window, a message is whole, and clear of the sockets and the bottom buttons" {
+  set_time_limit(3m)
+  tab = open_on(Screen { width: 1100, height: 680, has_touch: each(false, true) })
+  tab.type("Challenge", "Free play: Bare floor")
+  for key in ["d", "d", "d", "d", "x"] { tab.press_in("Next", key) }
+  for (width, height) in windows(drawn: 60) {
+    tab.resize(width, height)
+    expect_whole_and_clear(tab, open_ring, width, height)
+  }
 }

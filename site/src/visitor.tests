@@ -1,4 +1,5 @@
 // What the page's tests share: ways to look at a place on the stage, to touch it, and to play on.
+import random
 import test_tabs { BrowserTab, TestColor, css, open_blank_tab, open_tab, wait }
 import vectors { vec2 }
 import ./physics/layout { Layout, Socket }
@@ -17,6 +18,22 @@ pub fn open_with_gpu() -> BrowserTab {
 }
 
 pub data Screen { width: Int, height: Int, has_touch: Bool = false }
+
+// Windows that are at least 320 by 568, either way up. The first have the least room to spare, and
+// the rest are drawn, mostly from small ones. Resizing one tab is far quicker than opening many.
+pub fn windows(drawn: Int) -> List<(Int, Int)> {
+  var sizes: List<(Int, Int)> = [
+    (320, 568), (568, 320), (568, 568), (569, 568), (381, 568), (320, 2560), (2560, 320),
+    (1100, 680),
+  ]
+  var dice = random.new(1)
+  for k in 0..drawn {
+    (short, long) = (320 + dice.below(1 + dice.below(1200)), 568 + dice.below(1 + dice.below(2000)))
+    sizes.push(if k % 2 == 0 { (short, long) } else { (long, short) })
+  }
+
+  sizes
+}
 
 pub fn open_on(screen: Screen) -> BrowserTab {
   tab = open_blank_tab()
