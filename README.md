@@ -10,7 +10,7 @@ A particle ring that you build like a roller coaster. A bunch of 2,400 particles
 - **Look back.** The Logbook button, or the key "l", pauses the machine and charts a run. A slider rewinds the page to the end of any lap, and Use this ring puts that lap's ring and knobs back.
 - **Solve six puzzles** by delivering 90% of a bunch, or play freely with three more rings. If several bunches share the ring, the best one counts.
 
-The page's **?** button explains the instruments and lists the keys. The pace buttons, Nudge, Inject and Logbook stay in view, and in a small window the rest of the panel scrolls above them. Nothing is saved between visits. It's written in Stet, and needs a browser that has WebGPU.
+The page's **?** button explains the instruments and lists the keys. The pace buttons, Nudge, Inject and Logbook stay in view, and in a small window the rest of the panel scrolls above them. Nothing is saved between visits. It's written in Stet, and needs a browser that has WebGPU, in a window that's at least 320 by 568, either way up.
 
     stet run --watch    # serves it at http://127.0.0.1:8080
     stet prove          # proves the claims
@@ -106,6 +106,12 @@ These were left open, and decided as follows:
 - The open logbook has no Wipe button, since the counts there are one run's own.
 
 Wipe is beside the counts, so it's in view whenever they are. At 1100 by 680 that needs no scrolling.
+
+## Reading and touching the page
+
+These rules hold in any window that's at least 320 by 568, either way up, with a mouse or a touch screen. They're only tested, in Chromium, where the phones are emulated.
+
+**Every message can be read whole.** A score, or the reason for a refusal, lies at the top of the panel, over the title. It hides no socket and none of the bottom buttons.
 
 ## Settled questions
 

@@ -3,6 +3,8 @@
 
 :root {
   --font-size: 14px;
+  --panel-width: 23.5rem;
+  --tall-stage-height: min(87.5vw, 60vh);
   --circulating: #6cc4ff;
   --delivered: #52e39a;
   --lost: #ff8a45;
@@ -13,7 +15,7 @@
 .dark { --secondary: #18233d; --muted: #131c33; --accent: #223155; --input: #5d6f96; --background: #0a1020; --popover: #131c33; }
 
 /* The stage fills whatever the panel leaves. In a tall window the panel goes underneath. */
-main { position: fixed; inset: 0; display: grid; grid-template-columns: minmax(0, 1fr) 23.5rem; background: #070b17; }
+main { position: fixed; inset: 0; display: grid; grid-template-columns: minmax(0, 1fr) var(--panel-width); background: #070b17; }
 .stage { position: relative; min-height: 0; }
 .stage canvas { position: absolute; inset: 0; width: 100%; height: 100%; touch-action: none; }
 .stage canvas.pointing { cursor: pointer; }
@@ -35,7 +37,7 @@ aside section { display: grid; gap: 0.5rem; }
 aside .line { display: flex; align-items: center; gap: 0.5rem; }
 
 @media (max-aspect-ratio: 1) {
-  main { --label-size: 0.7px; grid-template: min(87.5vw, 60vh) minmax(0, 1fr) / minmax(0, 1fr); }
+  main { --label-size: 0.7px; grid-template: var(--tall-stage-height) minmax(0, 1fr) / minmax(0, 1fr); }
   aside { border-left: 0; border-top: 1px solid #1c2742; }
 }
 
@@ -133,8 +135,9 @@ aside .transport { gap: 0.3rem; }
 .help h2 { flex: 1; font-size: 1.3rem; }
 .help h3 { margin: 1rem 0 0.2rem; }
 
-/* A toast keeps clear of the bottom buttons: above them in a tall window, or else at the foot of the stage. */
-.toasts { --toasts-inset: auto 1rem 3.5rem auto; }
-@media not (max-aspect-ratio: 1) {
-  .toasts { --toasts-inset: auto auto 0.25rem calc(50% - 22.5rem); }
+/* A toast lies over the title, at the top of the panel, so it's clear of the ring and the bottom buttons. */
+.toasts { --toasts-inset: 0.25rem 3.5rem auto auto; width: calc(min(var(--panel-width), 100vw) - 4rem); }
+.toast { margin: 0; min-height: 2.375rem; padding-block: 0.125rem; font-size: 0.875rem; line-height: 1.15; }
+@media (max-aspect-ratio: 1) {
+  .toasts { --toasts-inset: calc(var(--tall-stage-height) + 0.9rem) auto auto 0.5rem; }
 }
