@@ -1,7 +1,10 @@
 // The scores and refusals, as a visitor meets them on the page.
-import test_tabs { BoundingBox, BrowserTab, css }
+import test_tabs { BoundingBox, BrowserTab, css, wait }
 import vectors { vec2 }
-import ./visitor { Screen, expect_in_view, finish_runs, open_on, pace_in, pixel_of, windows }
+import ./challenges
+import ./visitor {
+  Screen, beside, tap, expect_in_view, finish_runs, open_on, pace_in, pixel_of, windows,
+}
 
 with test_tabs
 
@@ -65,4 +68,27 @@ test "in any window, a message is whole, and clear of the sockets and the bottom
     tab.resize(width, height)
     expect_whole_and_clear(tab, open_ring, width, height)
   }
+}
+
+const crowded = "Two bends need a socket between them."
+
+test "three refusals leave one message, and the next click builds" {
+  (tab, ring) = (open_on(Screen { width: 1100, height: 680 }), challenges.layout_of(:hairpins))
+  tab.type("Challenge", "3. Hairpins")
+  for socket in [5, 10, 12] {
+    wait(500ms)
+    tap(tab, beside(ring, socket, 0.0))
+  }
+
+  expect messages_in(tab) == [crowded] and tab.is_disabled("Undo")
+  tab.point_at(css("canvas"), 296.0, 548.0)
+  tab.pointer_down()
+  tab.pointer_up()
+  expect tab.value("Reach") == "90"
+  tab.click("Undo")
+  expect tab.is_disabled("Undo")
+
+  // This selects socket 20, which is empty again.
+  for _ in 0..16 { tab.press("a") }
+  expect tab.is_disabled("Remove")
 }
