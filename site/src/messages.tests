@@ -1,9 +1,11 @@
 // The scores and refusals, as a visitor meets them on the page.
-import test_tabs { BoundingBox, BrowserTab, css, wait }
+import test_tabs { BoundingBox, BrowserTab, css, open_tab, role, wait }
 import vectors { vec2 }
 import ./challenges
+import ./physics/layout { socket_count }
 import ./visitor {
-  Screen, beside, tap, expect_in_view, finish_runs, open_on, pace_in, pixel_of, windows,
+  Screen, beside, bottom_buttons, tally, playing, point_at, tap, expect_in_view, finish_runs,
+  open_on, pace_in, pixel_of, windows,
 }
 
 with test_tabs
@@ -91,4 +93,75 @@ test "three refusals leave one message, and the next click builds" {
   // This selects socket 20, which is empty again.
   for _ in 0..16 { tab.press("a") }
   expect tab.is_disabled("Remove")
+}
+
+type Deed = crowd_a_bend | open_the_ring | linger | dismiss | toggle_logbook
+type Deeds = List<Deed> where it.size <= 10
+
+test "only the newest message shows, for five seconds, unless the logbook is open" (deeds: Deeds) {
+  set_time_limit(3m)
+  tab = open_tab("/")
+  tab.set_frame_rate(1)
+  tab.type("Challenge", "Free play: Bare floor")
+
+  // This selects the empty socket after a bend.
+  for key in ["p", "d", "d", "d", "d", "d"] { tab.press_in("Next", key) }
+  var newest = "", seconds_left = 0, is_looking_back = false
+  for deed in deeds {
+    match deed {
+      :crowd_a_bend => tab.press_in("Next", "1")
+      :open_the_ring => for key in ["a", "x", "d"] { tab.press_in("Next", key) }
+      :linger => wait(2s)
+      :dismiss => if tab.is_visible("Dismiss") { tab.press_in("Dismiss", "enter") }
+      :toggle_logbook => {
+        tab.press_in("Next", "l")
+        wait(2s)
+      }
+    }
+
+    match deed {
+      :linger | :toggle_logbook => seconds_left -= 2
+      _ if is_looking_back => continue
+      :crowd_a_bend => (newest, seconds_left) = (crowded, 5)
+      :open_the_ring => (newest, seconds_left) = (open_ring, 5)
+      :dismiss => seconds_left = 0
+    }
+
+    if deed is :toggle_logbook { is_looking_back = not is_looking_back }
+    if seconds_left > 0 and not is_looking_back {
+      expect messages_in(tab) == [newest]
+    } else {
+      expect messages_in(tab).is_empty()
+    }
+  }
+}
+
+test "a score replaces a refusal, and a refusal replaces a score" {
+  set_time_limit(3m)
+  tab = playing("1. Three arms")
+  for key in ["d", "d", "d"] { tab.press(key) }
+  while tally(tab).0 > 0 {
+    tab.press("1")
+    wait(1s)
+  }
+
+  expect messages_in(tab) == ["55% delivered."]
+  tab.press("1")
+  expect messages_in(tab) == [crowded]
+}
+
+// point_at fails if anything but its target would take a press there. This tab has no GPU, so the
+// notice that says so is showing too.
+test "in any window, every socket and bottom button takes its press while a message shows" {
+  set_time_limit(3m)
+  tab = open_on(Screen { width: 1100, height: 680, has_touch: each(false, true) })
+  ring = challenges.layout_of(:roller_coaster)
+  tab.type("Challenge", "Free play: Roller coaster")
+  for key in ["d", "1", "1", "1"] { tab.press_in("Next", key) }
+  for (width, height) in windows(drawn: 2) {
+    tab.resize(width, height)
+    for socket in 0..socket_count { point_at(tab, beside(ring, socket, 0.0)) }
+    for button in bottom_buttons { tab.point_at(role(:button, button), 10.0, 2.0) }
+    expect tab.is_visible(crowded) and tab.is_visible("This page needs WebGPU.")
+  }
 }
