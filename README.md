@@ -111,7 +111,7 @@ Wipe is beside the counts, so it's in view whenever they are. At 1100 by 680 tha
 
 These rules hold in any window that's at least 320 by 568, either way up, with a mouse or a touch screen. They're only tested, in Chromium, where the phones are emulated.
 
-**Every message can be read whole.** A score, or the reason for a refusal, lies at the top of the panel, over the title. It hides no socket and none of the bottom buttons.
+**Every message can be read whole.** A score, or the reason for a refusal, lies at the top of the panel, over the title. It hides no socket and none of the bottom buttons. One shows at a time, the newest, for five seconds or until its × is pressed. A press anywhere else on it goes to whatever is underneath.
 
 ## Settled questions
 
@@ -130,6 +130,6 @@ It's all in site/src.
 - **scene/** has the shaders, a file for each thing on the stage. Start with scene.stet. past.stet draws a lap from the logbook.
 - **logbook/** has the record of a run, in run.stet, which runs are kept, and what's shown of them.
 - **bench.stet** builds rings, **challenges.stet** has the ones to start from, and **exhibit.stet** runs the machine in real time.
-- **workshop.stet**, **operator.stet** and **archive.stet** hold the page's state, and **app.stet**, **stage_view.stet** and **panel/** have its views.
+- **workshop.stet**, **operator.stet** and **archive.stet** hold the page's state, **messages.stet** shows its scores and refusals, and **app.stet**, **stage_view.stet** and **panel/** have its views.
 
 The page uses Stet's look, icons, dialog, toasts, tooltips, shortcuts and undo. It leaves extra/sortable, which drags rows of markup, since the parts here are drawn on a canvas. Stet has no part for charts, so the logbook's is plain SVG.

@@ -24,7 +24,7 @@ main { position: fixed; inset: 0; display: grid; grid-template-columns: minmax(0
 .stage text { font-size: var(--label-size, 0.42px); text-anchor: middle; text-rendering: geometricPrecision; fill: #93a5c9; }
 .past .stage svg { box-shadow: inset 0 0 0 2px var(--past); }
 .stage text.when { font-size: calc(var(--label-size, 0.42px) + 0.25px); font-weight: 600; fill: var(--past); }
-.stage .alert { position: absolute; inset: 45% 2rem auto; }
+.stage .alert { position: absolute; inset: 45% 2rem auto; pointer-events: none; }
 
 /* The bottom buttons stay in view, and the rest of the panel scrolls above them if it has to. */
 aside { display: grid; grid-template: minmax(0, 1fr) auto / minmax(0, 1fr); min-height: 0; background: #0a1020; border-left: 1px solid #1c2742; }
@@ -141,3 +141,8 @@ aside .transport { gap: 0.3rem; }
 @media (max-aspect-ratio: 1) {
   .toasts { --toasts-inset: calc(var(--tall-stage-height) + 0.9rem) auto auto 0.5rem; }
 }
+
+/* Only a toast's × takes a press. Its blank button, and the key for that, are of no use (see messages.stet). */
+.toasts, .toast { pointer-events: none; }
+.toast button { pointer-events: auto; }
+.toast :is(button:empty, kbd) { display: none; }

@@ -3,10 +3,10 @@
 import browser
 import gpu
 import graphics
-import widgets/toasts
 import ./archive
 import ./challenges { Challenge }
 import ./exhibit { Exhibit, Pace }
+import ./messages
 import ./readings { Readings }
 import ./scene/past
 import ./workshop
@@ -139,8 +139,8 @@ fn announce(score: Int) {
   challenge = workshop.challenge
   @best_scores[challenge] = max(@best_scores.get(challenge) else 0, score)
   if challenge.is_puzzle and score >= challenges.goal {
-    toasts.show("{score}% delivered. You solved {challenge.title}!", kind: :success)
+    messages.show("{score}% delivered. You solved {challenge.title}!", kind: :success)
   } else if score > 0 {
-    toasts.show("{score}% delivered.")
+    messages.show("{score}% delivered.")
   }
 }

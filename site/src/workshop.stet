@@ -1,8 +1,8 @@
 // The page's state for what the visitor is building, which waits while the logbook is open.
-import widgets/toasts
 import ./archive
 import ./bench { Bench }
 import ./challenges { Challenge }
+import ./messages
 import ./physics/knobs { Knobs }
 import ./physics/layout { Kind, Layout, Refusal, Setting }
 import ./physics/optics { Optics }
@@ -69,7 +69,7 @@ pub type Move =
 
 pub fn make(move: Move) {
   if archive.is_open { return }
-  apply(edit @work, move) catch Refusal(refusal) { toasts.show(refusal.reason, kind: :warning) }
+  apply(edit @work, move) catch Refusal(refusal) { messages.show(refusal.reason, kind: :warning) }
 }
 
 fn apply(edit target: Bench, move: Move) {
