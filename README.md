@@ -113,6 +113,8 @@ These rules hold in any window that's at least 320 by 568, either way up, with a
 
 **Every message can be read whole.** A score, or the reason for a refusal, lies at the top of the panel, over the title. It hides no socket and none of the bottom buttons. One shows at a time, the newest, for five seconds or until its × is pressed. A press anywhere else on it goes to whatever is underneath.
 
+**No tip hides a knob, or takes a press.** A knob's tip, or a bottom button's, lies at the edge of the stage: level with its control if the panel is beside the stage, and at the foot of the stage if it's underneath.
+
 ## Settled questions
 
 - **A particle that reaches the open exit is delivered, whatever its own speed.** The exit opens when the machine reaches full speed. Hairpins with the Timing knob at 100% delivers 3%, some of it at 1.8× while the panel says 2.5×.

@@ -146,3 +146,13 @@ aside .transport { gap: 0.3rem; }
 .toasts, .toast { pointer-events: none; }
 .toast button { pointer-events: auto; }
 .toast :is(button:empty, kbd) { display: none; }
+
+/* A tip takes no press. Beside a knob or a bottom button it would hide a knob, so those ask for the left side, and theirs
+   moves on out to the stage. The widget marks the control with aria-describedby, and places the tip by inline styles. */
+.tip { pointer-events: none; }
+@media (max-aspect-ratio: 1) {
+  main:has([data-tip-side=left][aria-describedby]) .tip { inset-block: auto calc(100% - var(--tall-stage-height) + 0.25rem) !important; }
+}
+@media not (max-aspect-ratio: 1) {
+  main:has([data-tip-side=left][aria-describedby]) .tip { inset-inline: auto calc(var(--panel-width) + 0.25rem) !important; max-width: calc(100% - var(--panel-width) - 0.5rem) !important; }
+}

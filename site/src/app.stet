@@ -34,6 +34,6 @@ view Page() {
       <Transport/>
     </aside>
     <toasts.ToastList/>
-    <tooltips.Tooltips/>
+    <tooltips.Tooltips popup_class="tip"/>
   </main>
 }

@@ -525,9 +525,6 @@ test "each press of an arrow key is one step, however long it's held" {
 test "on every slider, each slide that changes something is one step" {
   set_time_limit(3m)
   (tab, slider) = (open_own_ring(), each("Strength", "Focus knob", "Timing", "Crowding", "Flaws"))
-
-  // The Focus knob's tip lies over the next slider for as long as the knob has the focus.
-  tab.focus("Next")
   var earlier = List<Text>()
   for shares in [[0.5, 1.0, 0.75], [0.75, 0.25, 0.0]] {
     earlier.push(tab.value(slider))

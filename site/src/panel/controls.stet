@@ -15,6 +15,7 @@ pub view Dials() {
         type="range"
         aria-label="Focus knob"
         data-tip="Scales every lens at once"
+        data-tip-side="left"
         min="500"
         max="1500"
         step="5"
@@ -53,6 +54,7 @@ pub view Slider(label: Str, tip: Str, level: Percent, on.slide: Percent) {
       type="range"
       aria-label={label}
       data-tip={tip}
+      data-tip-side="left"
       min="0"
       max="100"
       value={level}
@@ -92,6 +94,7 @@ pub view Transport() {
         <button
           aria-label={pace.label}
           data-tip={pace.label}
+          data-tip-side="left"
           aria-pressed={operator.pace == pace}
           disabled={archive.is_open}
           on.click={operator.set_pace(pace)}
@@ -103,9 +106,16 @@ pub view Transport() {
     if archive.is_open {
       <button on.click={operator.use_shown_ring()}>"Use this ring"</button>
     } else {
-      <button data-tip="Knock the bunch sideways" on.click={operator.order(:nudge)}>"Nudge"</button>
+      <button
+        data-tip="Knock the bunch sideways"
+        data-tip-side="left"
+        on.click={operator.order(:nudge)}
+      >
+        "Nudge"
+      </button>
       <button
         data-tip="Send in a new bunch, and turn the magnets down to suit it"
+        data-tip-side="left"
         disabled={not operator.latest.has_room}
         on.click={operator.order(:inject)}
       >

@@ -32,6 +32,7 @@ view Selection() {
       class="icon ghost"
       aria-label="Remove"
       data-tip="Remove"
+      data-tip-side="top"
       disabled={@part is none}
       on.click={workshop.make(:remove)}
     >
@@ -41,6 +42,7 @@ view Selection() {
       class="icon ghost"
       aria-label="Undo"
       data-tip="Undo"
+      data-tip-side="top"
       disabled={not workshop.work.can_undo()}
       on.click={workshop.make(:undo)}
     >
@@ -50,6 +52,7 @@ view Selection() {
       class="icon ghost"
       aria-label="Redo"
       data-tip="Redo"
+      data-tip-side="top"
       disabled={not workshop.work.can_redo()}
       on.click={workshop.make(:redo)}
     >
