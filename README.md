@@ -115,6 +115,8 @@ These rules hold in any window that's at least 320 by 568, either way up, with a
 
 **No tip hides a knob, or takes a press.** A knob's tip, or a bottom button's, lies at the edge of the stage: level with its control if the panel is beside the stage, and at the foot of the stage if it's underneath.
 
+**The panel fits the width,** in every challenge and with the logbook open or closed, so it never scrolls sideways. A name that's too long for its list ends in "…" until the list is opened.
+
 ## Settled questions
 
 - **A particle that reaches the open exit is delivered, whatever its own speed.** The exit opens when the machine reaches full speed. Hairpins with the Timing knob at 100% delivers 3%, some of it at 1.8× while the panel says 2.5×.

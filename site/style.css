@@ -27,21 +27,26 @@ main { position: fixed; inset: 0; display: grid; grid-template-columns: minmax(0
 .stage .alert { position: absolute; inset: 45% 2rem auto; pointer-events: none; }
 
 /* The bottom buttons stay in view, and the rest of the panel scrolls above them if it has to. */
-aside { display: grid; grid-template: minmax(0, 1fr) auto / minmax(0, 1fr); min-height: 0; background: #0a1020; border-left: 1px solid #1c2742; }
-.scroller { display: flex; flex-direction: column; gap: 0.7rem; padding: 0.8rem 1.25rem 0.2rem; overflow-y: auto; }
+aside { --gutter: 1.25rem; display: grid; grid-template: minmax(0, 1fr) auto / minmax(0, 1fr); min-height: 0; background: #0a1020; border-left: 1px solid #1c2742; }
+.scroller { display: flex; flex-direction: column; gap: 0.7rem; padding: 0.8rem var(--gutter) 0.2rem; overflow-y: auto; }
 aside h1 { flex: 1; font-size: 1.3rem; }
 aside h2 { font-size: 1rem; }
 aside h1, aside h2, aside p, aside dl { margin: 0; }
 aside p { font-size: 0.875rem; line-height: 1.45; color: #aab7d1; }
-aside section { display: grid; gap: 0.5rem; }
+aside section { display: grid; grid-template-columns: minmax(0, 1fr); gap: 0.5rem; }
 aside .line { display: flex; align-items: center; gap: 0.5rem; }
+
+/* A touch screen's larger buttons need more of the width, and so does a narrow window. */
+@media (pointer: coarse), (max-width: 380px) {
+  aside { --gutter: 0.625rem; }
+}
 
 @media (max-aspect-ratio: 1) {
   main { --label-size: 0.7px; grid-template: var(--tall-stage-height) minmax(0, 1fr) / minmax(0, 1fr); }
   aside { border-left: 0; border-top: 1px solid #1c2742; }
 }
 
-aside select { background-color: #131c33; flex: 1; min-width: 0; font-weight: 600; }
+aside select { background-color: #131c33; flex: 1; min-width: 0; font-weight: 600; text-overflow: ellipsis; }
 .story .goal { color: var(--delivered); }
 
 /* The lamp's words keep their height, so that a knob doesn't move while it's being turned. */
@@ -79,7 +84,7 @@ aside .counts { align-items: stretch; }
 .tool-spread { --part: #bd8cff; }
 .tool-twist { --part: #ff6fb0; }
 .tool-push { --part: #ffd35e; }
-aside .selection { gap: 0; margin-right: -0.75rem; min-height: 2.6rem; }
+aside .selection { gap: 0; margin-right: calc(-1 * min(0.75rem, var(--gutter))); min-height: 2.6rem; }
 .selection p { flex: 1; }
 .selection strong { color: white; }
 .toolbox .hint, .slider { height: 1.75rem; align-content: center; }
@@ -114,7 +119,7 @@ aside .events { flex: none; min-height: 2.55rem; color: var(--past); }
 }
 
 aside .transport { gap: 0.3rem; }
-.transport { padding: 0.5rem 1.25rem 0.8rem; }
+.transport { padding: 0.5rem var(--gutter) 0.8rem; }
 .transport > button { flex: auto; padding-inline: 0; }
 .transport > button[aria-expanded=true] { color: #1a1206; background: var(--past); }
 .transport .segmented button { padding-inline: 0.45rem; }

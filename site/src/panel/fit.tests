@@ -31,7 +31,7 @@ fn expect_panel_to_fit(tab: BrowserTab) {
     panel = tab.bounding_box(css("aside"))
     expect 0.0 <= panel.x and panel.x + panel.width <= F64(width)
     expect not tab.overflows_horizontally(css("aside, .scroller, .transport, aside :is(p, button)"))
-    for box in tab.bounding_boxes(css("aside *")) {
+    for box in tab.bounding_boxes(css("aside :not(option)")) {
       expect panel.x <= box.x and box.x + box.width <= F64(width)
     }
   }
@@ -48,7 +48,7 @@ test "in any window and every challenge, nothing in the panel runs off the side"
     open_logbook(tab)
     expect tab.is_visible("Run")
     expect_panel_to_fit(tab)
-    tab.click("Next")
+    tab.press_in("Next", "enter")
   }
 }
 
@@ -64,6 +64,6 @@ test "at 1100 by 680, the last knob needs no scrolling" {
     (dials, scroller) = (tab.bounding_box(css(".dials")), tab.bounding_box(css(".scroller")))
     expect dials.y + dials.height <= scroller.height
       or (has_touch and too_tall_for_touch.has(challenge))
-    tab.click("Next")
+    tab.press_in("Next", "enter")
   }
 }
