@@ -1,6 +1,15 @@
 // Taps and drags on the stage.
+import math { tau }
+import random
 import test_tabs { BrowserTab, css }
-import ./visitor { Screen, open_on }
+import vectors { vec2 }
+import ./bench { Bench }
+import ./challenges
+import ./physics/layout { socket_count }
+import ./physics/optics { Optics }
+import ./physics/track { Track }
+import ./readings
+import ./visitor { Screen, beside, open_on, pixel_of, windows }
 
 with test_tabs
 
@@ -26,4 +35,83 @@ test "a longer drag moves the bend as one step, even if it comes back" {
   expect tab.is_disabled("Undo")
   tab.finger_down(css("canvas"), 195.0, 307.0)
   expect tab.value("Reach") == "97"
+}
+
+// Where a press lands on the canvas, and the stops that it slides to from there, in pixels.
+data Gesture { landing: Point, stops: List<Point>, is_finger: Bool }
+
+fn Gesture.make_in(self, tab: BrowserTab) {
+  if @is_finger {
+    tab.finger_down(css("canvas"), @landing.x, @landing.y)
+    for stop in @stops { tab.finger_move(css("canvas"), stop.x, stop.y) }
+    tab.finger_up()
+  } else {
+    tab.point_at(css("canvas"), @landing.x, @landing.y)
+    tab.pointer_down()
+    for stop in @stops { tab.point_at(css("canvas"), stop.x, stop.y) }
+    tab.pointer_up()
+  }
+}
+
+// Each pixel that the page hears of after the landing. A test's finger gets to a stop in eight
+// moves.
+fn Gesture.path(self) -> List<Point> {
+  var path = List<Point>(), from = copy @landing
+  moves = if @is_finger { 8 } else { 1 }
+  for stop in @stops {
+    for move in 1..=moves { path.push(from.mix(stop, F64(move) / F64(moves))) }
+    from = stop
+  }
+
+  path
+}
+
+// The model is a bench that's told of the whole path, or of none of it if that was a finger's tap.
+test "in any window, a finger that stays within 12 pixels moves nothing, and any other press drags" {
+  set_time_limit(8m)
+  tab = open_on(Screen { width: 390, height: 800, has_touch: true })
+  tab.tap("Pause")
+  (ring, knobs) = (challenges.layout_of(:three_arms), challenges.knobs_of(:three_arms))
+  (is_finger, farthest) = each((true, 12.0), (true, 12.1), (true, 40.0), (false, 12.0))
+  var dice = random.new(1)
+  for (columns, rows) in windows(drawn: 4) {
+    tab.resize(columns, rows)
+    middle = pixel_of(tab, vec2(0.0, 0.0))
+    pixels_a_meter = pixel_of(tab, vec2(1.0, 0.0)).x - middle.x
+
+    // These are a bend, a lens and any socket at all.
+    for socket in [2 + 4 * dice.below(9), 4 + 4 * dice.below(8), dice.below(socket_count)] {
+      landing = middle + beside(ring, socket, dice.float() - 0.5) * pixels_a_meter
+      var stops = List<Point>()
+      for slip in [farthest, farthest * dice.float()] {
+        angle = tau * dice.float()
+        stops.push(landing + vec2(angle.cos(), angle.sin()) * slip)
+      }
+
+      gesture = Gesture { landing, stops, is_finger }
+      gesture.make_in(tab)
+
+      var model = Bench(ring, knobs: knobs)
+      model.press((landing - middle) / pixels_a_meter)
+      if not (is_finger and farthest <= 12.0) {
+        for pixel in gesture.path() { model.move_pointer((pixel - middle) / pixels_a_meter) }
+      }
+
+      model.release()
+      expect_to_show(tab, model)
+      while tab.is_enabled("Undo") { tab.press_in("Undo", "enter") }
+    }
+  }
+}
+
+fn expect_to_show(tab: BrowserTab, model: Bench) {
+  if model.selected_part() is some(part) {
+    expect tab.value(part.kind.dial) == "{part.setting}"
+    expect tab.texts(css(".selection strong")) == ["{part.kind.label}:"]
+  } else {
+    expect tab.is_disabled("Remove")
+  }
+
+  expect tab.is_visible(readings.explanation(Optics.of(Track(model.ring, knobs: model.knobs))))
+  expect tab.is_enabled("Undo") == model.can_undo()
 }
