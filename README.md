@@ -117,6 +117,8 @@ These rules hold in any window that's at least 320 by 568, either way up, with a
 
 **The panel fits the width,** in every challenge and with the logbook open or closed, so it never scrolls sideways. A name that's too long for its list ends in "…" until the list is opened.
 
+**A tap never moves a part.** A finger that stays within 12 pixels of where it landed has only tapped, and selects or places. Once it has gone farther it's dragging, even if it comes back. A mouse or a pen drags as soon as it has moved 30 cm across the floor, and no finger drags sooner than that.
+
 ## Settled questions
 
 - **A particle that reaches the open exit is delivered, whatever its own speed.** The exit opens when the machine reaches full speed. Hairpins with the Timing knob at 100% delivers 3%, some of it at 1.8× while the panel says 2.5×.

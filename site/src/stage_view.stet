@@ -7,23 +7,48 @@ import ./scene/portrait
 import ./scene/stage { Viewport, height, lamp_at, source_at, surf_at, target_at, width }
 import ./workshop
 
+// A finger that stays this near to where it landed has only tapped.
+const tap_pixels = 12.0
+
+// A finger that has only tapped so far. Its slips are kept in case they turn out to begin a drag.
+data Tap { landed_at: Point, slips: List<Point> = [] }
+
 pub view Stage() {
   // Only the first finger down can build.
   var pressing: Int? = none
+  var tapping: Tap? = none
   live portrait_radius = portrait.radius_in(archive.shown?.track.shape else workshop.track.shape)
 
   fn press(event: PointerEvent) {
     if event.button != 0 or @pressing is not none { return }
     @pressing = event.id
+    if event.touch { @tapping = Tap { landed_at: window_pixel_of(event) } }
     workshop.make(:press(place_of(event)))
     if place_of(event).length() < @portrait_radius and not workshop.work.is_holding() {
       operator.order(:nudge)
     }
   }
 
+  fn move(event: PointerEvent) {
+    if (@pressing else event.id) != event.id { return }
+    if edit @tapping is some(so_far) {
+      // A browser rounds a finger's place, which can make a slip of just 12 pixels a hair longer.
+      if (window_pixel_of(event) - so_far.landed_at).length().round_to(2) <= tap_pixels {
+        so_far.slips.push(place_of(event))
+        return
+      }
+    }
+
+    if @tapping.take() is some(so_far) {
+      for slip in so_far.slips { workshop.make(:point(slip)) }
+    }
+
+    workshop.make(:point(place_of(event)))
+  }
+
   fn release(event: PointerEvent) {
     if @pressing != event.id { return }
-    @pressing = none
+    (@pressing, @tapping) = (none, none)
     workshop.make(:release)
   }
 
@@ -35,9 +60,7 @@ pub view Stage() {
       class.holding={workshop.work.is_holding()}
       on.mount={operator.draw_on(element)}
       on.pointerdown={press(event)}
-      on.pointermove={
-        if (@pressing else event.id) == event.id { workshop.make(:point(place_of(event))) }
-      }
+      on.pointermove={move(event)}
       on.pointerup={release(event)}
       on.pointercancel={release(event)}
       on.pointerleave={workshop.make(:leave)}
@@ -49,6 +72,8 @@ pub view Stage() {
     }
   </div>
 }
+
+fn window_pixel_of(event: PointerEvent) -> Point { Point { x: event.client_x, y: event.client_y } }
 
 fn place_of(event: PointerEvent) -> Point {
   viewport = Viewport.fitting(event.width, event.height)
