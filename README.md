@@ -111,13 +111,13 @@ Wipe is beside the counts, so it's in view whenever they are. At 1100 by 680 tha
 
 These rules hold in any window that's at least 320 by 568, either way up, with a mouse or a touch screen. They're only tested, in Chromium, where the phones are emulated.
 
-**Every message can be read whole.** A score, or the reason for a refusal, lies at the top of the panel, over the title. It hides no socket and none of the bottom buttons. One shows at a time, the newest, for five seconds or until its × is pressed. A press anywhere else on it goes to whatever is underneath.
+**Every message can be read whole.** A score, or the reason for a refusal, lies at the top of the panel, over the title or whatever has been scrolled there. It hides no socket and none of the bottom buttons. One shows at a time, the newest, for five seconds or until its × is pressed. A press anywhere else on it goes to whatever is underneath.
 
 **No tip hides a knob, or takes a press.** A knob's tip, or a bottom button's, lies at the edge of the stage: level with its control if the panel is beside the stage, and at the foot of the stage if it's underneath.
 
 **The panel fits the width,** in every challenge and with the logbook open or closed, so it never scrolls sideways. A name that's too long for its list ends in "…" until the list is opened.
 
-**A tap never moves a part.** A finger that stays within 12 pixels of where it landed has only tapped, and selects or places. Once it has gone farther it's dragging, even if it comes back. A mouse or a pen drags as soon as it has moved 30 cm across the floor, and no finger drags sooner than that.
+**A tap on the stage never moves a part.** A finger that stays within 12 pixels of where it landed has only tapped, and selects or places. Once it has gone farther it's dragging, even if it comes back. A mouse or a pen drags as soon as it has moved 30 cm across the floor, and no finger drags sooner than that.
 
 ## Settled questions
 
