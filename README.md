@@ -4,7 +4,7 @@ A particle ring that you build like a roller coaster. A bunch of 2,400 particles
 
 - **Build while it runs.** Tap an empty socket to add a bend, a lens, a twist or a push. Drag a part to move it or to swap two, and drag a bend to pull the pipe into a new shape.
 - **Turn the knobs** for the focus and the push's timing, and in free play for the crowding and the magnets' flaws.
-- **Change your mind.** Undo takes back a change to the ring, a slide of any slider, or starting over, and Redo puts it back. A slide lasts from taking hold to letting go, or for one press of a key. Each challenge stays as you left it while you try another.
+- **Change your mind.** Undo takes back a change to the ring, a slide of any slider, or starting over, and Redo puts it back. A slide lasts from taking hold to letting go, or for one press of a key, however long an arrow key is held. Each challenge stays as you left it while you try another.
 - **Meddle.** Tap the portrait to nudge the bunch, inject another, or change the pace. After a pause, carrying on, starting over or choosing a ring goes back to the pace that was last running.
 - **Wipe the walls.** The Wipe button, or the key "w", takes every glow off the walls and begins the panel's count again. The ring, the beam, the scores and the logbook are left alone.
 - **Look back.** The Logbook button, or the key "l", pauses the machine and charts a run. A slider rewinds the page to the end of any lap, and Use this ring puts that lap's ring and knobs back.
@@ -123,6 +123,15 @@ These rules hold in any window that's at least 320 by 568, either way up, with a
 
 - **A particle that reaches the open exit is delivered, whatever its own speed.** The exit opens when the machine reaches full speed. Hairpins with the Timing knob at 100% delivers 3%, some of it at 1.8× while the panel says 2.5×.
 - **A bunch that's wider than the pipe starts squeezed just inside the wall.** That happens close to a whole-number tune, and the particles that are heading inward fly on. Three arms with the Focus knob at 88.5% starts 1,581 there, and loses about half that many at the station.
+
+## Known limits
+
+- A held Page Up is one step for Undo at each repeat, unlike a held arrow key.
+- In a window under 320 by 568, the stage can vanish.
+- Inject in mid-run can cost the whole of the earlier bunch, since it turns the magnets down to suit the new one.
+- A stopped run earns no star, whatever it had delivered.
+- Three bunches that are injected together win Three arms unmended.
+- The logbook's slider doesn't line up with its chart when the run before was longer.
 
 ## What's simplified
 
