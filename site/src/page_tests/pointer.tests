@@ -3,12 +3,13 @@ import math { tau }
 import random
 import test_tabs { BrowserTab, css }
 import vectors { vec2 }
-import ./bench { Bench }
-import ./challenges
-import ./physics/layout { socket_count }
-import ./physics/optics { Optics }
-import ./physics/track { Track }
-import ./readings
+import ../bench { Bench }
+import ../challenges
+import ../physics/layout { socket_count }
+import ../physics/optics { Optics }
+import ../physics/shape { Point }
+import ../physics/track { Track }
+import ../readings
 import ./visitor { Screen, beside, open_on, pixel_of, windows }
 
 with test_tabs

@@ -1,9 +1,10 @@
 // Wiping, as a visitor meets it on the page.
 import test_tabs { BrowserTab, TestColor, css, role, wait }
 import vectors { vec2 }
-import ./physics/beam
-import ./physics/shape { Shape }
-import ./scene/scars
+import ../challenges { Challenge }
+import ../physics/beam
+import ../physics/shape { Shape }
+import ../scene/scars
 import ./visitor {
   brightness, color_at, draw_frames, finish_runs, open_logbook, open_with_gpu, pace_in, playing,
   run_to_lap, tally,

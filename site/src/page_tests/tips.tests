@@ -1,6 +1,6 @@
 // The tips, as a visitor with a mouse or a keyboard meets them.
 import test_tabs { BoundingBox, BrowserTab, css, role, wait }
-import ../visitor { Screen, bottom_buttons, expect_in_view, open_on, slide, windows }
+import ./visitor { Screen, bottom_buttons, expect_in_view, open_on, open_own_ring, slide, windows }
 
 with test_tabs
 
@@ -88,4 +88,19 @@ test "in any window, every tip can be read, hides no knob and takes no press" {
     wait(400ms)
     expect_tip_out_of_the_way(tab, width, height)
   }
+}
+
+test "a knob explains itself when it's reached by the keyboard" {
+  tab = open_own_ring()
+  tab.focus("Timing")
+  tab.press("shift+tab")
+  wait(1s)
+  expect tab.is_focused("Focus knob") and tab.is_visible("Scales every lens at once")
+}
+
+test "every tip is on a control that can take the focus" {
+  tab = open_own_ring()
+  expect tab.is_visible("Strength") and tab.is_visible("Flaws")
+  expect tab.count(css("[data-tip]"))
+    == tab.count(css("button[data-tip], input[data-tip], select[data-tip]"))
 }

@@ -1,11 +1,11 @@
 // The scores and refusals, as a visitor meets them on the page.
 import test_tabs { BoundingBox, BrowserTab, css, open_tab, role, wait }
 import vectors { vec2 }
-import ./challenges
-import ./physics/layout { socket_count }
+import ../challenges
+import ../physics/layout { socket_count }
 import ./visitor {
-  Screen, beside, bottom_buttons, tally, playing, point_at, tap, expect_in_view, finish_runs,
-  open_on, pace_in, pixel_of, windows,
+  Screen, beside, bottom_buttons, expect_in_view, finish_runs, open_on, pace_in, pixel_of, playing,
+  point_at, tally, tap, windows,
 }
 
 with test_tabs
@@ -164,4 +164,15 @@ test "in any window, every socket and bottom button takes its press while a mess
     for button in bottom_buttons { tab.point_at(role(:button, button), 10.0, 2.0) }
     expect tab.is_visible(crowded) and tab.is_visible("This page needs WebGPU.")
   }
+}
+
+test "a toast covers none of the bottom buttons" {
+  (tab, (width, height)) = (open_tab("/"), each((1100, 680), (1100, 1100), (390, 800)))
+  tab.resize(width, height)
+  tab.type("Challenge", "Free play: Bare floor")
+  for key in ["d", "d", "d", "d", "x"] { tab.press_in("Next", key) }
+  wait(500ms)
+  expect tab.has_text(css(".toasts"), "The ring wouldn't close")
+  toast = tab.bounding_box(css(".toasts"))
+  expect bottom_buttons.all(button => not tab.bounding_box(button).overlaps(toast))
 }

@@ -2,9 +2,9 @@
 import random
 import test_tabs { BrowserTab, TestColor, css, open_blank_tab, open_tab, wait }
 import vectors { vec2 }
-import ./physics/layout { Layout, Socket }
-import ./physics/shape { Point, Shape }
-import ./scene/stage
+import ../physics/layout { Layout, Socket }
+import ../physics/shape { Point, Shape }
+import ../scene/stage
 
 // The GPU is drawn in software, so it stays off until there's something to look at.
 pub fn open_with_gpu() -> BrowserTab {
@@ -162,3 +162,16 @@ pub fn finish_runs(tab: BrowserTab, count: Int) {
     while tally(tab).0 > 0 { wait(200ms) }
   }
 }
+
+// Bare floor, paused, with one lens added and the Focus knob at 80%.
+pub fn open_own_ring() -> BrowserTab {
+  tab = open_tab("/")
+  tab.set_frame_rate(10)
+  tab.type("Challenge", "Free play: Bare floor")
+  tab.focus("Next")
+  for key in ["p", "d", "d", "2"] { tab.press(key) }
+  tab.type("Focus knob", "800")
+  tab
+}
+
+pub fn events_in(tab: BrowserTab) -> Text { tab.texts(css(".events")).join("") }

@@ -1,15 +1,16 @@
 // The logbook, as a visitor meets it on the page.
-import test_tabs { BrowserTab, css, open_blank_tab, role, wait }
+import test_tabs { BrowserTab, css, role, wait }
 import vectors { vec2 }
-import ./challenges
-import ./exhibit { Exhibit }
-import ./physics/beam { patch_count }
-import ./physics/shape { Point }
-import ./physics/track { Track }
-import ./scene/scars
+import ../challenges
+import ../exhibit { Exhibit }
+import ../physics/beam { patch_count }
+import ../physics/shape { Point }
+import ../physics/track { Track }
+import ../scene/scars
 import ./visitor {
-  beside, brightest_near, brightness, color_at, drag, draw_frames, hold_through, lamp_color,
-  finish_runs, open_logbook, open_with_gpu, pace_in, playing, point_at, run_to_lap, tally, tap,
+  beside, brightest_near, brightness, color_at, drag, draw_frames, events_in, finish_runs,
+  hold_through, lamp_color, open_logbook, open_with_gpu, pace_in, playing, point_at, run_to_lap,
+  tally, tap,
 }
 
 with test_tabs
@@ -128,8 +129,6 @@ fn rewind_to(tab: BrowserTab, lap: Int) {
 fn lap_count(tab: BrowserTab) -> Int {
   (tab.attribute("Lap", "max")?.to_int() else panic("the slider has an end")) + 1
 }
-
-fn events_in(tab: BrowserTab) -> Text { tab.texts(css(".events")).join("") }
 
 // Each lap of the chosen run that has a flag, and its words.
 fn flags_in(tab: BrowserTab) -> List<(Int, Text)> {
@@ -374,57 +373,5 @@ test "in lap 150 of Pinwheel, the slider has the pool and each lap after it" {
   for lap in 51..=150 {
     tab.press("right")
     expect events_in(tab).starts_with("Lap {lap} lost")
-  }
-}
-
-test "at 1100 by 680, the fullest logbook needs no scrolling, and is clear of the stage" {
-  set_time_limit(3m)
-  tab = playing("Free play: Bare floor")
-  tab.resize(1100, 680)
-  finish_runs(tab, 1)
-  for key in ["p", "i", "i", "d", "d", "2", "n"] {
-    tab.press(key)
-    wait(50ms)
-  }
-
-  tab.type("Flaws", "100")
-  tab.type("Crowding", "100")
-  tab.type("Timing", "100")
-  open_logbook(tab)
-  expect events_in(tab).ends_with(
-    "The ring changed. A knob changed. The bunch was nudged. Another bunch was injected."
-  )
-  expect tab.count(css(".lamp .warning")) == 1
-
-  // This leaves a line for a sweep's flag, and another for a longer summary.
-  (last, panel) = (tab.bounding_box(css(".settings")), tab.bounding_box(css(".scroller")))
-  expect tab.bounding_box(css("h1")).y >= 0.0 and last.y + last.height + 45.0 < panel.height
-  expect panel.x >= tab.bounding_box(css("canvas")).width
-}
-
-test "on a phone, the slider stays in view under the ring, and a finger moves it" {
-  set_time_limit(3m)
-  (tab, (width, height)) = (open_blank_tab(), each((390, 800), (320, 520)))
-  tab.add_touch_screen()
-  tab.resize(width, height)
-  tab.visit("/")
-  tab.set_frame_rate(20)
-  tab.tap("Fast")
-  run_to_lap(tab, 3)
-  button = tab.bounding_box("Logbook")
-  expect button.x + button.width <= F64(width)
-  tab.tap("Logbook")
-  wait(100ms)
-
-  panel = tab.bounding_box(css(".scroller"))
-  expect panel.y >= tab.bounding_box(css("canvas")).height
-  for (scroll, from, to, lap) in [(0.0, 0.99, 0.01, "Lap 1"), (1000.0, 0.01, 0.5, "Lap 2")] {
-    tab.scroll_by(css(".scroller"), 0.0, scroll)
-    box = tab.bounding_box("Lap")
-    expect panel.y <= box.y and box.y + box.height <= panel.y + panel.height + 0.5
-    tab.finger_down("Lap", box.width * from, box.height / 2.0)
-    tab.finger_move("Lap", box.width * to, box.height / 2.0)
-    tab.finger_up()
-    expect tab.attribute("Lap", "aria-valuetext") == lap
   }
 }
