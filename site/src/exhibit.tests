@@ -97,14 +97,14 @@ test "the machine takes up a new knob or a new part, and keeps its bunch" {
 
 // ## The record of a run
 
-fn playing(challenge: Challenge) -> Exhibit {
+fn exhibit_of(challenge: Challenge) -> Exhibit {
   Exhibit(Track(challenges.layout_of(challenge), knobs: challenges.knobs_of(challenge)))
 }
 
 fn is_about(count: Int, expected: Int) -> Bool { (count - expected).abs() <= expected / 25 }
 
 test "Out of order loses its whole bunch in 7 laps" {
-  var exhibit = playing(:out_of_order)
+  var exhibit = exhibit_of(:out_of_order)
   exhibit.finish_run()
   losses = exhibit.run.entries.map(entry => entry.losses)
   expect losses.size == 7 and losses.sum() == 2400 and exhibit.run.worst_lap == 2
@@ -113,7 +113,7 @@ test "Out of order loses its whole bunch in 7 laps" {
 
 test "Hairpins loses some early, then none, and then the rest on the outer wall" {
   set_time_limit(2m)
-  var exhibit = playing(:hairpins)
+  var exhibit = exhibit_of(:hairpins)
   exhibit.finish_run()
   losses = exhibit.run.entries.map(entry => entry.losses)
   expect is_about(losses[..13].sum(), 510) and is_about(losses[29..].sum(), 1870)
@@ -126,7 +126,7 @@ test "Hairpins loses some early, then none, and then the rest on the outer wall"
 
 test "in lap 150 of Pinwheel, laps 1 to 50 are one entry" {
   set_time_limit(3m)
-  var exhibit = playing(:pinwheel)
+  var exhibit = exhibit_of(:pinwheel)
   while exhibit.machine.pacer.lap() < 150 { _ = exhibit.advance(0.05, :fast) }
   entries = exhibit.run.entries
   expect entries.map(entry => entry.lap) == List.filled_by(101, k => 50 + k)

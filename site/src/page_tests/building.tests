@@ -1,12 +1,12 @@
 // Building a ring with the tools, the knobs and the keys.
-import test_tabs { css, open_tab }
+import test_tabs { css }
 import ../challenges
-import ./visitor { beside, open_own_ring, tap }
+import ./visitor { beside, open_own_ring, open_page, tap }
 
 with test_tabs
 
 test "a part can be added, adjusted, removed and brought back" {
-  (tab, ring) = (open_tab("/"), challenges.layout_of(:bare_floor))
+  (tab, ring) = (open_page(), challenges.layout_of(:bare_floor))
   tab.type("Challenge", "Free play: Bare floor")
   tab.click("Pause")
   tab.click("Push")
@@ -28,7 +28,7 @@ test "a part can be added, adjusted, removed and brought back" {
 }
 
 test "the crowding and the flaws can only be changed in free play" {
-  tab = open_tab("/")
+  tab = open_page()
   expect not tab.is_visible("Crowding") and not tab.is_visible("Flaws")
   tab.type("Challenge", "Free play: Pinwheel")
   expect tab.value("Crowding") == "0" and tab.value("Flaws") == "5"
@@ -38,7 +38,7 @@ test "the crowding and the flaws can only be changed in free play" {
 }
 
 test "a ring can be built from the keyboard" {
-  tab = open_tab("/")
+  tab = open_page()
   tab.type("Challenge", "Free play: Bare floor")
   tab.focus("Next")
   tab.press("p")
@@ -51,7 +51,7 @@ test "a ring can be built from the keyboard" {
 }
 
 test "the keys build straight after a ring is chosen from the list" {
-  tab = open_tab("/")
+  tab = open_page()
   tab.focus("Challenge")
   tab.type("Challenge", "Free play: Bare floor")
   for key in ["d", "d", "2"] { tab.press(key) }

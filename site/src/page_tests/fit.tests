@@ -1,17 +1,14 @@
 // The panel has to fit the window.
-import test_tabs { BrowserTab, css, open_blank_tab, open_tab, wait }
+import test_tabs { BrowserTab, css, wait }
 import ../challenges { Challenge }
-import ./visitor {
-  Screen, beside, bottom_buttons, events_in, expect_in_view, finish_runs, open_logbook, open_on,
-  playing, run_to_lap, tap, windows,
-}
+import ./visitor { beside, bottom_buttons, events_in, expect_in_view, finish_runs, open_logbook, open_page, open_running_fast, run_to_lap, tap, windows }
 
 with test_tabs
 
 test "on a narrow phone, every challenge's story and buttons fit, with the logbook open or closed" {
   set_time_limit(3m)
   (width, height) = each((320, 568), (360, 740), (568, 320))
-  tab = open_on(Screen { width, height, has_touch: true })
+  tab = open_page(window: (width, height), has_touch: true, frame_rate: 10)
   for challenge in Challenge.all {
     expect tab.value("Challenge") == challenge.name
     for box in tab.bounding_boxes(css(".story :is(select, button, p)")) {
@@ -42,7 +39,7 @@ fn expect_panel_to_fit(tab: BrowserTab) {
 
 test "in any window and every challenge, nothing in the panel runs off the side" {
   set_time_limit(8m)
-  tab = open_on(Screen { width: 1100, height: 680, has_touch: each(false, true) })
+  tab = open_page(window: (1100, 680), has_touch: each(false, true), frame_rate: 10)
   for challenge in Challenge.all {
     // A push has the longest description.
     for key in ["d", "d", "d", "5"] { tab.press_in("Next", key) }
@@ -61,7 +58,7 @@ const too_tall_for_touch: List<Challenge> = [:pinwheel, :roller_coaster]
 test "at 1100 by 680, the last knob needs no scrolling" {
   set_time_limit(3m)
   has_touch = each(false, true)
-  tab = open_on(Screen { width: 1100, height: 680, has_touch })
+  tab = open_page(window: (1100, 680), has_touch: has_touch, frame_rate: 10)
   for challenge in Challenge.all {
     for key in ["d", "d", "d", "5"] { tab.press_in("Next", key) }
     (dials, scroller) = (tab.bounding_box(css(".dials")), tab.bounding_box(css(".scroller")))
@@ -72,8 +69,7 @@ test "at 1100 by 680, the last knob needs no scrolling" {
 }
 
 test "at 1100 by 680, Bare floor's bottom buttons are in view after a tap on a bend" {
-  tab = open_tab("/")
-  tab.resize(1100, 680)
+  tab = open_page(window: (1100, 680))
   tab.type("Challenge", "Free play: Bare floor")
   tap(tab, beside(challenges.layout_of(:bare_floor), 13, 0.0))
   expect tab.is_visible("Reach")
@@ -83,10 +79,8 @@ test "at 1100 by 680, Bare floor's bottom buttons are in view after a tap on a b
 // In a square or a tall window, the panel is under the stage.
 test "at 1100 by 680 or larger, the bottom buttons are in view in every challenge" {
   set_time_limit(3m)
-  (tab, (width, height)) =
-    (open_tab("/"), each((1100, 680), (2560, 680), (1920, 1080), (1100, 1100), (1200, 1920)))
-  tab.resize(width, height)
-  tab.set_frame_rate(1)
+  (width, height) = each((1100, 680), (2560, 680), (1920, 1080), (1100, 1100), (1200, 1920))
+  tab = open_page(window: (width, height), frame_rate: 1)
   for challenge in challenges.Challenge.all {
     expect tab.value("Challenge") == challenge.name
 
@@ -100,9 +94,7 @@ test "at 1100 by 680 or larger, the bottom buttons are in view in every challeng
 
 test "at 1100 by 680, Wipe needs no scrolling in any challenge, with a bend selected" {
   set_time_limit(3m)
-  tab = open_tab("/")
-  tab.resize(1100, 680)
-  tab.set_frame_rate(1)
+  tab = open_page(window: (1100, 680), frame_rate: 1)
   for challenge in challenges.Challenge.all {
     ring = challenges.layout_of(challenge)
     (socket, _) =
@@ -116,10 +108,8 @@ test "at 1100 by 680, Wipe needs no scrolling in any challenge, with a bend sele
 }
 
 test "on a phone, Wipe is level with the counts, and the bottom buttons are in view" {
-  (tab, (width, height)) = (open_blank_tab(), each((390, 800), (320, 520)))
-  tab.add_touch_screen()
-  tab.resize(width, height)
-  tab.visit("/")
+  (width, height) = each((390, 800), (320, 520))
+  tab = open_page(window: (width, height), has_touch: true)
   tab.type("Challenge", "Free play: Roller coaster")
   tap(tab, beside(challenges.layout_of(:roller_coaster), 5, 0.0))
   expect tab.is_visible("Reach")
@@ -136,7 +126,7 @@ test "on a phone, Wipe is level with the counts, and the bottom buttons are in v
 
 test "at 1100 by 680, the fullest logbook needs no scrolling, and is clear of the stage" {
   set_time_limit(3m)
-  tab = playing("Free play: Bare floor")
+  tab = open_running_fast("Free play: Bare floor")
   tab.resize(1100, 680)
   finish_runs(tab, 1)
   for key in ["p", "i", "i", "d", "d", "2", "n"] {
@@ -161,11 +151,8 @@ test "at 1100 by 680, the fullest logbook needs no scrolling, and is clear of th
 
 test "on a phone, the slider stays in view under the ring, and a finger moves it" {
   set_time_limit(3m)
-  (tab, (width, height)) = (open_blank_tab(), each((390, 800), (320, 520)))
-  tab.add_touch_screen()
-  tab.resize(width, height)
-  tab.visit("/")
-  tab.set_frame_rate(20)
+  (width, height) = each((390, 800), (320, 520))
+  tab = open_page(window: (width, height), has_touch: true, frame_rate: 20)
   tab.tap("Fast")
   run_to_lap(tab, 3)
   button = tab.bounding_box("Logbook")

@@ -9,8 +9,8 @@ import ../physics/track { Track }
 import ../scene/scars
 import ./visitor {
   beside, brightest_near, brightness, color_at, drag, draw_frames, events_in, finish_runs,
-  hold_through, lamp_color, open_logbook, open_with_gpu, pace_in, playing, point_at, run_to_lap,
-  tally, tap,
+  hold_through, lamp_color, open_logbook, open_page, open_running_fast, pace_in, point_at,
+  run_to_lap, tally, tap,
 }
 
 with test_tabs
@@ -20,7 +20,7 @@ fn runs_in(tab: BrowserTab) -> List<Text> { tab.texts(css(".logbook option")) }
 fn summary_in(tab: BrowserTab) -> Text { tab.texts(css(".summary")).join("") }
 
 test "the button and the key each open and close the logbook" {
-  tab = playing("1. Three arms")
+  tab = open_running_fast("1. Three arms")
   tab.click("Logbook")
   wait(100ms)
   expect runs_in(tab) == ["Run 1: Under way"] and pace_in(tab) == "Pause"
@@ -41,7 +41,7 @@ test "the button and the key each open and close the logbook" {
 
 test "each challenge keeps its own last five runs, and its best" {
   set_time_limit(3m)
-  tab = playing("1. Three arms")
+  tab = open_running_fast("1. Three arms")
   tab.type("Focus knob", "1000")
   finish_runs(tab, 1)
   best = "Run 1: Scored {tally(tab).1 / 24}% (best)"
@@ -67,7 +67,7 @@ test "each challenge keeps its own last five runs, and its best" {
 
 test "nothing can be built, undone, nudged, injected or set running while the logbook is open" {
   set_time_limit(3m)
-  (tab, ring) = (playing("1. Three arms"), challenges.layout_of(:three_arms))
+  (tab, ring) = (open_running_fast("1. Three arms"), challenges.layout_of(:three_arms))
   pace = each("Slow", "Pause")
   run_to_lap(tab, 3)
   tab.type("Timing", "40")
@@ -100,7 +100,7 @@ test "nothing can be built, undone, nudged, injected or set running while the lo
 }
 
 test "opening the logbook lets go of a bend or a knob, as one step" {
-  (tab, ring) = (playing("1. Three arms"), challenges.layout_of(:three_arms))
+  (tab, ring) = (open_running_fast("1. Three arms"), challenges.layout_of(:three_arms))
   given = tab.texts(css(".lamp"))
   if each(true, false) {
     hold_through(tab, "Focus knob", [0.59, 0.3])
@@ -143,7 +143,7 @@ fn flags_in(tab: BrowserTab) -> List<(Int, Text)> {
 }
 
 test "Out of order rewinds to its worst lap" {
-  tab = playing("5. Out of order")
+  tab = open_running_fast("5. Out of order")
   finish_runs(tab, 1)
   open_logbook(tab)
   expect summary_in(tab) == "Scored 0%. The worst lap was lap 2, which lost 1,127."
@@ -157,7 +157,7 @@ test "Out of order rewinds to its worst lap" {
 
 test "Hairpins rewinds to the speed and the warning that it had" {
   set_time_limit(3m)
-  tab = playing("3. Hairpins")
+  tab = open_running_fast("3. Hairpins")
   finish_runs(tab, 1)
   tab.type("Timing", "0")
   open_logbook(tab)
@@ -172,7 +172,7 @@ test "Hairpins rewinds to the speed and the warning that it had" {
 
 test "a knob that's turned in lap 10 flags that lap, and changes the lamp from there on" {
   set_time_limit(3m)
-  tab = playing("1. Three arms")
+  tab = open_running_fast("1. Three arms")
   run_to_lap(tab, 10)
   tab.type("Focus knob", "1000")
   finish_runs(tab, 1)
@@ -190,7 +190,7 @@ test "a knob that's turned in lap 10 flags that lap, and changes the lamp from t
 }
 
 test "using a ring is one step for its parts and knobs, or none, and the beam carries on" {
-  tab = playing("1. Three arms")
+  tab = open_running_fast("1. Three arms")
   given = tab.texts(css(".lamp, .dials output"))
   run_to_lap(tab, 2)
   open_logbook(tab)
@@ -212,7 +212,7 @@ test "using a ring is one step for its parts and knobs, or none, and the beam ca
 
 test "each of Bare floor's runs has its own sweep and its own counts" {
   set_time_limit(3m)
-  tab = playing("Free play: Bare floor")
+  tab = open_running_fast("Free play: Bare floor")
   finish_runs(tab, 7)
   open_logbook(tab)
   expect runs_in(tab) == ["Run 7: Scored 0% (best)"] + [6, 5, 4, 3].map(n => "Run {n}: Scored 0%")
@@ -231,7 +231,7 @@ test "each of Bare floor's runs has its own sweep and its own counts" {
 }
 
 test "an Inject in mid-run begins the next lap, and starting over stops the run" {
-  tab = playing("Free play: Roller coaster")
+  tab = open_running_fast("Free play: Roller coaster")
   run_to_lap(tab, 3)
   tab.click("Inject")
   wait(50ms)
@@ -253,7 +253,7 @@ test "an Inject in mid-run begins the next lap, and starting over stops the run"
 }
 
 test "a stopped run ends with its own ring, and not the one that replaced it" {
-  tab = playing("1. Three arms")
+  tab = open_running_fast("1. Three arms")
   for key in ["d", "d", "d", "4", "n"] { tab.press(key) }
   tab.type("Focus knob", "1000")
   run_to_lap(tab, 2)
@@ -275,7 +275,7 @@ test "a stopped run ends with its own ring, and not the one that replaced it" {
 
 test "the stage shows the lap's own ring, lamp and portrait, and no live bunch" {
   set_time_limit(3m)
-  (tab, ring) = (open_with_gpu(), challenges.layout_of(:three_arms))
+  (tab, ring) = (open_page(has_gpu: true), challenges.layout_of(:three_arms))
 
   // The bunch is then at socket 18, in its second lap.
   wait(2570ms)
@@ -316,7 +316,7 @@ fn worst_wall_in(lap: Int) -> Point {
 
 test "a loss is white-hot in its own lap, an ember after it, and not there before or in another run" {
   set_time_limit(5m)
-  (tab, worst) = (open_with_gpu(), worst_wall_in(9))
+  (tab, worst) = (open_page(has_gpu: true), worst_wall_in(9))
   tab.set_frame_rate(20)
   tab.type("Challenge", "3. Hairpins")
   tab.click("Fast")
@@ -343,7 +343,7 @@ test "a loss is white-hot in its own lap, an ember after it, and not there befor
 }
 
 test "the chart has a bar for each lap, its flags, the chosen lap and the run before" {
-  tab = playing("5. Out of order")
+  tab = open_running_fast("5. Out of order")
   finish_runs(tab, 1)
   open_logbook(tab)
   first_line = tab.attribute(css(".chart .circulating"), "points")
@@ -363,7 +363,7 @@ test "the chart has a bar for each lap, its flags, the chosen lap and the run be
 
 test "in lap 150 of Pinwheel, the slider has the pool and each lap after it" {
   set_time_limit(3m)
-  tab = playing("Free play: Pinwheel")
+  tab = open_running_fast("Free play: Pinwheel")
   run_to_lap(tab, 150)
   open_logbook(tab)
   expect tab.is_visible("Lap 150") and 770 < tally(tab).2 < 830

@@ -1,12 +1,9 @@
 // The scores and refusals, as a visitor meets them on the page.
-import test_tabs { BoundingBox, BrowserTab, css, open_tab, role, wait }
+import test_tabs { BoundingBox, BrowserTab, css, role, wait }
 import vectors { vec2 }
 import ../challenges
 import ../physics/layout { socket_count }
-import ./visitor {
-  Screen, beside, bottom_buttons, expect_in_view, finish_runs, open_on, pace_in, pixel_of, playing,
-  point_at, tally, tap, windows,
-}
+import ./visitor { beside, bottom_buttons, expect_in_view, finish_runs, open_page, open_running_fast, pace_in, pixel_of, point_at, tally, tap, windows }
 
 with test_tabs
 
@@ -36,7 +33,7 @@ fn expect_whole_and_clear(tab: BrowserTab, message: Str, width: Int, height: Int
 
 test "on a small phone, the score can be read whole, and Pause can be tapped while it shows" {
   set_time_limit(5m)
-  tab = open_on(Screen { width: 667, height: 375, has_touch: true })
+  tab = open_page(window: (667, 375), has_touch: true, frame_rate: 10)
   tab.tap("Fast")
   finish_runs(tab, 1)
   for (width, height) in [(667, 375), (640, 360), (568, 320), (844, 390), (320, 568)] {
@@ -50,7 +47,7 @@ test "on a small phone, the score can be read whole, and Pause can be tapped whi
 
 test "at 568 by 320, the whole of a win can be read" {
   set_time_limit(5m)
-  tab = open_on(Screen { width: 568, height: 320, has_touch: true })
+  tab = open_page(window: (568, 320), has_touch: true, frame_rate: 10)
   tab.tap("Fast")
   finish_runs(tab, 1)
   tab.type("Focus knob", "1000")
@@ -63,7 +60,7 @@ const open_ring = "The ring wouldn't close without a bend near there."
 
 test "in any window, a message is whole, and clear of the sockets and the bottom buttons" {
   set_time_limit(3m)
-  tab = open_on(Screen { width: 1100, height: 680, has_touch: each(false, true) })
+  tab = open_page(window: (1100, 680), has_touch: each(false, true), frame_rate: 10)
   tab.type("Challenge", "Free play: Bare floor")
   for key in ["d", "d", "d", "d", "x"] { tab.press_in("Next", key) }
   for (width, height) in windows(drawn: 60) {
@@ -75,7 +72,8 @@ test "in any window, a message is whole, and clear of the sockets and the bottom
 const crowded = "Two bends need a socket between them."
 
 test "three refusals leave one message, and the next click builds" {
-  (tab, ring) = (open_on(Screen { width: 1100, height: 680 }), challenges.layout_of(:hairpins))
+  tab = open_page(window: (1100, 680), frame_rate: 10)
+  ring = challenges.layout_of(:hairpins)
   tab.type("Challenge", "3. Hairpins")
   for socket in [5, 10, 12] {
     wait(500ms)
@@ -100,8 +98,7 @@ type Deeds = List<Deed> where it.size <= 10
 
 test "only the newest message shows, for five seconds, unless the logbook is open" (deeds: Deeds) {
   set_time_limit(3m)
-  tab = open_tab("/")
-  tab.set_frame_rate(1)
+  tab = open_page(frame_rate: 1)
   tab.type("Challenge", "Free play: Bare floor")
 
   // This selects the empty socket after a bend.
@@ -138,7 +135,7 @@ test "only the newest message shows, for five seconds, unless the logbook is ope
 
 test "a score replaces a refusal, and a refusal replaces a score" {
   set_time_limit(3m)
-  tab = playing("1. Three arms")
+  tab = open_running_fast("1. Three arms")
   for key in ["d", "d", "d"] { tab.press(key) }
   while tally(tab).0 > 0 {
     tab.press("1")
@@ -154,7 +151,7 @@ test "a score replaces a refusal, and a refusal replaces a score" {
 // notice that says so is showing too.
 test "in any window, every socket and bottom button takes its press while a message shows" {
   set_time_limit(3m)
-  tab = open_on(Screen { width: 1100, height: 680, has_touch: each(false, true) })
+  tab = open_page(window: (1100, 680), has_touch: each(false, true), frame_rate: 10)
   ring = challenges.layout_of(:roller_coaster)
   tab.type("Challenge", "Free play: Roller coaster")
   for key in ["d", "1", "1", "1"] { tab.press_in("Next", key) }
@@ -167,7 +164,7 @@ test "in any window, every socket and bottom button takes its press while a mess
 }
 
 test "a toast covers none of the bottom buttons" {
-  (tab, (width, height)) = (open_tab("/"), each((1100, 680), (1100, 1100), (390, 800)))
+  (tab, (width, height)) = (open_page(), each((1100, 680), (1100, 1100), (390, 800)))
   tab.resize(width, height)
   tab.type("Challenge", "Free play: Bare floor")
   for key in ["d", "d", "d", "d", "x"] { tab.press_in("Next", key) }

@@ -1,5 +1,5 @@
 // What the GPU draws of the live machine.
-import test_tabs { TestColor, open_tab, wait }
+import test_tabs { TestColor, wait }
 import vectors { vec2 }
 import ../challenges
 import ../physics/beam
@@ -8,15 +8,13 @@ import ../physics/shape { Point }
 import ../physics/track { Track }
 import ../scene/scars
 import ../scene/stage
-import ./visitor {
-  beside, brightest_near, brightness, color_at, drag, draw_frames, lamp_color, open_with_gpu, tally,
-}
+import ./visitor { beside, brightest_near, brightness, color_at, drag, draw_frames, lamp_color, open_page, tally }
 
 with test_tabs
 
 test "the pipe and the parts are drawn where the layout has them" {
   set_time_limit(3m)
-  (tab, ring) = (open_with_gpu(), challenges.layout_of(:three_arms))
+  (tab, ring) = (open_page(has_gpu: true), challenges.layout_of(:three_arms))
   draw_frames(tab)
 
   (wall, bore) = (color_at(tab, beside(ring, 3, 0.76)), color_at(tab, beside(ring, 3, 0.0)))
@@ -41,7 +39,7 @@ test "the pipe and the parts are drawn where the layout has them" {
 // At 44 meters a second, the bunch takes 0.39 s to reach the station and 0.76 s more to socket 18.
 test "the bunch goes clockwise round the pipe, and leaves threads behind it" {
   set_time_limit(3m)
-  (tab, ring) = (open_with_gpu(), challenges.layout_of(:three_arms))
+  (tab, ring) = (open_page(has_gpu: true), challenges.layout_of(:three_arms))
   wait(800ms)
   draw_frames(tab, time: 250ms)
 
@@ -53,7 +51,7 @@ test "the bunch goes clockwise round the pipe, and leaves threads behind it" {
 
 test "the instruments show an amber lamp, the bunch on its wave, and its portrait once it's in" {
   set_time_limit(3m)
-  tab = open_with_gpu()
+  tab = open_page(has_gpu: true)
   draw_frames(tab)
   lamp = lamp_color(tab)
   expect lamp.r > 220 and lamp.r > lamp.g > lamp.b + 60
@@ -94,7 +92,7 @@ fn worst_and_best_wall(challenge: challenges.Challenge) -> (Point, Point) {
 
 test "the wall keeps a glow where particles were lost, until the visitor starts over" {
   set_time_limit(3m)
-  (tab, (worst, best)) = (open_with_gpu(), worst_and_best_wall(:out_of_order))
+  (tab, (worst, best)) = (open_page(has_gpu: true), worst_and_best_wall(:out_of_order))
   tab.type("Challenge", "5. Out of order")
   tab.click("Fast")
   wait(100ms)
@@ -131,7 +129,7 @@ fn warmth(color: TestColor) -> Int { color.r - color.b }
 
 test "a lone loss glows at its own place, and not 20 cm away in any direction" {
   set_time_limit(3m)
-  (tab, losses) = (open_with_gpu(), lone_losses(:adrift))
+  (tab, losses) = (open_page(has_gpu: true), lone_losses(:adrift))
   tab.resize(980, 560, pixel_ratio: 2.0)
   tab.set_frame_rate(10)
   tab.type("Challenge", "2. Adrift")
@@ -153,7 +151,7 @@ test "a lone loss glows at its own place, and not 20 cm away in any direction" {
 
 test "a delivery lights the target's rim as far round as the score, and bursts there" {
   set_time_limit(5m)
-  (tab, target) = (open_with_gpu(), stage.target_at.to_f64())
+  (tab, target) = (open_page(has_gpu: true), stage.target_at.to_f64())
   tab.set_frame_rate(20)
   tab.click("Fast")
   while tally(tab).0 > 0 { wait(200ms) }
@@ -172,7 +170,7 @@ test "a delivery lights the target's rim as far round as the score, and bursts t
 
 test "a bend that's too sharp has a red rim, and the run outlasts the loss of the GPU" {
   set_time_limit(3m)
-  (tab, ring) = (open_with_gpu(), challenges.layout_of(:hairpins))
+  (tab, ring) = (open_page(has_gpu: true), challenges.layout_of(:hairpins))
   tab.type("Challenge", "3. Hairpins")
   tab.lose_gpu(missing_for: 1s)
   wait(2500ms)
@@ -184,7 +182,7 @@ test "a bend that's too sharp has a red rim, and the run outlasts the loss of th
 
 test "dragging one magnet onto another swaps them, and turns the lamp from red to green" {
   set_time_limit(3m)
-  (tab, ring) = (open_with_gpu(), challenges.layout_of(:out_of_order))
+  (tab, ring) = (open_page(has_gpu: true), challenges.layout_of(:out_of_order))
   tab.type("Challenge", "5. Out of order")
   tab.click("Pause")
   draw_frames(tab)
@@ -204,5 +202,5 @@ test "dragging one magnet onto another swaps them, and turns the lamp from red t
 }
 
 test "a browser with no GPU is told so" {
-  expect open_tab("/").is_visible("This page needs WebGPU.")
+  expect open_page().is_visible("This page needs WebGPU.")
 }

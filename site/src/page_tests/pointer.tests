@@ -10,13 +10,13 @@ import ../physics/optics { Optics }
 import ../physics/shape { Point }
 import ../physics/track { Track }
 import ../readings
-import ./visitor { Screen, beside, open_on, pixel_of, windows }
+import ./visitor { beside, open_page, pixel_of, windows }
 
 with test_tabs
 
 // Touches the bottom bend of Three arms, and moves to each of these heights above it, in pixels.
 fn touch_bottom_bend(rises: [F64]) -> BrowserTab {
-  tab = open_on(Screen { width: 390, height: 800, has_touch: true })
+  tab = open_page(window: (390, 800), has_touch: true, frame_rate: 10)
   tab.finger_down(css("canvas"), 195.0, 307.0)
   for rise in rises { tab.finger_move(css("canvas"), 195.0, 307.0 - rise) }
   tab.finger_up()
@@ -70,7 +70,7 @@ fn Gesture.path(self) -> List<Point> {
 // The model is a bench that's told of the whole path, or of none of it if that was a finger's tap.
 test "in any window, a finger that stays within 12 pixels moves nothing, and any other press drags" {
   set_time_limit(8m)
-  tab = open_on(Screen { width: 390, height: 800, has_touch: true })
+  tab = open_page(window: (390, 800), has_touch: true, frame_rate: 10)
   tab.tap("Pause")
   (ring, knobs) = (challenges.layout_of(:three_arms), challenges.knobs_of(:three_arms))
   (is_finger, farthest) = each((true, 12.0), (true, 12.1), (true, 40.0), (false, 12.0))

@@ -1,12 +1,12 @@
 // Running the machine: the pace, Nudge, Inject, and one run after another.
-import test_tabs { becomes_true, open_tab, role, wait }
+import test_tabs { becomes_true, role, wait }
 import ../exhibit { Pace }
-import ./visitor { pace_in, tally }
+import ./visitor { open_page, pace_in, tally }
 
 with test_tabs
 
 test "a ring with no lenses loses its bunch, and starting over clears the counts" {
-  tab = open_tab("/")
+  tab = open_page()
   tab.click("Next")
   expect tab.is_visible("Nothing brings a stray back to the middle.")
   wait(3s)
@@ -20,8 +20,7 @@ test "a ring with no lenses loses its bunch, and starting over clears the counts
 
 test "Bare floor gets one new bunch after another, with nothing touched" {
   set_time_limit(3m)
-  tab = open_tab("/")
-  tab.set_frame_rate(20)
+  tab = open_page(frame_rate: 20)
   tab.type("Challenge", "Free play: Bare floor")
   for injected in [4800, 7200] {
     expect becomes_true(20s, () => tally(tab) == (2400, 0, injected - 2400, injected))
@@ -29,7 +28,7 @@ test "Bare floor gets one new bunch after another, with nothing touched" {
 }
 
 test "a paused ring stands still, and takes no more than three bunches" {
-  tab = open_tab("/")
+  tab = open_page()
   tab.click("Pause")
   wait(2s)
   expect tab.is_visible("Lap 0")
@@ -45,7 +44,7 @@ test "a paused ring stands still, and takes no more than three bunches" {
 }
 
 test "carrying on goes back to the pace that was last running" {
-  tab = open_tab("/")
+  tab = open_page()
   tab.click("Slow")
   for _ in 0..2 { tab.press("p") }
   expect pace_in(tab) == "Slow"
@@ -62,8 +61,7 @@ type Touches = List<Touch> where it.size <= 8
 
 test "the machine only ever runs at the pace that was last chosen" (touches: Touches) {
   set_time_limit(8m)
-  tab = open_tab("/")
-  tab.set_frame_rate(1)
+  tab = open_page(frame_rate: 1)
   var chosen = Pace.normal, is_paused = false
   for touch in touches {
     match touch {
@@ -84,7 +82,7 @@ test "the machine only ever runs at the pace that was last chosen" (touches: Tou
 }
 
 test "hard nudges knock the bunch into the wall" {
-  tab = open_tab("/")
+  tab = open_page()
   wait(1s)
   expect tally(tab).2 == 0
   for _ in 0..5 { tab.click("Nudge") }
@@ -94,8 +92,7 @@ test "hard nudges knock the bunch into the wall" {
 
 test "the counts add up whatever is pressed" {
   set_time_limit(3m)
-  tab = open_tab("/")
-  tab.set_frame_rate(10)
+  tab = open_page(frame_rate: 10)
   for _ in 0..8 {
     tab.run_random_steps(8)
     wait(200ms)

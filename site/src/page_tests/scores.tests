@@ -1,13 +1,12 @@
 // Scores, stars and the way to the next challenge.
-import test_tabs { css, open_tab, wait }
-import ./visitor { tally }
+import test_tabs { css, wait }
+import ./visitor { open_page, tally }
 
 with test_tabs
 
 test "the Focus knob changes the lamp, and saves enough of the bunch to solve the first puzzle" {
   set_time_limit(3m)
-  tab = open_tab("/")
-  tab.set_frame_rate(20)
+  tab = open_page(frame_rate: 20)
   expect tab.is_visible("Near a resonance")
   expect tab.is_visible("Particles weave 2.34 times a lap, so errors add up every third lap.")
   tab.type("Focus knob", "1170")
@@ -26,8 +25,7 @@ test "the Focus knob changes the lamp, and saves enough of the bunch to solve th
 
 test "a bunch that's injected after a mend solves the puzzle, though the one before it is lost" {
   set_time_limit(3m)
-  tab = open_tab("/")
-  tab.set_frame_rate(20)
+  tab = open_page(frame_rate: 20)
   tab.click("Fast")
   wait(3s)
   tab.type("Focus knob", "1000")

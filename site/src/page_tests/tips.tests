@@ -1,10 +1,8 @@
 // The tips, as a visitor with a mouse or a keyboard meets them.
 import test_tabs { BoundingBox, BrowserTab, css, role, wait }
-import ./visitor { Screen, bottom_buttons, expect_in_view, open_on, open_own_ring, slide, windows }
+import ./visitor { bottom_buttons, expect_in_view, open_own_ring, open_page, slide, windows }
 
 with test_tabs
-
-fn open_desktop() -> BrowserTab { open_on(Screen { width: 1100, height: 680 }) }
 
 fn rest_on(tab: BrowserTab, control: Str) {
   tab.hover(control)
@@ -12,7 +10,7 @@ fn rest_on(tab: BrowserTab, control: Str) {
 }
 
 test "Focus's tip can be read, and leaves Timing to be seen and dragged" {
-  tab = open_desktop()
+  tab = open_page(window: (1100, 680), frame_rate: 10)
   if each(false, true) {
     slide(tab, "Focus knob", [0.59, 0.5])
     tab.press("w")
@@ -28,7 +26,8 @@ test "Focus's tip can be read, and leaves Timing to be seen and dragged" {
 }
 
 test "in free play, the first drag moves the knob below the one that was rested on" {
-  (tab, (rested, dragged)) = (open_desktop(), each(("Timing", "Crowding"), ("Crowding", "Flaws")))
+  tab = open_page(window: (1100, 680), frame_rate: 10)
+  (rested, dragged) = each(("Timing", "Crowding"), ("Crowding", "Flaws"))
   tab.type("Challenge", "Free play: Roller coaster")
   rest_on(tab, rested)
   expect tab.is_visible(role(:tooltip))
@@ -69,7 +68,7 @@ test "in any window, every tip can be read, hides no knob and takes no press" {
   // A touch screen shows tips only to a keyboard, so it's tried just in the four tightest windows.
   (has_touch, sizes) = (each(false, true), windows(drawn: 2))
   (width, height) = sizes[each(0..(if has_touch { 4 } else { sizes.size }))]
-  tab = open_on(Screen { width, height, has_touch })
+  tab = open_page(window: (width, height), has_touch: has_touch, frame_rate: 10)
   tab.type("Challenge", "Free play: Bare floor")
 
   // This selects a lens, and leaves something to undo and to redo.

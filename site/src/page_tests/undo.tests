@@ -1,8 +1,8 @@
 // Undo and Redo, and what makes one step for them.
-import test_tabs { BrowserTab, css, open_blank_tab, open_tab, wait }
+import test_tabs { BrowserTab, css, wait }
 import ../physics/knobs
 import ../physics/layout
-import ./visitor { hold_through, open_own_ring, slide }
+import ./visitor { hold_through, open_own_ring, open_page, slide }
 
 with test_tabs
 
@@ -17,7 +17,7 @@ test "starting over can be undone" {
 }
 
 test "two slides of the Focus knob are undone one at a time, and redone" {
-  tab = open_tab("/")
+  tab = open_page()
   tab.click("Pause")
   slide(tab, "Focus knob", [0.59, 0.5])
   slide(tab, "Focus knob", [0.5, 0.3])
@@ -31,7 +31,7 @@ test "two slides of the Focus knob are undone one at a time, and redone" {
 }
 
 test "a slide is one step, though it rests on the way and a key is pressed" {
-  tab = open_tab("/")
+  tab = open_page()
   tab.click("Pause")
   hold_through(tab, "Focus knob", [0.59, 0.55])
   expect tab.value("Focus knob") == "1050" and tab.is_enabled("Undo")
@@ -52,9 +52,7 @@ test "a slide is one step, though it rests on the way and a key is pressed" {
 }
 
 test "each slide of a finger is one step, even if it's interrupted" {
-  (tab, is_interrupted) = (open_blank_tab(), each(false, true))
-  tab.add_touch_screen()
-  tab.visit("/")
+  (tab, is_interrupted) = (open_page(has_touch: true), each(false, true))
   tab.tap("Pause")
   box = tab.bounding_box("Timing")
   for (from, to) in [(0.45, 0.99), (0.99, 0.01)] {
@@ -70,7 +68,7 @@ test "each slide of a finger is one step, even if it's interrupted" {
 }
 
 test "each press of an arrow key is one step, however long it's held" {
-  tab = open_tab("/")
+  tab = open_page()
   tab.press_in("Timing", "right")
   tab.key_down("right")
   for _ in 0..4 { tab.key_repeat("right") }

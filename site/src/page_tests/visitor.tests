@@ -1,23 +1,56 @@
-// What the page's tests share: ways to look at a place on the stage, to touch it, and to play on.
+// What the page's tests share: ways to open the page, to look at it, to touch it and to play on.
 import random
-import test_tabs { BrowserTab, TestColor, css, open_blank_tab, open_tab, wait }
+import test_tabs { BrowserTab, TestColor, css, open_blank_tab, wait }
 import vectors { vec2 }
 import ../physics/layout { Layout, Socket }
 import ../physics/shape { Point, Shape }
 import ../scene/stage
 
-// The GPU is drawn in software, so it stays off until there's something to look at.
-pub fn open_with_gpu() -> BrowserTab {
+// ## Opening the page
+
+// Every test's tab comes from here. Unless it's told otherwise, it's 1280 by 800, with about 60
+// frames a second. A GPU is drawn in software, so it gets a smaller window, and stays off until
+// `draw_frames`.
+pub fn open_page(
+  window: (Int, Int)? = none,
+  has_touch: Bool = false,
+  has_gpu: Bool = false,
+  frame_rate: Int? = none,
+) -> BrowserTab {
   tab = open_blank_tab()
-  tab.add_gpu()
-  tab.resize(980, 560)
-  tab.set_gpu_drawing(false)
+  if has_touch { tab.add_touch_screen() }
+  if has_gpu {
+    tab.add_gpu()
+    tab.resize(980, 560)
+    tab.set_gpu_drawing(false)
+  }
+
+  if window is some((width, height)) { tab.resize(width, height) }
+  if frame_rate is some(per_second) { tab.set_frame_rate(per_second) }
   tab.visit("/")
+  if has_gpu { wait(100ms) }
+  tab
+}
+
+// A challenge that has just begun at the fast pace, at 20 frames a second.
+pub fn open_running_fast(challenge: Str, has_gpu: Bool = false) -> BrowserTab {
+  tab = open_page(has_gpu: has_gpu)
+  tab.set_frame_rate(20)
+  tab.type("Challenge", challenge)
+  tab.click("Fast")
   wait(100ms)
   tab
 }
 
-pub data Screen { width: Int, height: Int, has_touch: Bool = false }
+// Bare floor, paused, with one lens added and the Focus knob at 80%.
+pub fn open_own_ring() -> BrowserTab {
+  tab = open_page(frame_rate: 10)
+  tab.type("Challenge", "Free play: Bare floor")
+  tab.focus("Next")
+  for key in ["p", "d", "d", "2"] { tab.press(key) }
+  tab.type("Focus knob", "800")
+  tab
+}
 
 // Windows that are at least 320 by 568, either way up. The first have the least room to spare, and
 // the rest are drawn, mostly from small ones. Resizing one tab is far quicker than opening many.
@@ -35,26 +68,7 @@ pub fn windows(drawn: Int) -> List<(Int, Int)> {
   sizes
 }
 
-pub fn open_on(screen: Screen) -> BrowserTab {
-  tab = open_blank_tab()
-  if screen.has_touch { tab.add_touch_screen() }
-  tab.resize(screen.width, screen.height)
-  tab.set_frame_rate(10)
-  tab.visit("/")
-  tab
-}
-
-pub const bottom_buttons: List<Text> = [
-  "Pause", "Slow", "Normal", "Fast", "Nudge", "Inject", "Logbook",
-]
-
-pub fn expect_in_view(tab: BrowserTab, controls: [Text], width: Int, height: Int) {
-  for control in controls {
-    box = tab.bounding_box(control)
-    expect 0.0 <= box.x and box.x + box.width <= F64(width)
-    expect 0.0 <= box.y and box.y + box.height <= F64(height)
-  }
-}
+// ## The stage
 
 pub fn draw_frames(tab: BrowserTab, time: Duration = 34ms) {
   tab.set_gpu_drawing(true)
@@ -109,6 +123,20 @@ pub fn drag(tab: BrowserTab, from: Point, to: Point) {
 
 pub fn tap(tab: BrowserTab, at: Point) { drag(tab, at, at) }
 
+// ## The panel
+
+pub const bottom_buttons: List<Text> = [
+  "Pause", "Slow", "Normal", "Fast", "Nudge", "Inject", "Logbook",
+]
+
+pub fn expect_in_view(tab: BrowserTab, controls: [Text], width: Int, height: Int) {
+  for control in controls {
+    box = tab.bounding_box(control)
+    expect 0.0 <= box.x and box.x + box.width <= F64(width)
+    expect 0.0 <= box.y and box.y + box.height <= F64(height)
+  }
+}
+
 // A slider's thumb is this wide, and its middle stops half of that short of each end.
 const thumb_pixels = 16.0
 
@@ -137,14 +165,9 @@ pub fn tally(tab: BrowserTab) -> (Int, Int, Int, Int) {
 // The label of the pace button that's lit.
 pub fn pace_in(tab: BrowserTab) -> Text { tab.name_of(css(".transport [aria-pressed=true]")) }
 
-pub fn playing(challenge: Str) -> BrowserTab {
-  tab = open_tab("/")
-  tab.set_frame_rate(20)
-  tab.type("Challenge", challenge)
-  tab.click("Fast")
-  wait(100ms)
-  tab
-}
+pub fn events_in(tab: BrowserTab) -> Text { tab.texts(css(".events")).join("") }
+
+// ## Playing on
 
 pub fn open_logbook(tab: BrowserTab) {
   tab.press("l")
@@ -162,16 +185,3 @@ pub fn finish_runs(tab: BrowserTab, count: Int) {
     while tally(tab).0 > 0 { wait(200ms) }
   }
 }
-
-// Bare floor, paused, with one lens added and the Focus knob at 80%.
-pub fn open_own_ring() -> BrowserTab {
-  tab = open_tab("/")
-  tab.set_frame_rate(10)
-  tab.type("Challenge", "Free play: Bare floor")
-  tab.focus("Next")
-  for key in ["p", "d", "d", "2"] { tab.press(key) }
-  tab.type("Focus knob", "800")
-  tab
-}
-
-pub fn events_in(tab: BrowserTab) -> Text { tab.texts(css(".events")).join("") }

@@ -6,7 +6,7 @@ import ../physics/beam
 import ../physics/shape { Shape }
 import ../scene/scars
 import ./visitor {
-  brightness, color_at, draw_frames, finish_runs, open_logbook, open_with_gpu, pace_in, playing,
+  brightness, color_at, draw_frames, finish_runs, open_logbook, open_running_fast, pace_in,
   run_to_lap, tally,
 }
 
@@ -22,7 +22,7 @@ fn wipe(tab: BrowserTab) {
 
 test "a wipe in Bare floor's rest zeroes the counts, and the next bunch comes on time" {
   set_time_limit(3m)
-  tab = playing("Free play: Bare floor")
+  tab = open_running_fast("Free play: Bare floor")
   finish_runs(tab, 1)
   while tally(tab) != (0, 0, 4800, 4800) { wait(one_frame) }
   wait(1s)
@@ -38,7 +38,7 @@ test "a wipe in Bare floor's rest zeroes the counts, and the next bunch comes on
 
 test "after a mend and a wipe, Three arms has a perfect count and its star" {
   set_time_limit(3m)
-  tab = playing("1. Three arms")
+  tab = open_running_fast("1. Three arms")
   finish_runs(tab, 1)
   tab.type("Focus knob", "1000")
   tab.press("w")
@@ -52,7 +52,7 @@ test "after a mend and a wipe, Three arms has a perfect count and its star" {
 
 test "a wipe in a pause is no step for Undo, and doesn't use up Redo" {
   set_time_limit(3m)
-  tab = playing("1. Three arms")
+  tab = open_running_fast("1. Three arms")
   finish_runs(tab, 1)
   tab.click("Pause")
   tab.type("Focus knob", "1000")
@@ -72,7 +72,7 @@ test "a wipe in a pause is no step for Undo, and doesn't use up Redo" {
 
 test "a wipe in mid-run counts on from the survivors, and the whole bunch is still scored" {
   set_time_limit(3m)
-  (tab, chosen) = (playing("1. Three arms"), each("Pause", "Slow", "Fast"))
+  (tab, chosen) = (open_running_fast("1. Three arms"), each("Pause", "Slow", "Fast"))
   for key in ["d", "d"] { tab.press_in("Next", key) }
   while tally(tab).2 < 100 { wait(one_frame) }
   tab.click(role(:button, chosen))
@@ -106,12 +106,12 @@ fn read_logbook(tab: BrowserTab) -> List<Text> {
 
 test "the logbook reads the same after a wipe in the rest, or in each lap too" {
   set_time_limit(3m)
-  plain = playing("5. Out of order")
+  plain = open_running_fast("5. Out of order")
   finish_runs(plain, 1)
   unwiped = read_logbook(plain)
   plain.close()
 
-  tab = playing("5. Out of order")
+  tab = open_running_fast("5. Out of order")
   for lap in 1..=each(0, 6) {
     run_to_lap(tab, lap)
     wipe(tab)
@@ -125,7 +125,7 @@ test "the logbook reads the same after a wipe in the rest, or in each lap too" {
 }
 
 test "nothing is wiped while the logbook is open, or once it has closed" {
-  tab = playing("5. Out of order")
+  tab = open_running_fast("5. Out of order")
   finish_runs(tab, 1)
   expect tab.is_visible("Wipe")
   open_logbook(tab)
@@ -138,7 +138,7 @@ test "nothing is wiped while the logbook is open, or once it has closed" {
 }
 
 test "a wipe isn't lost if the logbook opens before the next frame" {
-  tab = playing("5. Out of order")
+  tab = open_running_fast("5. Out of order")
   finish_runs(tab, 1)
   tab.press("w")
   open_logbook(tab)
@@ -148,15 +148,6 @@ test "a wipe isn't lost if the logbook opens before the next frame" {
 }
 
 // ## The picture
-
-fn playing_with_gpu(challenge: Str) -> BrowserTab {
-  tab = open_with_gpu()
-  tab.set_frame_rate(20)
-  tab.type("Challenge", challenge)
-  tab.click("Fast")
-  wait(2 * one_frame)
-  tab
-}
 
 // How many of 48 places on the two walls are orange or white-hot, and not the steel's own blue.
 fn glows_in(tab: BrowserTab, challenge: Challenge) -> Int {
@@ -172,7 +163,7 @@ fn portrait_in(tab: BrowserTab) -> List<TestColor> {
 
 test "a paused wipe cleans the walls at once, for good, and leaves the portrait" {
   set_time_limit(5m)
-  tab = playing_with_gpu("1. Three arms")
+  tab = open_running_fast("1. Three arms", has_gpu: true)
   finish_runs(tab, 1)
   tab.click("Pause")
   tab.type("Focus knob", "1000")
@@ -194,7 +185,7 @@ test "a paused wipe cleans the walls at once, for good, and leaves the portrait"
 
 test "the logbook keeps the glows that are wiped, and later losses glow as usual" {
   set_time_limit(5m)
-  tab = playing_with_gpu("5. Out of order")
+  tab = open_running_fast("5. Out of order", has_gpu: true)
   finish_runs(tab, 1)
   open_logbook(tab)
   recorded = glows_in(tab, :out_of_order)
@@ -212,7 +203,7 @@ test "the logbook keeps the glows that are wiped, and later losses glow as usual
 
 test "Bare floor's walls are clean after a wipe, and glow again after the next run" {
   set_time_limit(5m)
-  tab = playing_with_gpu("Free play: Bare floor")
+  tab = open_running_fast("Free play: Bare floor", has_gpu: true)
   finish_runs(tab, 2)
   expect glows_in(tab, :bare_floor) > 3
   wipe(tab)

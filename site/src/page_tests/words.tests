@@ -1,10 +1,11 @@
 // What the lamp, the counts and the placard say.
-import test_tabs { css, open_tab }
+import test_tabs { css }
+import ./visitor { open_page }
 
 with test_tabs
 
 test "the panel's lamp has the color of its words, and each count has its own label" {
-  tab = open_tab("/")
+  tab = open_page()
   (focus, words, ambers, reds) =
     each(("1000", "Stable", 0, 0), ("1090", "Near a resonance", 1, 0), ("500", "Unstable", 0, 1))
   tab.type("Focus knob", focus)
@@ -14,7 +15,7 @@ test "the panel's lamp has the color of its words, and each count has its own la
 }
 
 test "the placard opens and closes" {
-  tab = open_tab("/")
+  tab = open_page()
   tab.click("How it works")
   expect tab.is_visible("The portrait") and tab.is_visible("Nudge the bunch")
   expect tab.has_text(css(".help"), "When 24 particles or fewer have been circling for three laps")
