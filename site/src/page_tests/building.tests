@@ -1,7 +1,7 @@
 // Building a ring with the tools, the knobs and the keys.
 import test_tabs { css }
 import ../challenges
-import ./visitor { beside, open_own_ring, open_page, tap }
+import ./visitor { beside, open_own_ring, open_page, put_in_socket, tap }
 
 with test_tabs
 
@@ -43,7 +43,7 @@ test "a ring can be built from the keyboard" {
   tab.focus("Next")
   tab.press("p")
   expect tab.attribute("Pause", "aria-pressed") == "true"
-  for key in ["d", "d", "2"] { tab.press(key) }
+  put_in_socket(tab, 2, :focus)
   expect tab.value("Strength") == "50"
   expect tab.has_text(css(".lamp"), "In this order, the lenses throw a stray")
   tab.press("x")
@@ -54,7 +54,7 @@ test "the keys build straight after a ring is chosen from the list" {
   tab = open_page()
   tab.focus("Challenge")
   tab.type("Challenge", "Free play: Bare floor")
-  for key in ["d", "d", "2"] { tab.press(key) }
+  put_in_socket(tab, 2, :focus)
   expect tab.value("Challenge") == "bare_floor"
   expect tab.has_text(css(".lamp"), "In this order, the lenses throw a stray")
 }

@@ -1,7 +1,10 @@
 // The panel has to fit the window.
 import test_tabs { BrowserTab, css, wait }
 import ../challenges { Challenge }
-import ./visitor { beside, bottom_buttons, events_in, expect_in_view, finish_runs, open_logbook, open_page, open_running_fast, run_to_lap, tap, windows }
+import ./visitor {
+  beside, bottom_buttons, events_in, expect_in_view, finish_runs, open_logbook, open_page,
+  open_running_fast, put_in_socket, run_to_lap, tap, windows,
+}
 
 with test_tabs
 
@@ -42,7 +45,8 @@ test "in any window and every challenge, nothing in the panel runs off the side"
   tab = open_page(window: (1100, 680), has_touch: each(false, true), frame_rate: 10)
   for challenge in Challenge.all {
     // A push has the longest description.
-    for key in ["d", "d", "d", "5"] { tab.press_in("Next", key) }
+    tab.focus("Next")
+    put_in_socket(tab, 3, :push)
     expect tab.value("Challenge") == challenge.name and tab.is_visible("Strength")
     expect_panel_to_fit(tab)
     open_logbook(tab)
@@ -60,7 +64,8 @@ test "at 1100 by 680, the last knob needs no scrolling" {
   has_touch = each(false, true)
   tab = open_page(window: (1100, 680), has_touch: has_touch, frame_rate: 10)
   for challenge in Challenge.all {
-    for key in ["d", "d", "d", "5"] { tab.press_in("Next", key) }
+    tab.focus("Next")
+    put_in_socket(tab, 3, :push)
     (dials, scroller) = (tab.bounding_box(css(".dials")), tab.bounding_box(css(".scroller")))
     expect dials.y + dials.height <= scroller.height
       or (has_touch and too_tall_for_touch.has(challenge))
@@ -85,7 +90,8 @@ test "at 1100 by 680 or larger, the bottom buttons are in view in every challeng
     expect tab.value("Challenge") == challenge.name
 
     // A push has the longest description.
-    for key in ["d", "d", "d", "5"] { tab.press_in("Next", key) }
+    tab.focus("Next")
+    put_in_socket(tab, 3, :push)
     expect tab.is_visible("Strength")
     expect_in_view(tab, bottom_buttons, width, height)
     tab.click("Next")
@@ -129,11 +135,15 @@ test "at 1100 by 680, the fullest logbook needs no scrolling, and is clear of th
   tab = open_running_fast("Free play: Bare floor")
   tab.resize(1100, 680)
   finish_runs(tab, 1)
-  for key in ["p", "i", "i", "d", "d", "2", "n"] {
+  for key in ["p", "i", "i"] {
     tab.press(key)
     wait(50ms)
   }
 
+  put_in_socket(tab, 2, :focus)
+  wait(50ms)
+  tab.press("n")
+  wait(50ms)
   tab.type("Flaws", "100")
   tab.type("Crowding", "100")
   tab.type("Timing", "100")

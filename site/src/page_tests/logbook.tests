@@ -10,7 +10,7 @@ import ../scene/scars
 import ./visitor {
   beside, brightest_near, brightness, color_at, drag, draw_frames, events_in, finish_runs,
   hold_through, lamp_color, open_logbook, open_page, open_running_fast, pace_in, point_at,
-  run_to_lap, tally, tap,
+  put_in_socket, run_to_lap, tally, tap,
 }
 
 with test_tabs
@@ -77,6 +77,8 @@ test "nothing can be built, undone, nudged, injected or set running while the lo
   before = tab.texts(css(".scroller"))
 
   open_logbook(tab)
+
+  // Among other things, these would remove the lens in socket 8 and put a spread in socket 1.
   for key in ["left", "home", "right", "i", "n", "n", "n", "n", "x", "p", "ctrl+z", "d", "3"] {
     tab.press(key)
   }
@@ -197,7 +199,8 @@ test "using a ring is one step for its parts and knobs, or none, and the beam ca
   tab.click("Use this ring")
   expect tab.is_disabled("Undo") and pace_in(tab) == "Fast"
 
-  for key in ["p", "d", "d", "d", "3"] { tab.press(key) }
+  tab.press("p")
+  put_in_socket(tab, 3, :spread)
   tab.type("Timing", "20")
   changed = tab.texts(css(".lamp, .dials output"))
   open_logbook(tab)
@@ -254,7 +257,8 @@ test "an Inject in mid-run begins the next lap, and starting over stops the run"
 
 test "a stopped run ends with its own ring, and not the one that replaced it" {
   tab = open_running_fast("1. Three arms")
-  for key in ["d", "d", "d", "4", "n"] { tab.press(key) }
+  put_in_socket(tab, 3, :twist)
+  tab.press("n")
   tab.type("Focus knob", "1000")
   run_to_lap(tab, 2)
   if each(true, false) {
@@ -280,7 +284,7 @@ test "the stage shows the lap's own ring, lamp and portrait, and no live bunch" 
   // The bunch is then at socket 18, in its second lap.
   wait(2570ms)
   tab.click("Pause")
-  for key in ["d", "d", "d", "5"] { tab.press(key) }
+  put_in_socket(tab, 3, :push)
   tab.type("Focus knob", "1000")
   draw_frames(tab)
   (bunch, push, floor) = (beside(ring, 18, 0.0), beside(ring, 3, 1.18), vec2(-13.0, 0.0))

@@ -3,7 +3,10 @@ import test_tabs { BoundingBox, BrowserTab, css, role, wait }
 import vectors { vec2 }
 import ../challenges
 import ../physics/layout { socket_count }
-import ./visitor { beside, bottom_buttons, expect_in_view, finish_runs, open_page, open_running_fast, pace_in, pixel_of, point_at, tally, tap, windows }
+import ./visitor {
+  beside, bottom_buttons, expect_in_view, finish_runs, key_for, open_page, open_running_fast,
+  pace_in, pixel_of, point_at, select_socket, tally, tap, windows,
+}
 
 with test_tabs
 
@@ -62,7 +65,9 @@ test "in any window, a message is whole, and clear of the sockets and the bottom
   set_time_limit(3m)
   tab = open_page(window: (1100, 680), has_touch: each(false, true), frame_rate: 10)
   tab.type("Challenge", "Free play: Bare floor")
-  for key in ["d", "d", "d", "d", "x"] { tab.press_in("Next", key) }
+  tab.focus("Next")
+  select_socket(tab, 4)
+  tab.press("x")
   for (width, height) in windows(drawn: 60) {
     tab.resize(width, height)
     expect_whole_and_clear(tab, open_ring, width, height)
@@ -88,7 +93,7 @@ test "three refusals leave one message, and the next click builds" {
   tab.click("Undo")
   expect tab.is_disabled("Undo")
 
-  // This selects socket 20, which is empty again.
+  // Going backward, this selects socket 20, which is empty again.
   for _ in 0..16 { tab.press("a") }
   expect tab.is_disabled("Remove")
 }
@@ -101,8 +106,9 @@ test "only the newest message shows, for five seconds, unless the logbook is ope
   tab = open_page(frame_rate: 1)
   tab.type("Challenge", "Free play: Bare floor")
 
-  // This selects the empty socket after a bend.
-  for key in ["p", "d", "d", "d", "d", "d"] { tab.press_in("Next", key) }
+  // Socket 5 is empty, and the ring can't do without the bend in the one before it.
+  tab.press_in("Next", "p")
+  select_socket(tab, 5)
   var newest = "", seconds_left = 0, is_looking_back = false
   for deed in deeds {
     match deed {
@@ -136,7 +142,7 @@ test "only the newest message shows, for five seconds, unless the logbook is ope
 test "a score replaces a refusal, and a refusal replaces a score" {
   set_time_limit(3m)
   tab = open_running_fast("1. Three arms")
-  for key in ["d", "d", "d"] { tab.press(key) }
+  select_socket(tab, 3)
   while tally(tab).0 > 0 {
     tab.press("1")
     wait(1s)
@@ -154,7 +160,9 @@ test "in any window, every socket and bottom button takes its press while a mess
   tab = open_page(window: (1100, 680), has_touch: each(false, true), frame_rate: 10)
   ring = challenges.layout_of(:roller_coaster)
   tab.type("Challenge", "Free play: Roller coaster")
-  for key in ["d", "1", "1", "1"] { tab.press_in("Next", key) }
+  tab.focus("Next")
+  select_socket(tab, 1)
+  for _ in 0..3 { tab.press(key_for(:bend)) }
   for (width, height) in windows(drawn: 2) {
     tab.resize(width, height)
     for socket in 0..socket_count { point_at(tab, beside(ring, socket, 0.0)) }
@@ -167,7 +175,9 @@ test "a toast covers none of the bottom buttons" {
   (tab, (width, height)) = (open_page(), each((1100, 680), (1100, 1100), (390, 800)))
   tab.resize(width, height)
   tab.type("Challenge", "Free play: Bare floor")
-  for key in ["d", "d", "d", "d", "x"] { tab.press_in("Next", key) }
+  tab.focus("Next")
+  select_socket(tab, 4)
+  tab.press("x")
   wait(500ms)
   expect tab.has_text(css(".toasts"), "The ring wouldn't close")
   toast = tab.bounding_box(css(".toasts"))

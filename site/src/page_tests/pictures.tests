@@ -8,7 +8,9 @@ import ../physics/shape { Point }
 import ../physics/track { Track }
 import ../scene/scars
 import ../scene/stage
-import ./visitor { beside, brightest_near, brightness, color_at, drag, draw_frames, lamp_color, open_page, tally }
+import ./visitor {
+  beside, brightest_near, brightness, color_at, drag, draw_frames, lamp_color, open_page, tally,
+}
 
 with test_tabs
 
@@ -201,6 +203,4 @@ test "dragging one magnet onto another swaps them, and turns the lamp from red t
   expect brightness(color_at(tab, beside(ring, 12, 1.58))) < 200
 }
 
-test "a browser with no GPU is told so" {
-  expect open_page().is_visible("This page needs WebGPU.")
-}
+test "a browser with no GPU is told so" { expect open_page().is_visible("This page needs WebGPU.") }

@@ -1,6 +1,9 @@
 // The tips, as a visitor with a mouse or a keyboard meets them.
 import test_tabs { BoundingBox, BrowserTab, css, role, wait }
-import ./visitor { bottom_buttons, expect_in_view, open_own_ring, open_page, slide, windows }
+import ./visitor {
+  bottom_buttons, expect_in_view, key_for, open_own_ring, open_page, put_in_socket, select_socket,
+  slide, windows,
+}
 
 with test_tabs
 
@@ -72,7 +75,10 @@ test "in any window, every tip can be read, hides no knob and takes no press" {
   tab.type("Challenge", "Free play: Bare floor")
 
   // This selects a lens, and leaves something to undo and to redo.
-  for key in ["p", "d", "2", "3", "ctrl+z", "d"] { tab.press_in("Next", key) }
+  tab.press_in("Next", "p")
+  put_in_socket(tab, 1, :focus)
+  for key in [key_for(:spread), "ctrl+z"] { tab.press(key) }
+  select_socket(tab, 1)
   controls = scrolled_controls()
     + bottom_buttons.filter(name => name != "Logbook").map(name => role(:button, name))
   expect tab.count(css("[data-tip]")) == controls.size

@@ -2,7 +2,7 @@
 import test_tabs { BrowserTab, css, wait }
 import ../physics/knobs
 import ../physics/layout
-import ./visitor { hold_through, open_own_ring, open_page, slide }
+import ./visitor { hold_through, key_for, open_own_ring, open_page, select_socket, slide }
 
 with test_tabs
 
@@ -96,7 +96,7 @@ test "on every slider, each slide that changes something is one step" {
     tab.click("Undo")
 
     // Undo lets go of the lens, so this selects it again.
-    for key in ["d", "d"] { tab.press(key) }
+    select_socket(tab, 2)
     expect tab.value(slider) == setting
   }
 
@@ -121,7 +121,8 @@ test "whatever a visitor leaves behind, Undo finds it in its own challenge" (dee
     if deed is :come_back and tab.value("Challenge") == "bare_floor" { continue }
     if deed is :start_over | :next | :come_back { left.push(work_in(tab)) }
     match deed {
-      :build(kind) => for key in ["d", "{Int(kind) + 1}"] { tab.press_in("Next", key) }
+      // This builds in the socket after the selected one.
+      :build(kind) => for key in ["d", key_for(kind)] { tab.press_in("Next", key) }
       :remove => tab.press_in("Next", "x")
       :turn(level) => tab.type("Timing", "{level}")
       :start_over => tab.click("Start over")

@@ -2,7 +2,7 @@
 import random
 import test_tabs { BrowserTab, TestColor, css, open_blank_tab, wait }
 import vectors { vec2 }
-import ../physics/layout { Layout, Socket }
+import ../physics/layout { Kind, Layout, Socket }
 import ../physics/shape { Point, Shape }
 import ../scene/stage
 
@@ -42,12 +42,13 @@ pub fn open_running_fast(challenge: Str, has_gpu: Bool = false) -> BrowserTab {
   tab
 }
 
-// Bare floor, paused, with one lens added and the Focus knob at 80%.
+// Bare floor, paused, with a lens in socket 2 and the Focus knob at 80%.
 pub fn open_own_ring() -> BrowserTab {
   tab = open_page(frame_rate: 10)
   tab.type("Challenge", "Free play: Bare floor")
   tab.focus("Next")
-  for key in ["p", "d", "d", "2"] { tab.press(key) }
+  tab.press("p")
+  put_in_socket(tab, 2, :focus)
   tab.type("Focus knob", "800")
   tab
 }
@@ -122,6 +123,20 @@ pub fn drag(tab: BrowserTab, from: Point, to: Point) {
 }
 
 pub fn tap(tab: BrowserTab, at: Point) { drag(tab, at, at) }
+
+// ## Building with the keys
+
+// Nothing may be selected yet, since "d" steps on from the selection, or else from the station.
+pub fn select_socket(tab: BrowserTab, socket: Socket) {
+  for _ in 0..socket { tab.press("d") }
+}
+
+pub fn key_for(kind: Kind) -> Text { "{Int(kind) + 1}" }
+
+pub fn put_in_socket(tab: BrowserTab, socket: Socket, kind: Kind) {
+  select_socket(tab, socket)
+  tab.press(key_for(kind))
+}
 
 // ## The panel
 

@@ -7,7 +7,7 @@ import ../physics/shape { Shape }
 import ../scene/scars
 import ./visitor {
   brightness, color_at, draw_frames, finish_runs, open_logbook, open_running_fast, pace_in,
-  run_to_lap, tally,
+  run_to_lap, select_socket, tally,
 }
 
 with test_tabs
@@ -73,7 +73,8 @@ test "a wipe in a pause is no step for Undo, and doesn't use up Redo" {
 test "a wipe in mid-run counts on from the survivors, and the whole bunch is still scored" {
   set_time_limit(3m)
   (tab, chosen) = (open_running_fast("1. Three arms"), each("Pause", "Slow", "Fast"))
-  for key in ["d", "d"] { tab.press_in("Next", key) }
+  tab.focus("Next")
+  select_socket(tab, 2)
   while tally(tab).2 < 100 { wait(one_frame) }
   tab.click(role(:button, chosen))
   (survivors, rest) = (tally(tab).0, tab.texts(css(".lamp, .toolbox, .dials")))
