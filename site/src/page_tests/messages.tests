@@ -29,9 +29,11 @@ fn expect_whole_and_clear(tab: BrowserTab, message: Str, width: Int, height: Int
   expect messages_in(tab) == [message]
   expect_in_view(tab, [css(".toast"), css(".toast > :first-child")], width, height)
   expect not tab.overflows_horizontally(css(".toasts, .toast, .toast > :first-child"))
-  toast = tab.bounding_box(css(".toast"))
+  (toast, list) = (tab.bounding_box(css(".toast")), tab.bounding_box(css(".toasts")))
   expect not toast.overlaps(room_for_sockets(tab))
-  expect tab.bounding_boxes(css(".transport button")).all(button => not button.overlaps(toast))
+  buttons = tab.bounding_boxes(css(".transport button"))
+  expect buttons.size == bottom_buttons.size
+  expect buttons.all(button => not button.overlaps(toast) and not button.overlaps(list))
 }
 
 test "on a small phone, the score can be read whole, and Pause can be tapped while it shows" {
@@ -69,6 +71,13 @@ test "in any window, a message is whole, and clear of the sockets and the bottom
   select_socket(tab, 4)
   tab.press("x")
   for (width, height) in windows(drawn: 60) {
+    tab.resize(width, height)
+    expect_whole_and_clear(tab, open_ring, width, height)
+  }
+
+  // It stays so once it has been up for a while.
+  wait(500ms)
+  for (width, height) in [(1100, 680), (1100, 1100), (390, 800)] {
     tab.resize(width, height)
     expect_whole_and_clear(tab, open_ring, width, height)
   }
@@ -169,17 +178,4 @@ test "in any window, every socket and bottom button takes its press while a mess
     for button in bottom_buttons { tab.point_at(role(:button, button), 10.0, 2.0) }
     expect tab.is_visible(crowded) and tab.is_visible("This page needs WebGPU.")
   }
-}
-
-test "a toast covers none of the bottom buttons" {
-  (tab, (width, height)) = (open_page(), each((1100, 680), (1100, 1100), (390, 800)))
-  tab.resize(width, height)
-  tab.type("Challenge", "Free play: Bare floor")
-  tab.focus("Next")
-  select_socket(tab, 4)
-  tab.press("x")
-  wait(500ms)
-  expect tab.has_text(css(".toasts"), "The ring wouldn't close")
-  toast = tab.bounding_box(css(".toasts"))
-  expect bottom_buttons.all(button => not tab.bounding_box(button).overlaps(toast))
 }
