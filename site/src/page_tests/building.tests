@@ -1,7 +1,7 @@
 // Building a ring with the tools, the knobs and the keys.
-import test_tabs { css }
+import test_tabs { css, role }
 import ../challenges
-import ./visitor { beside, open_own_ring, open_page, put_in_socket, tap }
+import ./visitor { beside, open_own_ring, open_page, put_in_socket, select_socket, tap }
 
 with test_tabs
 
@@ -81,4 +81,30 @@ test "a ring and its knobs are still there after a look at another challenge" {
   expect tab.value("Focus knob") == "1090" and tab.is_disabled("Undo")
   tab.type("Challenge", "Free play: Bare floor")
   expect tab.value("Focus knob") == "800" and tab.texts(css(".lamp")) == lamp
+}
+
+test "the keys 2 to 5 put in a focus, a spread, a twist and a push, each at its usual strength" {
+  tab = open_page()
+  tab.type("Challenge", "Free play: Bare floor")
+  select_socket(tab, 1)
+  for (key, part, strength) in [
+    ("2", "Focus:", "50"), ("3", "Spread:", "20"), ("4", "Twist:", "20"), ("5", "Push:", "50"),
+  ] {
+    tab.press(key)
+    expect tab.texts(css(".selection strong")) == [part] and tab.value("Strength") == strength
+  }
+}
+
+test "starting over, or going on to the next challenge, chooses that challenge's first tool" {
+  tab = open_page()
+  tab.type("Challenge", "3. Hairpins")
+  chosen_tool = css(".tool[aria-pressed=true]")
+  for (button, tool) in [("Start over", "Bend"), ("Next", "Focus")] {
+    tab.click("Twist")
+    expect tab.texts(chosen_tool) == ["Twist"]
+    tab.click(role(:button, button))
+    expect tab.texts(chosen_tool) == [tool]
+  }
+
+  expect tab.value("Challenge") == "stragglers"
 }

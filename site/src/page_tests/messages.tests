@@ -4,13 +4,11 @@ import vectors { vec2 }
 import ../challenges
 import ../physics/layout { socket_count }
 import ./visitor {
-  beside, bottom_buttons, expect_in_view, finish_runs, key_for, open_page, open_running_fast,
-  pace_in, pixel_of, point_at, select_socket, tally, tap, windows,
+  beside, bottom_buttons, expect_in_view, finish_runs, key_for, messages_in, open_page,
+  open_running_fast, pace_in, pixel_of, point_at, select_socket, tally, tap, windows,
 }
 
 with test_tabs
-
-fn messages_in(tab: BrowserTab) -> List<Text> { tab.texts(css(".toast > :first-child")) }
 
 // The square that holds every socket of every ring. A bend stands up to 11.6 meters from the
 // middle, and takes a press from 1.7 farther out.

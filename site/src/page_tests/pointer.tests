@@ -10,7 +10,7 @@ import ../physics/optics { Optics }
 import ../physics/shape { Point }
 import ../physics/track { Track }
 import ../readings
-import ./visitor { beside, open_page, pixel_of, windows }
+import ./visitor { beside, events_in, open_logbook, open_page, pixel_of, windows }
 
 with test_tabs
 
@@ -36,6 +36,50 @@ test "a longer drag moves the bend as one step, even if it comes back" {
   expect tab.is_disabled("Undo")
   tab.finger_down(css("canvas"), 195.0, 307.0)
   expect tab.value("Reach") == "97"
+}
+
+test "a second finger builds nothing, and a drag that's interrupted is still one step" {
+  tab = open_page(window: (390, 800), has_touch: true, frame_rate: 10)
+  tab.finger_down(css("canvas"), 195.0, 307.0)
+  tab.finger_down(css("canvas"), 214.0, 302.0, finger: 2)
+  tab.finger_up(finger: 2)
+  tab.finger_up()
+  expect tab.value("Reach") == "97" and tab.is_disabled("Undo")
+
+  tab.finger_down(css("canvas"), 195.0, 307.0)
+  tab.finger_move(css("canvas"), 195.0, 282.0)
+  tab.cancel_touch()
+  expect tab.value("Reach") == "37"
+  tab.tap("Undo")
+  tab.finger_down(css("canvas"), 195.0, 307.0)
+  tab.finger_up()
+  expect tab.value("Reach") == "97" and tab.is_disabled("Undo")
+}
+
+type Click = on_portrait | right_on_portrait | on_floor
+
+test "a click on the portrait nudges the bunch, but a right click or one on the floor doesn't" {
+  tab = open_page(window: (1100, 680))
+  tab.click("Pause")
+  click = each(Click.on_portrait, :right_on_portrait, :on_floor)
+  match click {
+    :on_portrait => tab.click(css("canvas"))
+    :right_on_portrait => tab.right_click(css("canvas"))
+    :on_floor => {
+      tab.point_at(css("canvas"), 23.0, 340.0)
+      tab.pointer_down()
+      tab.pointer_up()
+    }
+  }
+
+  expect tab.is_disabled("Undo")
+  open_logbook(tab)
+  expect events_in(tab)
+    == if click is :on_portrait {
+      "Lap 1 lost none. The bunch was nudged."
+    } else {
+      "Lap 1 lost none."
+    }
 }
 
 // Where a press lands on the canvas, and the stops that it slides to from there, in pixels.

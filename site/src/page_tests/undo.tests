@@ -30,6 +30,15 @@ test "two slides of the Focus knob are undone one at a time, and redone" {
   expect tab.is_disabled("Redo")
 }
 
+test "Ctrl+Z undoes, and Ctrl+Shift+Z redoes" {
+  tab = open_page()
+  tab.type("Timing", "20")
+  tab.press("ctrl+z")
+  expect tab.value("Timing") == "45" and tab.is_enabled("Redo")
+  tab.press("ctrl+shift+z")
+  expect tab.value("Timing") == "20" and tab.is_disabled("Redo")
+}
+
 test "a slide is one step, though it rests on the way and a key is pressed" {
   tab = open_page()
   tab.click("Pause")

@@ -182,6 +182,8 @@ pub fn pace_in(tab: BrowserTab) -> Text { tab.name_of(css(".transport [aria-pres
 
 pub fn events_in(tab: BrowserTab) -> Text { tab.texts(css(".events")).join("") }
 
+pub fn messages_in(tab: BrowserTab) -> List<Text> { tab.texts(css(".toast > :first-child")) }
+
 // ## Playing on
 
 pub fn open_logbook(tab: BrowserTab) {
