@@ -1,6 +1,7 @@
 // Building a ring by hand: pressing, dragging, turning knobs and undoing. A change that the layout
 // refuses fails with its reason, and leaves the ring as it was.
 import extra/undo
+import ./physics/design { Design }
 import ./physics/knobs { Knobs }
 import ./physics/layout { Kind, Layout, Part, Setting, Socket, socket_count, station }
 import ./physics/shape { Node, Point, Shape, nodes_per_socket }
@@ -19,18 +20,14 @@ const stud_meters = 1.0
 data Grip {
   socket: Socket,
   part: Part,
-  before: Layout,
+  before: Design,
   pressed_at: Point,
   is_dragging: Bool = false,
 }
 
-// Everything that a visitor makes, which is what Undo brings back.
-data Design { ring: Layout, knobs: Knobs }
-
 // A slide becomes one step when it ends. Until then, `before_slide` is the design it started from.
 pub type Bench {
-  pub readonly ring: Layout,
-  pub readonly knobs: Knobs,
+  pub readonly design: Design,
   pub readonly tool: Kind = :focus,
   pub readonly selected: Socket? = none,
   pub readonly hovered: Socket? = none,
@@ -39,9 +36,9 @@ pub type Bench {
   before_slide: Design? = none,
 }
 
-pub fn Bench.new(take ring: Layout, knobs: Knobs = Knobs {}) -> Bench { Bench { ring, knobs } }
+pub fn Bench.new(take design: Design) -> Bench { Bench { design } }
 
-pub fn Bench.selected_part(self) -> Part? { @ring.parts[try @selected] }
+pub fn Bench.selected_part(self) -> Part? { @design.layout.parts[try @selected] }
 
 pub fn Bench.is_holding(self) -> Bool { @grip is not none }
 
@@ -53,10 +50,10 @@ pub fn Bench.choose(edit self, tool: Kind) { (@tool, @selected) = (tool, none) }
 // Takes hold of the part that's there, after placing one if the socket is empty.
 pub fn Bench.press(edit self, at: Point) {
   @release()
-  @selected = socket_near(@ring, at)
+  @selected = socket_near(@design.layout, at)
   socket = @selected else return
-  if @ring.parts[socket] is none { @place(@tool) }
-  @grip = @selected_part().map(part => Grip { socket, part, before: @ring, pressed_at: at })
+  if @design.layout.parts[socket] is none { @place(@tool) }
+  @grip = @selected_part().map(part => Grip { socket, part, before: @design, pressed_at: at })
 }
 
 // A part stays at the last place where it fitted.
@@ -65,10 +62,10 @@ pub fn Bench.move_pointer(edit self, at: Point) {
     grip.is_dragging = grip.is_dragging or (at - grip.pressed_at).length() > slack_meters
     if not grip.is_dragging { return }
     (socket, part) = grip.carried_to(at)
-    @ring = grip.before.with_move(grip.socket, socket, part) catch _ { return }
+    @design.layout = grip.before.layout.with_move(grip.socket, socket, part) catch _ { return }
     (@selected, @hovered) = (socket, none)
   } else {
-    @hovered = socket_near(@ring, at)
+    @hovered = socket_near(@design.layout, at)
   }
 }
 
@@ -76,14 +73,14 @@ pub fn Bench.move_pointer(edit self, at: Point) {
 pub fn Bench.release(edit self) {
   @end_slide()
   grip = @grip.take() else return
-  if grip.before != @ring { @history.record(Design { ring: grip.before, knobs: @knobs }) }
+  if grip.before != @design { @history.record(grip.before) }
 }
 
 pub fn Bench.leave(edit self) { @hovered = none }
 
 // A bend takes the pipe with it, and anything else slides along the pipe.
 fn Grip.carried_to(self, at: Point) -> (Socket, Part) {
-  if @part.kind is not :bend { return (nearest_socket(Shape.of(@before), at), @part) }
+  if @part.kind is not :bend { return (nearest_socket(Shape.of(@before.layout), at), @part) }
   (socket, setting) = shape.corner_near(shape.corner(@socket, @part.setting) + at - @pressed_at)
   (socket, Part { kind: :bend, setting })
 }
@@ -131,7 +128,7 @@ pub fn Bench.select_next(edit self, is_clockwise: Bool) {
 }
 
 pub fn Bench.place(edit self, kind: Kind) {
-  @put(Part { kind, setting: usual_setting(@ring, kind) })
+  @put(Part { kind, setting: usual_setting(@design.layout, kind) })
 }
 
 pub fn Bench.remove(edit self) { @put(none) }
@@ -139,13 +136,13 @@ pub fn Bench.remove(edit self) { @put(none) }
 fn Bench.put(edit self, part: Part?) {
   @release()
   socket = @selected else return
-  @change_to(Design { ring: @ring.with_part(socket, part), knobs: @knobs })
+  @change_to(Design { ..@design, layout: @design.layout.with_part(socket, part) })
 }
 
 pub fn Bench.adjust(edit self, setting: Setting) {
   (some(socket), some(part)) = (@selected, @selected_part()) else return
-  ring = @ring.with_part(socket, Part { ..part, setting })
-  @slide_to(Design { ring, knobs: @knobs })
+  layout = @design.layout.with_part(socket, Part { ..part, setting })
+  @slide_to(Design { ..@design, layout })
 }
 
 // A new part is like the others of its kind, since an even ring is the easiest to keep stable.
@@ -157,58 +154,54 @@ fn usual_setting(ring: Layout, kind: Kind) -> Setting {
 
 // ## The whole ring
 
-pub fn Bench.turn(edit self, knobs: Knobs) { @slide_to(Design { ring: @ring, knobs }) }
+pub fn Bench.turn(edit self, knobs: Knobs) { @slide_to(Design { ..@design, knobs }) }
 
-pub fn Bench.start_over(edit self, take ring: Layout, knobs: Knobs) {
+// Puts another design in place of this one, as one step.
+pub fn Bench.switch_to(edit self, other: Design) {
+  @deselect()
+  @change_to(other)
+}
+
+// This comes before the whole design changes, since the selected part may not be in the next one.
+fn Bench.deselect(edit self) {
   @release()
-  @change_to(Design { ring, knobs })
   @selected = none
 }
 
 // ## Undoing
 
-fn Bench.design(self) -> Design { Design { ring: @ring, knobs: @knobs } }
-
 fn Bench.change_to(edit self, changed: Design) {
-  if changed == @design() { return }
-  @history.record(@design())
-  (@ring, @knobs) = (changed.ring, changed.knobs)
+  if changed == @design { return }
+  @history.record(@design)
+  @design = changed
 }
 
 fn Bench.slide_to(edit self, changed: Design) {
   if @before_slide is none {
     @release()
-    @before_slide = @design()
+    @before_slide = @design
   }
 
-  (@ring, @knobs) = (changed.ring, changed.knobs)
+  @design = changed
 }
 
 pub fn Bench.end_slide(edit self) {
   before = @before_slide.take() else return
-  if before != @design() { @history.record(before) }
+  if before != @design { @history.record(before) }
 }
 
-fn Bench.has_unrecorded_slide(self) -> Bool {
-  @before_slide is some(before) and before != @design()
-}
+fn Bench.has_unrecorded_slide(self) -> Bool { @before_slide is some(before) and before != @design }
 
 pub fn Bench.can_undo(self) -> Bool { @history.can_undo() or @has_unrecorded_slide() }
 
 pub fn Bench.can_redo(self) -> Bool { @history.can_redo() and not @has_unrecorded_slide() }
 
 pub fn Bench.undo(edit self) {
-  @release()
-  var design = @design()
-  @history.undo(edit design)
-  (@ring, @knobs) = (design.ring, design.knobs)
-  @selected = none
+  @deselect()
+  @history.undo(edit @design)
 }
 
 pub fn Bench.redo(edit self) {
-  @release()
-  var design = @design()
-  @history.redo(edit design)
-  (@ring, @knobs) = (design.ring, design.knobs)
-  @selected = none
+  @deselect()
+  @history.redo(edit @design)
 }

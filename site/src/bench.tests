@@ -6,9 +6,11 @@ import ./physics/samples { Edit }
 const lens = Part { kind: :focus, setting: 30 }
 const push = Part { kind: :push }
 
-fn started() -> Bench { Bench(samples.square([(8, lens), (10, push)])) }
+fn started() -> Bench {
+  Bench(Design { layout: samples.square([(8, lens), (10, push)]) })
+}
 
-fn Bench.at(self, socket: Socket) -> Point { Shape.of(@ring).socket(socket).at }
+fn Bench.at(self, socket: Socket) -> Point { Shape.of(@design.layout).socket(socket).at }
 
 fn Bench.tap(edit self, socket: Socket) {
   @press(@at(socket))
@@ -18,7 +20,7 @@ fn Bench.tap(edit self, socket: Socket) {
 test "a tap puts a part in an empty socket, as strong as the others of its kind" {
   var bench = started()
   bench.tap(17)
-  expect bench.ring == started().ring.with_part(17, lens) and bench.selected == 17
+  expect bench.design.layout == started().design.layout.with_part(17, lens) and bench.selected == 17
 }
 
 test "a tap on a part only selects it, even with a shaky hand, and a tap on the floor lets go" {
@@ -26,16 +28,18 @@ test "a tap on a part only selects it, even with a shaky hand, and a tap on the 
   bench.press(bench.at(4))
   bench.move_pointer(bench.at(4) + vec2(0.2, 0.1))
   bench.release()
-  expect bench.selected == 4 and bench.ring == started().ring and not bench.can_undo()
+  expect bench.selected == 4
+    and bench.design.layout == started().design.layout
+    and not bench.can_undo()
   bench.press(vec2(0.0, 0.0))
-  expect bench.selected is none and bench.ring == started().ring
+  expect bench.selected is none and bench.design.layout == started().design.layout
 }
 
 test "a press on the end of a bend's coils takes the bend, and adds nothing beside it" {
   var bench = started()
-  end = Shape.of(bench.ring).nodes[4 * nodes_per_socket + 4]
+  end = Shape.of(bench.design.layout).nodes[4 * nodes_per_socket + 4]
   bench.press(end.at + end.outward * 1.08)
-  expect bench.selected == 4 and bench.ring == started().ring
+  expect bench.selected == 4 and bench.design.layout == started().design.layout
 }
 
 // A bend's coils and a socket's studs stand about a meter to each side of the middle of the pipe.
@@ -65,7 +69,7 @@ test "a press finds the sharpest bend that can be built, and the sockets beside 
 }
 
 test "a press on the station, or well clear of the pipe, takes no socket" {
-  (ring, path) = (started().ring, Shape.of(started().ring))
+  (ring, path) = (started().design.layout, Shape.of(started().design.layout))
   expect socket_near(ring, path.socket(station).at) is none
   (socket, out) = each((4, 1.8), (8, 1.8), (8, -1.8))
   node = path.socket(socket)
@@ -76,12 +80,12 @@ test "a dragged part trades with the one that it ends on, and not with those tha
   var bench = started()
   bench.press(bench.at(8))
   bench.move_pointer(bench.at(10))
-  expect bench.ring.parts[8] == push and bench.ring.parts[10] == lens
+  expect bench.design.layout.parts[8] == push and bench.design.layout.parts[10] == lens
   bench.move_pointer(bench.at(11))
   bench.release()
-  expect bench.ring == samples.square([(10, push), (11, lens)]) and bench.selected == 11
+  expect bench.design.layout == samples.square([(10, push), (11, lens)]) and bench.selected == 11
   bench.undo()
-  expect bench.ring == started().ring and not bench.can_undo()
+  expect bench.design.layout == started().design.layout and not bench.can_undo()
 }
 
 test "a bend follows the pointer outward, and stops short of where the ring wouldn't close" {
@@ -89,9 +93,9 @@ test "a bend follows the pointer outward, and stops short of where the ring woul
   start = bench.at(4)
   bench.press(start)
   bench.move_pointer(start + shape.corner(4, 80) - shape.corner(4, 50))
-  expect bench.ring.parts[4] == Part { kind: :bend, setting: 80 }
+  expect bench.design.layout.parts[4] == Part { kind: :bend, setting: 80 }
   bench.move_pointer(start + shape.corner(7, 10) - shape.corner(4, 50))
-  expect bench.ring.parts[4] == Part { kind: :bend, setting: 80 }
+  expect bench.design.layout.parts[4] == Part { kind: :bend, setting: 80 }
 }
 
 test "a refused change says why, and changes nothing" {
@@ -100,7 +104,7 @@ test "a refused change says why, and changes nothing" {
   expect bench.press(bench.at(5)) fails Refusal.crowded
   bench.tap(4)
   expect bench.remove() fails Refusal.open_ring
-  expect bench.ring == started().ring and not bench.can_undo()
+  expect bench.design.layout == started().design.layout and not bench.can_undo()
 }
 
 test "a whole slide of a setting is undone at once, and can be redone" {
@@ -108,9 +112,9 @@ test "a whole slide of a setting is undone at once, and can be redone" {
   bench.tap(8)
   for setting in 31..=40 { bench.adjust(setting) }
   bench.undo()
-  expect bench.ring == started().ring
+  expect bench.design.layout == started().design.layout
   bench.redo()
-  expect bench.ring.parts[8] == Part { kind: :focus, setting: 40 }
+  expect bench.design.layout.parts[8] == Part { kind: :focus, setting: 40 }
 }
 
 test "each knob's slide is a step of its own, and undoing a part leaves the earlier knobs alone" {
@@ -120,13 +124,14 @@ test "each knob's slide is a step of its own, and undoing a part leaves the earl
   for timing in 46..=50 { bench.turn(Knobs { focus: 1010, timing }) }
   bench.tap(17)
   bench.undo()
-  expect bench.ring == started().ring and bench.knobs == Knobs { focus: 1010, timing: 50 }
+  expect bench.design.layout == started().design.layout
+    and bench.design.knobs == Knobs { focus: 1010, timing: 50 }
   bench.undo()
-  expect bench.knobs == Knobs { focus: 1010 }
+  expect bench.design.knobs == Knobs { focus: 1010 }
   bench.undo()
-  expect bench.knobs == Knobs {} and not bench.can_undo()
+  expect bench.design.knobs == Knobs {} and not bench.can_undo()
   bench.redo()
-  expect bench.knobs == Knobs { focus: 1010 }
+  expect bench.design.knobs == Knobs { focus: 1010 }
 }
 
 // There are only a few stops, so that a slide often ends where it began.
@@ -138,10 +143,10 @@ fn Bench.slide(edit self, slide: Slide) {
   for stop in slide.stops {
     match slide.slider {
       :setting => @adjust(stop * 30)
-      :focus => @turn(Knobs { ..@knobs, focus: 1000 + stop })
-      :timing => @turn(Knobs { ..@knobs, timing: 45 + stop })
-      :crowding => @turn(Knobs { ..@knobs, crowding: stop * 30 })
-      :flaws => @turn(Knobs { ..@knobs, flaws: stop * 30 })
+      :focus => @turn(Knobs { ..@design.knobs, focus: 1000 + stop })
+      :timing => @turn(Knobs { ..@design.knobs, timing: 45 + stop })
+      :crowding => @turn(Knobs { ..@design.knobs, crowding: stop * 30 })
+      :flaws => @turn(Knobs { ..@design.knobs, flaws: stop * 30 })
     }
   }
 
@@ -152,19 +157,19 @@ test "Undo and Redo stop wherever a slider was let go, and nowhere else" (slides
   var bench = started(), earlier = List<Design>()
   bench.tap(8)
   for slide in slides[..min(slides.size, 200)] {
-    before = bench.design()
+    before = bench.design
     bench.slide(slide)
-    if bench.design() != before { earlier.push(before) }
+    if bench.design != before { earlier.push(before) }
   }
 
   for design in reverse earlier {
     bench.undo()
-    expect bench.design() == design
+    expect bench.design == design
   }
 
   expect not bench.can_undo()
   for design in earlier {
-    expect bench.design() == design and bench.can_redo()
+    expect bench.design == design and bench.can_redo()
     bench.redo()
   }
 
@@ -189,7 +194,7 @@ type Act =
   | adjust(Setting)
   | turn(Percent)
   | end_slide
-  | start_over
+  | switch
   | next
   | undo
 
@@ -204,7 +209,7 @@ test "whatever a visitor does can be undone" (acts: List<Act>) {
 
     bench.release()
     while bench.can_undo() { bench.undo() }
-    expect bench.design() == started().design()
+    expect bench.design == started().design
   }
 }
 
@@ -217,7 +222,7 @@ test "the last 200 changes can be undone" {
   }
 
   for _ in 0..200 { bench.undo() }
-  expect bench.ring == started().ring.with_part(17, lens) and not bench.can_undo()
+  expect bench.design.layout == started().design.layout.with_part(17, lens) and not bench.can_undo()
 }
 
 fn Bench.try_to(edit self, act: Act) {
@@ -232,7 +237,7 @@ fn Bench.try_to(edit self, act: Act) {
     :adjust(setting) => @adjust(setting)
     :turn(timing) => @turn(Knobs { timing })
     :end_slide => @end_slide()
-    :start_over => @start_over(samples.square(), Knobs { focus: 900 })
+    :switch => @switch_to(Design { layout: samples.square(), knobs: Knobs { focus: 900 } })
     :next => @select_next(true)
     :undo => @undo()
   }

@@ -1,5 +1,6 @@
 // The rings that a visitor can start from. Each puzzle has one thing wrong with it, and the rest
 // are toys.
+import ./physics/design { Design }
 import ./physics/knobs { Knobs }
 import ./physics/layout { Kind, Layout, Part, Setting, Socket }
 
@@ -30,7 +31,11 @@ pub table story(challenge: Challenge) -> Str {
   :bare_floor     => "Four bends and nothing else. Build a ring of your own."
 }
 
-pub table knobs_of(challenge: Challenge) -> Knobs {
+pub fn design_of(challenge: Challenge) -> Design {
+  Design { layout: layout_of(challenge), knobs: knobs_of(challenge) }
+}
+
+table knobs_of(challenge: Challenge) -> Knobs {
   :three_arms   => Knobs { focus: 1090, crowding: 12 }
   :hairpins     => Knobs { focus: 950 }
   :stragglers   => Knobs { timing: 100 }

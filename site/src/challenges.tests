@@ -2,9 +2,7 @@ import ./physics/machine { Machine }
 import ./physics/optics { Optics }
 import ./physics/track { Track }
 
-fn as_given(challenge: Challenge) -> Track {
-  Track(layout_of(challenge), knobs: knobs_of(challenge))
-}
+fn as_given(challenge: Challenge) -> Track { Track.of(design_of(challenge)) }
 
 // Each puzzle, mended in the way that its story suggests.
 fn mended(puzzle: Challenge) -> Track {

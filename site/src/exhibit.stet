@@ -50,7 +50,7 @@ pub fn Exhibit.keep_up_with(edit self, built: Track) {
 
   if @machine.track.layout != built.layout or @machine.track.knobs != built.knobs {
     @machine.rebuild(built)
-    if not @machine.is_empty() { @run.change_to(built) }
+    if not @machine.is_empty() { @run.change_to(built.design()) }
   }
 
   proof optics.same_magnets_same_verdict(@machine.track, built)

@@ -98,7 +98,7 @@ test "the machine takes up a new knob or a new part, and keeps its bunch" {
 // ## The record of a run
 
 fn exhibit_of(challenge: Challenge) -> Exhibit {
-  Exhibit(Track(challenges.layout_of(challenge), knobs: challenges.knobs_of(challenge)))
+  Exhibit(Track.of(challenges.design_of(challenge)))
 }
 
 fn is_about(count: Int, expected: Int) -> Bool { (count - expected).abs() <= expected / 25 }
@@ -166,7 +166,7 @@ test "what's done during a rest is in neither run's flags" {
 
   _ = exhibit.time_rest()
   [first] = exhibit.run.entries else panic("a new run has one lap")
-  expect first.flags.is_empty() and first.ring == samples.regular(50) and first.lost == 0
+  expect first.flags.is_empty() and first.design.layout == samples.regular(50) and first.lost == 0
 }
 
 // A plain version of the record. It sees no reports, and only looks at the whole machine, of which
@@ -191,7 +191,7 @@ fn Diary.expect_to_match(self, run: Run) {
     expect entry.losses == end.beam.lost - start.beam.lost
     expect entry.marks
       == List.filled_by(patch_count, at => end.beam.scars[at] - start.beam.scars[at])
-    expect entry.ring == end.track.layout and entry.knobs == end.track.knobs
+    expect entry.design.layout == end.track.layout and entry.design.knobs == end.track.knobs
     expect entry.pacer == end.pacer and entry.score == end.score()
     expect Flag.all.all(flag => entry.flags.has(flag) == @laps[k].1.has(flag))
   }

@@ -53,7 +53,7 @@ pub fn toggle_logbook() {
 
 pub fn use_shown_ring() {
   shown = archive.shown else return
-  workshop.put_back(shown.track.layout, shown.track.knobs)
+  workshop.put_back(shown.entry.design)
   archive.close()
 }
 

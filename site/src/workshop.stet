@@ -3,21 +3,22 @@ import ./archive
 import ./bench { Bench }
 import ./challenges { Challenge }
 import ./messages
+import ./physics/design { Design }
 import ./physics/knobs { Knobs }
-import ./physics/layout { Kind, Layout, Refusal, Setting }
+import ./physics/layout { Kind, Refusal, Setting }
 import ./physics/optics { Optics }
 import ./physics/shape { Point }
 import ./physics/track { Track }
 
 pub var challenge = Challenge.three_arms
-pub var work = as_given(:three_arms)
+pub var work = Bench(challenges.design_of(:three_arms))
 
 // Each challenge that the visitor has left, as they left it.
 var set_aside = Map<Challenge, Bench>()
 
-live ring = @work.ring
-pub live dials = @work.knobs
-pub live track = Track(@ring, knobs: @dials)
+live design = @work.design
+pub live dials = @design.knobs
+pub live track = Track.of(@design)
 pub live optics = Optics.of(@track)
 
 pub fn let_go() {
@@ -29,20 +30,16 @@ pub fn open(chosen: Challenge) {
   let_go()
   @set_aside[@challenge] = @work
   @challenge = chosen
-  @work = @set_aside.get(chosen) else as_given(chosen)
+  @work = @set_aside.get(chosen) else Bench(challenges.design_of(chosen))
   choose_first_tool()
 }
 
 pub fn start_over() {
-  @work.start_over(challenges.layout_of(@challenge), challenges.knobs_of(@challenge))
+  @work.switch_to(challenges.design_of(@challenge))
   choose_first_tool()
 }
 
-pub fn put_back(earlier: Layout, turned: Knobs) { @work.start_over(earlier, turned) }
-
-fn as_given(given: Challenge) -> Bench {
-  Bench(challenges.layout_of(given), knobs: challenges.knobs_of(given))
-}
+pub fn put_back(earlier: Design) { @work.switch_to(earlier) }
 
 fn choose_first_tool() {
   @work.choose(if @challenge is :hairpins { :bend } else { :focus })

@@ -14,7 +14,7 @@ pub type Flashback {
   pub readonly portrait: Portrait,
 }
   // The magnets are the lap's own, and the lamp is worked out from them.
-  claim @track.layout == @entry.ring and @track.knobs == @entry.knobs
+  claim @track.layout == @entry.design.layout and @track.knobs == @entry.design.knobs
   claim identical(@optics, Optics.of(@track))
   claim (@optics.lamp() is :red) == optics.is_unstable(@track)
 
@@ -24,7 +24,7 @@ pub fn Flashback.of(kept: Run, position: Int) -> Flashback {
 
   (entry, so_far) = (kept.entries[position], kept.entries[..position + 1])
   scars = List.filled_by(patch_count, patch => so_far.sum(it => it.marks[patch]))
-  magnets = Track(entry.ring, knobs: entry.knobs)
+  magnets = Track.of(entry.design)
   Flashback {
     entry,
     optics: Optics.of(magnets),

@@ -1,11 +1,9 @@
 // The record of one run, lap by lap. It only watches the machine, and can't change it.
 import ../physics/beam { Report, patch_count }
-import ../physics/knobs { Knobs }
-import ../physics/layout { Layout }
+import ../physics/design { Design }
 import ../physics/machine { Machine }
 import ../physics/pacer { Pacer }
 import ../physics/pipe { Hit }
-import ../physics/track { Track }
 import ../scene/portrait { Sketch }
 
 pub const kept_laps = 100
@@ -24,8 +22,7 @@ pub table Flag | words: Str {
 pub type Entry {
   pub readonly lap: Int = 1,
   pub readonly is_pooled: Bool = false,
-  pub readonly ring: Layout,
-  pub readonly knobs: Knobs,
+  pub readonly design: Design,
   pub readonly pacer: Pacer,
   pub readonly injected: Int,
   pub readonly circulating: Int,
@@ -70,8 +67,7 @@ pub fn Run.new(machine: Machine) -> Run {
   claim every patch in 0..patch_count { result.marks_on(patch) == 0 }
 
   first = Entry {
-    ring: machine.track.layout,
-    knobs: machine.track.knobs,
+    design: machine.track.design(),
     pacer: machine.pacer,
     injected: machine.beam.circulating.size,
     circulating: machine.beam.circulating.size,
@@ -164,9 +160,8 @@ pub fn Run.add_bunch(edit self, size: Size, pacer: Pacer) {
   entry.pacer = pacer
 }
 
-pub fn Run.change_to(edit self, built: Track) {
-  if @latest().ring != built.layout { @flag(:rebuilt) }
-  if @latest().knobs != built.knobs { @flag(:turned) }
-  edit entry = @entries[@entries.size - 1]
-  (entry.ring, entry.knobs) = (built.layout, built.knobs)
+pub fn Run.change_to(edit self, take changed: Design) {
+  if @latest().design.layout != changed.layout { @flag(:rebuilt) }
+  if @latest().design.knobs != changed.knobs { @flag(:turned) }
+  @entries[@entries.size - 1].design = changed
 }

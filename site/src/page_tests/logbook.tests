@@ -310,7 +310,7 @@ test "the stage shows the lap's own ring, lamp and portrait, and no live bunch" 
 
 // Where the most particles are lost in this lap of Hairpins.
 fn worst_wall_in(lap: Int) -> Point {
-  magnets = Track(challenges.layout_of(:hairpins), knobs: challenges.knobs_of(:hairpins))
+  magnets = Track.of(challenges.design_of(:hairpins))
   var running = Exhibit(magnets)
   while running.machine.pacer.lap() <= lap { _ = running.advance(0.05, :fast) }
   so_far = running.run_under_way() else panic("it has 41 laps")

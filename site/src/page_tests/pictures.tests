@@ -76,8 +76,7 @@ fn is_orange(color: TestColor) -> Bool { color.r > 200 and color.r > color.b + 5
 
 // Where the most particles are lost in this challenge, and the place that's farthest from any loss.
 fn worst_and_best_wall(challenge: challenges.Challenge) -> (Point, Point) {
-  var machine =
-    Machine(Track(challenges.layout_of(challenge), knobs: challenges.knobs_of(challenge)))
+  var machine = Machine(Track.of(challenges.design_of(challenge)))
   machine.inject()
   while not machine.is_empty() { _ = machine.step(0.7) }
 
@@ -112,8 +111,7 @@ test "the wall keeps a glow where particles were lost, until the visitor starts 
 // Each loss in this challenge that's over half a meter from any other, and the way out of the pipe
 // there. These strides are the page's own, when its pace is fast and its frames are slow.
 fn lone_losses(challenge: challenges.Challenge) -> List<(Point, Point)> {
-  var machine =
-    Machine(Track(challenges.layout_of(challenge), knobs: challenges.knobs_of(challenge)))
+  var machine = Machine(Track.of(challenges.design_of(challenge)))
   var losses = List<(Point, Point)>()
   machine.inject()
   while not machine.is_empty() {

@@ -116,7 +116,7 @@ test "in any window, a finger that stays within 12 pixels moves nothing, and any
   set_time_limit(8m)
   tab = open_page(window: (390, 800), has_touch: true, frame_rate: 10)
   tab.tap("Pause")
-  (ring, knobs) = (challenges.layout_of(:three_arms), challenges.knobs_of(:three_arms))
+  given = challenges.design_of(:three_arms)
   (is_finger, farthest) = each((true, 12.0), (true, 12.1), (true, 40.0), (false, 12.0))
   var dice = random.new(1)
   for (columns, rows) in windows(drawn: 4) {
@@ -126,7 +126,7 @@ test "in any window, a finger that stays within 12 pixels moves nothing, and any
 
     // These are a bend, a lens and any socket at all.
     for socket in [2 + 4 * dice.below(9), 4 + 4 * dice.below(8), dice.below(socket_count)] {
-      landing = middle + beside(ring, socket, dice.float() - 0.5) * pixels_a_meter
+      landing = middle + beside(given.layout, socket, dice.float() - 0.5) * pixels_a_meter
       var stops = List<Point>()
       for slip in [farthest, farthest * dice.float()] {
         angle = tau * dice.float()
@@ -136,7 +136,7 @@ test "in any window, a finger that stays within 12 pixels moves nothing, and any
       gesture = Gesture { landing, stops, is_finger }
       gesture.make_in(tab)
 
-      var model = Bench(ring, knobs: knobs)
+      var model = Bench(given)
       model.press((landing - middle) / pixels_a_meter)
       if not (is_finger and farthest <= 12.0) {
         for pixel in gesture.path() { model.move_pointer((pixel - middle) / pixels_a_meter) }
@@ -157,6 +157,6 @@ fn expect_to_show(tab: BrowserTab, model: Bench) {
     expect tab.is_disabled("Remove")
   }
 
-  expect tab.is_visible(readings.explanation(Optics.of(Track(model.ring, knobs: model.knobs))))
+  expect tab.is_visible(readings.explanation(Optics.of(Track.of(model.design))))
   expect tab.is_enabled("Undo") == model.can_undo()
 }

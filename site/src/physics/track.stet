@@ -4,6 +4,7 @@
 // Speeds are multiples of the speed at injection. The magnets grow stronger as the beam speeds up.
 // A bend has parallel faces, so it turns the beam without focusing it.
 import shading
+import ./design { Design }
 import ./knobs { Knobs }
 import ./layout { Layout, Part, Socket, socket_count }
 import ./pipe { segment_count }
@@ -87,6 +88,14 @@ pub fn Track.new(ring: Layout, knobs: Knobs = Knobs {}) -> Track {
 
   Track { layout: ring, knobs, shape: path, kicks }
 }
+
+pub fn Track.of(design: Design) -> Track {
+  claim result.layout == design.layout and result.knobs == design.knobs
+
+  Track(design.layout, knobs: design.knobs)
+}
+
+pub fn Track.design(self) -> Design { Design { layout: @layout, knobs: @knobs } }
 
 fn kick_of(part: Part, knobs: Knobs) -> Kick {
   strength = F64(part.setting) / 100.0

@@ -30,7 +30,7 @@ pub fn draw(edit pass: RenderPass, work: Bench, ring: Shape, viewport: Viewport)
 }
 
 fn outline_of(socket: Socket, work: Bench, ring: Shape, brightness: F32) -> Outline {
-  (node, part) = (ring.socket(socket), work.ring.parts[socket])
+  (node, part) = (ring.socket(socket), work.design.layout.parts[socket])
   Outline {
     at: node.at.to_f32(),
     outward: node.outward.to_f32(),

@@ -38,8 +38,7 @@ fn Portrait.arms(self) -> List<Mark> {
 }
 
 test "a sketch is thinned, but keeps the arms where they were" {
-  var machine =
-    Machine(Track(challenges.layout_of(:three_arms), knobs: challenges.knobs_of(:three_arms)))
+  var machine = Machine(Track.of(challenges.design_of(:three_arms)))
   var whole = Portrait()
   machine.inject()
   while machine.pacer.laps < 11.0 { whole.add(machine.step(0.8).passing, machine) }
