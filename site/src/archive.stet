@@ -7,13 +7,15 @@ import ./logbook/run { Run }
 
 var logbooks = Map<Challenge, Logbook>()
 
+pub var is_open = false
+
 // The runs to choose from, with the oldest first. They come a frame after the logbook opens, since
 // the exhibit has to hand over the one that's under way.
-pub var is_open = false
 pub var records: List<Record> = []
 pub var run_position = 0
 pub var entry_position = 0
 
+pub live is_waiting_for_runs = @is_open and @records.is_empty()
 pub live chosen = @records.get(@run_position)
 pub live shown = @chosen.map(record => Flashback.of(record.run, @entry_position))
 
@@ -41,8 +43,8 @@ pub fn open() { @is_open = true }
 
 pub fn close() { (@is_open, @records) = (false, []) }
 
-pub fn lay_out(challenge: Challenge, take under_way: Run?) {
-  if not @is_open { return }
+// Fills the open logbook with a challenge's runs, and chooses the newest.
+pub fn list_runs(challenge: Challenge, take under_way: Run?) {
   book = @logbooks.get(challenge) else Logbook()
   @records = book.records
   if take under_way is some(so_far) { @records.push(book.next_record(so_far)) }

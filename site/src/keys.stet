@@ -1,11 +1,8 @@
 // The keyboard's shortcuts. With these and the panel, a ring can be built without a pointer.
 import widgets/shortcuts { Command }
-import ./operator
-import ./workshop { Move }
+import ./wishes { Wish }
 
-pub type Action = build(Move) | run(operator.Order) | toggle_pause | toggle_logbook
-
-pub const commands: List<Command<Action>> = [
+pub const commands: List<Command<Wish>> = [
   Command { id: :build(:select_next(true)), label: "Select the next socket", keys: "d" },
   Command { id: :build(:select_next(false)), label: "Select the one before", keys: "a" },
   Command { id: :build(:place(:bend)), label: "Put a bend there", keys: "1" },
@@ -27,11 +24,6 @@ var listener = shortcuts.Listener()
 
 pub fn press(key: KeyEvent) {
   // The list of challenges counts as a text field, but nothing on this page is typed into.
-  wanted = @listener.press(KeyEvent { ..key, in_text_field: false }, commands) else return
-  match wanted {
-    :build(move) => workshop.make(move)
-    :run(wish) => operator.order(wish)
-    :toggle_pause => operator.toggle_pause()
-    :toggle_logbook => operator.toggle_logbook()
-  }
+  wish = @listener.press(KeyEvent { ..key, in_text_field: false }, commands) else return
+  wishes.make(wish)
 }

@@ -1,5 +1,5 @@
 // Runs the exhibit and draws it, once for each frame. The exhibit is large and always changing, so
-// it stays inside the task. The panel sends it orders, and gets a few readings back.
+// it stays inside the task. wishes.stet gives it orders, and the panel gets a few readings back.
 import browser
 import gpu
 import graphics
@@ -11,13 +11,15 @@ import ./readings { Readings }
 import ./scene/past
 import ./workshop
 
-pub type Order = inject | nudge | wipe | start_over | show_logbook
+// What a visitor can have done to the exhibit. An order waits for the next frame.
+pub type Order = inject | nudge | wipe
 
 pub var has_gpu: Bool? = none
 pub var latest = Readings()
 pub var best_scores = Map<Challenge, Int>()
 var screen: HTMLCanvasElement? = none
 var orders: List<Order> = []
+var needs_new_exhibit = false
 
 // A pause leaves the running pace alone, so that's the one to carry on at. The logbook leaves both
 // alone.
@@ -28,48 +30,18 @@ pub live pace = if @is_paused or archive.is_open { Pace.paused } else { @running
 pub fn draw_on(canvas: HTMLCanvasElement) { @screen = canvas }
 
 pub fn set_pace(chosen: Pace) {
-  if archive.is_open { return }
   @is_paused = chosen is :paused
   if not @is_paused { @running_pace = chosen }
 }
 
-pub fn toggle_pause() {
-  if not archive.is_open { @is_paused = not @is_paused }
-}
+pub fn toggle_pause() { @is_paused = not @is_paused }
 
-pub fn order(wish: Order) {
-  if not archive.is_open { @orders.push(wish) }
-}
+pub fn give(order: Order) { @orders.push(order) }
 
-pub fn toggle_logbook() {
-  if archive.is_open {
-    archive.close()
-  } else {
-    workshop.let_go()
-    order(:show_logbook)
-    archive.open()
-  }
-}
-
-pub fn use_shown_ring() {
-  shown = archive.shown else return
-  workshop.put_back(shown.entry.design)
-  archive.close()
-}
-
-pub fn start(challenge: Challenge) {
-  workshop.open(challenge)
-  run_afresh()
-}
-
-pub fn start_over() {
-  workshop.start_over()
-  run_afresh()
-}
-
-fn run_afresh() {
-  archive.close()
-  @orders = [:start_over]
+// The next frame stops the run, and sets the workshop's ring going on a clean machine. Orders that
+// are still waiting were meant for the old one.
+pub fn replace_exhibit() {
+  (@needs_new_exhibit, @orders) = (true, [])
   @is_paused = false
 }
 
@@ -96,7 +68,9 @@ task play {
   var last_frame = await Window.next_frame()
   loop {
     now = await Window.next_frame()
-    obey(edit running, edit playing)
+    follow_workshop(edit running, edit playing)
+    obey(edit running)
+    if archive.is_waiting_for_runs { archive.list_runs(playing, running.run_under_way()) }
     if running.advance((now - last_frame) / 1000.0, @pace) is some(ended) {
       announce(ended.latest().score)
       archive.file_finished(playing, ended)
@@ -116,20 +90,24 @@ task play {
 }
 
 // `playing` is the exhibit's challenge, which the visitor may just have left.
-fn obey(edit running: Exhibit, edit playing: Challenge) {
-  // A run that's being stopped ends with its own ring, and not the next run's.
-  if not @orders.has(:start_over) { running.keep_up_with(workshop.track) }
+fn follow_workshop(edit running: Exhibit, edit playing: Challenge) {
+  if @needs_new_exhibit {
+    // The run that's being stopped ends with its own ring, and not the next run's.
+    if running.run_under_way() is some(stopped) { archive.file_stopped(playing, stopped) }
+    (running, playing) = (Exhibit(workshop.track), workshop.challenge)
+    @needs_new_exhibit = false
+  } else {
+    running.keep_up_with(workshop.track)
+  }
+}
+
+fn obey(edit running: Exhibit) {
   if @orders.is_empty() { return }
-  for wish in replace(edit @orders, []) {
-    match wish {
+  for order in replace(edit @orders, []) {
+    match order {
       :inject => running.inject()
       :nudge => running.nudge()
       :wipe => running.wipe()
-      :start_over => {
-        if running.run_under_way() is some(stopped) { archive.file_stopped(playing, stopped) }
-        (running, playing) = (Exhibit(workshop.track), workshop.challenge)
-      }
-      :show_logbook => archive.lay_out(playing, running.run_under_way())
     }
   }
 }

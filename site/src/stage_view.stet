@@ -5,6 +5,7 @@ import ./operator
 import ./physics/shape { Point }
 import ./scene/portrait
 import ./scene/stage { Viewport, height, lamp_at, source_at, surf_at, target_at, width }
+import ./wishes
 import ./workshop
 
 // A finger that stays this near to where it landed has only tapped.
@@ -23,9 +24,9 @@ pub view Stage() {
     if event.button != 0 or @pressing is not none { return }
     @pressing = event.id
     if event.touch { @tapping = Tap { landed_at: window_pixel_of(event) } }
-    workshop.make(:press(place_of(event)))
+    wishes.make(:build(:press(place_of(event))))
     if place_of(event).length() < @portrait_radius and not workshop.work.is_holding() {
-      operator.order(:nudge)
+      wishes.make(:run(:nudge))
     }
   }
 
@@ -40,16 +41,16 @@ pub view Stage() {
     }
 
     if @tapping.take() is some(so_far) {
-      for slip in so_far.slips { workshop.make(:point(slip)) }
+      for slip in so_far.slips { wishes.make(:build(:point(slip))) }
     }
 
-    workshop.make(:point(place_of(event)))
+    wishes.make(:build(:point(place_of(event))))
   }
 
   fn release(event: PointerEvent) {
     if @pressing != event.id { return }
     (@pressing, @tapping) = (none, none)
-    workshop.make(:release)
+    wishes.make(:build(:release))
   }
 
   <div class="stage">
@@ -63,7 +64,7 @@ pub view Stage() {
       on.pointermove={move(event)}
       on.pointerup={release(event)}
       on.pointercancel={release(event)}
-      on.pointerleave={workshop.make(:leave)}
+      on.pointerleave={wishes.make(:build(:leave))}
     ></canvas>
     if operator.has_gpu == false {
       <p class="alert">"This page needs WebGPU."</p>

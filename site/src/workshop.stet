@@ -1,5 +1,4 @@
-// The page's state for what the visitor is building, which waits while the logbook is open.
-import ./archive
+// The page's state for what the visitor is building. Controls change it through wishes.stet.
 import ./bench { Bench }
 import ./challenges { Challenge }
 import ./messages
@@ -45,10 +44,6 @@ fn choose_first_tool() {
   @work.choose(if @challenge is :hairpins { :bend } else { :focus })
 }
 
-pub fn set_dials(turned: Knobs) {
-  if not archive.is_open { @work.turn(turned) }
-}
-
 // Everything that a visitor can do to the ring.
 pub type Move =
   | press(Point)
@@ -59,13 +54,13 @@ pub type Move =
   | place(Kind)
   | select_next(is_clockwise: Bool)
   | adjust(Setting)
+  | turn(Knobs)
   | end_slide
   | remove
   | undo
   | redo
 
 pub fn make(move: Move) {
-  if archive.is_open { return }
   apply(edit @work, move) catch Refusal(refusal) { messages.show(refusal.reason, kind: :warning) }
 }
 
@@ -79,6 +74,7 @@ fn apply(edit target: Bench, move: Move) {
     :place(kind) => target.place(kind)
     :select_next(is_clockwise) => target.select_next(is_clockwise)
     :adjust(setting) => target.adjust(setting)
+    :turn(knobs) => target.turn(knobs)
     :end_slide => target.end_slide()
     :remove => target.remove()
     :undo => target.undo()

@@ -4,6 +4,7 @@ import ../archive
 import ../exhibit { Pace }
 import ../operator
 import ../physics/knobs { Gain, Knobs, Percent }
+import ../wishes
 import ../workshop
 
 pub view Dials() {
@@ -20,14 +21,14 @@ pub view Dials() {
         max="1500"
         step="5"
         value={@dials.focus}
-        on.input={workshop.set_dials(Knobs { ..@dials, focus: value })}
+        on.input={wishes.make(:build(:turn(Knobs { ..@dials, focus: value })))}
       />
     </SliderRow>
     <Slider
       label="Timing"
       tip="More raises the speed sooner, and less gathers stragglers better"
       level={@dials.timing}
-      on.slide={workshop.set_dials(Knobs { ..@dials, timing: value })}
+      on.slide={wishes.make(:build(:turn(Knobs { ..@dials, timing: value })))}
     />
 
     // These two are part of a puzzle, so they can only be changed in free play.
@@ -36,13 +37,13 @@ pub view Dials() {
         label="Crowding"
         tip="How hard the particles repel each other"
         level={@dials.crowding}
-        on.slide={workshop.set_dials(Knobs { ..@dials, crowding: value })}
+        on.slide={wishes.make(:build(:turn(Knobs { ..@dials, crowding: value })))}
       />
       <Slider
         label="Flaws"
         tip="How badly the magnets are made"
         level={@dials.flaws}
-        on.slide={workshop.set_dials(Knobs { ..@dials, flaws: value })}
+        on.slide={wishes.make(:build(:turn(Knobs { ..@dials, flaws: value })))}
       />
     }
   </section>
@@ -70,13 +71,13 @@ view SliderRow(label: Str, reading: Str, children: view()) {
   var is_arrow_down = false
 
   fn lift_arrow() {
-    if replace(edit @is_arrow_down, false) { workshop.make(:end_slide) }
+    if replace(edit @is_arrow_down, false) { wishes.make(:build(:end_slide)) }
   }
 
   <label
     class="slider"
-    on.pointerdown={workshop.make(:end_slide)}
-    on.change={if not @is_arrow_down { workshop.make(:end_slide) }}
+    on.pointerdown={wishes.make(:build(:end_slide))}
+    on.change={if not @is_arrow_down { wishes.make(:build(:end_slide)) }}
     on.keydown={if event.key.starts_with("Arrow") { @is_arrow_down = true }}
     on.keyup={lift_arrow()}
     on.focusout={lift_arrow()}
@@ -97,19 +98,19 @@ pub view Transport() {
           data-tip-side="left"
           aria-pressed={operator.pace == pace}
           disabled={archive.is_open}
-          on.click={operator.set_pace(pace)}
+          on.click={wishes.make(:set_pace(pace))}
         >
           <Icon name={icon_of(pace)}/>
         </button>
       }
     </div>
     if archive.is_open {
-      <button on.click={operator.use_shown_ring()}>"Use this ring"</button>
+      <button on.click={wishes.make(:use_shown_ring)}>"Use this ring"</button>
     } else {
       <button
         data-tip="Knock the bunch sideways"
         data-tip-side="left"
-        on.click={operator.order(:nudge)}
+        on.click={wishes.make(:run(:nudge))}
       >
         "Nudge"
       </button>
@@ -117,12 +118,14 @@ pub view Transport() {
         data-tip="Send in a new bunch, and turn the magnets down to suit it"
         data-tip-side="left"
         disabled={not operator.latest.has_room}
-        on.click={operator.order(:inject)}
+        on.click={wishes.make(:run(:inject))}
       >
         "Inject"
       </button>
     }
-    <button aria-expanded={archive.is_open} on.click={operator.toggle_logbook()}>"Logbook"</button>
+    <button aria-expanded={archive.is_open} on.click={wishes.make(:toggle_logbook)}>
+      "Logbook"
+    </button>
   </section>
 }
 

@@ -1,9 +1,9 @@
 // The lamp in words, and the count of every particle.
 import ../archive
-import ../operator
 import ../physics/optics { Optics }
 import ../physics/track { Track, full_speed }
 import ../readings { Readings }
+import ../wishes
 
 pub view Status(magnets: Track, ring: Optics, now: Readings) {
   live lamp = ring.lamp()
@@ -36,7 +36,7 @@ view Tally(now: Readings) {
         <button
           class="small"
           data-tip="Clean the walls, and begin the count again"
-          on.click={operator.order(:wipe)}
+          on.click={wishes.make(:run(:wipe))}
         >
           "Wipe"
         </button>

@@ -2,6 +2,7 @@
 import icons { Icon }
 import ../challenges { Challenge }
 import ../operator
+import ../wishes
 import ../workshop
 
 pub view Story() {
@@ -10,7 +11,7 @@ pub view Story() {
 
   <section class="story">
     <div class="line">
-      <select aria-label="Challenge" value={@challenge} on.change={operator.start(value)}>
+      <select aria-label="Challenge" value={@challenge} on.change={wishes.make(:start(value))}>
         for choice in Challenge.all {
           <option value={choice.name}>{label_of(choice)}</option>
         }
@@ -19,11 +20,11 @@ pub view Story() {
         class="icon"
         aria-label="Start over"
         data-tip="Start over"
-        on.click={operator.start_over()}
+        on.click={wishes.make(:start_over)}
       >
         <Icon name={icons.rotate_ccw}/>
       </button>
-      <button class.primary={operator.is_solved(@challenge)} on.click={operator.start(@next)}>
+      <button class.primary={operator.is_solved(@challenge)} on.click={wishes.make(:start(@next))}>
         "Next"
       </button>
     </div>

@@ -1,6 +1,7 @@
 // The parts that can be placed, and the settings of the one that's selected.
 import icons { Icon }
 import ../physics/layout { Kind }
+import ../wishes
 import ../workshop
 import ./controls { Slider }
 
@@ -11,7 +12,7 @@ pub view Toolbox() {
         <button
           class="tool tool-{kind.name}"
           aria-pressed={workshop.work.tool == kind}
-          on.click={workshop.make(:choose(kind))}
+          on.click={wishes.make(:build(:choose(kind)))}
         >
           <svg viewBox="0 0 24 24" aria-hidden="true"><path d={outline_of(kind)}/></svg>
           {kind.label}
@@ -34,7 +35,7 @@ view Selection() {
       data-tip="Remove"
       data-tip-side="top"
       disabled={@part is none}
-      on.click={workshop.make(:remove)}
+      on.click={wishes.make(:build(:remove))}
     >
       <Icon name={icons.trash_2}/>
     </button>
@@ -44,7 +45,7 @@ view Selection() {
       data-tip="Undo"
       data-tip-side="top"
       disabled={not workshop.work.can_undo()}
-      on.click={workshop.make(:undo)}
+      on.click={wishes.make(:build(:undo))}
     >
       <Icon name={icons.undo_2}/>
     </button>
@@ -54,7 +55,7 @@ view Selection() {
       data-tip="Redo"
       data-tip-side="top"
       disabled={not workshop.work.can_redo()}
-      on.click={workshop.make(:redo)}
+      on.click={wishes.make(:build(:redo))}
     >
       <Icon name={icons.redo_2}/>
     </button>
@@ -64,7 +65,7 @@ view Selection() {
       label={part.kind.dial}
       tip="For the selected part alone"
       level={part.setting}
-      on.slide={workshop.make(:adjust(value))}
+      on.slide={wishes.make(:build(:adjust(value)))}
     />
   } else {
     <p class="hint">"Tap an empty socket to add one, or drag any part."</p>
