@@ -26,7 +26,7 @@ view Page() {
         if archive.chosen is some(record) and archive.shown is some(shown) {
           <OpenLogbook record={record} shown={shown}/>
         } else {
-          <Status magnets={workshop.track} ring={workshop.optics} now={operator.latest}/>
+          <Status track={workshop.track} optics={workshop.optics} now={operator.latest}/>
           <Toolbox/>
           <Dials/>
         }

@@ -97,11 +97,11 @@ fn nearest_socket(path: Shape, at: Point) -> Socket {
 }
 
 // The socket that a press here would take. A bend can be taken anywhere along its coils.
-fn socket_near(ring: Layout, at: Point) -> Socket? {
-  path = Shape.of(ring)
+fn socket_near(layout: Layout, at: Point) -> Socket? {
+  path = Shape.of(layout)
   var handles = List<(Socket, Node)>()
   for socket in 0..socket_count {
-    half_length = if ring.parts[socket]?.kind == :bend { coil_half_length } else { 0 }
+    half_length = if layout.parts[socket]?.kind == :bend { coil_half_length } else { 0 }
     for step in -half_length..=half_length {
       handles.push((socket, path.nodes[socket * nodes_per_socket + step]))
     }
@@ -146,8 +146,9 @@ pub fn Bench.adjust(edit self, setting: Setting) {
 }
 
 // A new part is like the others of its kind, since an even ring is the easiest to keep stable.
-fn usual_setting(ring: Layout, kind: Kind) -> Setting {
-  settings = ring.placed().filter(((_, part)) => part.kind == kind).map(((_, part)) => part.setting)
+fn usual_setting(layout: Layout, kind: Kind) -> Setting {
+  settings =
+    layout.placed().filter(((_, part)) => part.kind == kind).map(((_, part)) => part.setting)
   if not settings.is_empty() { return settings.sorted()[settings.size / 2] }
   if kind is :spread | :twist { 20 } else { 50 }
 }

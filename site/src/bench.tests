@@ -43,12 +43,12 @@ test "a press on the end of a bend's coils takes the bend, and adds nothing besi
 }
 
 // A bend's coils and a socket's studs stand about a meter to each side of the middle of the pipe.
-fn expect_presses_to_find(ring: Layout, socket: Socket) {
-  (path, half_length) = (Shape.of(ring), if ring.parts[socket]?.kind == :bend { 4 } else { 0 })
+fn expect_presses_to_find(layout: Layout, socket: Socket) {
+  (path, half_length) = (Shape.of(layout), if layout.parts[socket]?.kind == :bend { 4 } else { 0 })
   for step in -half_length..=half_length {
     node = path.nodes[socket * nodes_per_socket + step]
     for out in [-1.0, 0.0, 1.0] {
-      expect socket_near(ring, node.at + node.outward * out) == socket
+      expect socket_near(layout, node.at + node.outward * out) == socket
     }
   }
 }
@@ -64,16 +64,16 @@ test "in any ring, a press on any socket or along any bend finds it" (
 
 test "a press finds the sharpest bend that can be built, and the sockets beside it" {
   (near, tip) = (Part { kind: :bend, setting: 0 }, Part { kind: :bend, setting: 100 })
-  ring = Layout.of([(1, near), (8, near), (18, tip), (28, near), (35, near)])
-  expect_presses_to_find(ring, each(17, 18, 19))
+  layout = Layout.of([(1, near), (8, near), (18, tip), (28, near), (35, near)])
+  expect_presses_to_find(layout, each(17, 18, 19))
 }
 
 test "a press on the station, or well clear of the pipe, takes no socket" {
-  (ring, path) = (started().design.layout, Shape.of(started().design.layout))
-  expect socket_near(ring, path.socket(station).at) is none
+  (layout, path) = (started().design.layout, Shape.of(started().design.layout))
+  expect socket_near(layout, path.socket(station).at) is none
   (socket, out) = each((4, 1.8), (8, 1.8), (8, -1.8))
   node = path.socket(socket)
-  expect socket_near(ring, node.at + node.outward * out) is none
+  expect socket_near(layout, node.at + node.outward * out) is none
 }
 
 test "a dragged part trades with the one that it ends on, and not with those that it passed" {

@@ -76,8 +76,8 @@ test "any ring that's down to 24 particles is empty within four laps, and gets a
     expect exhibit.machine.pacer.laps < start + 4.0
     frame += 1
     if frame % 20 == 0 and edits.get(frame / 20 - 1) is some(change) {
-      ring = samples.edited(exhibit.machine.track.layout, [change])
-      exhibit.keep_up_with(Track(ring, knobs: dials))
+      layout = samples.edited(exhibit.machine.track.layout, [change])
+      exhibit.keep_up_with(Track(layout, knobs: dials))
     }
   }
 
@@ -205,8 +205,8 @@ type Visit = List<(Deed, Frames)> where it.size <= 6
 const small_bunch = 25
 
 // Each deed is followed by some frames, which are so short that each is one step of the machine.
-fn expect_a_true_record(ring: Layout, visit: [(Deed, Int)]) -> Run {
-  empty = Machine(Track(ring))
+fn expect_a_true_record(layout: Layout, visit: [(Deed, Int)]) -> Run {
+  empty = Machine(Track(layout))
   var exhibit = Exhibit { run: Run(empty), machine: empty }, diary = Diary { before: empty }
   for (deed, frames) in [(Deed.inject, 0)] + visit {
     was = copy exhibit.machine
@@ -314,12 +314,12 @@ fn expect_only_to_clean(visit: [(Deed?, Int)]) -> List<Machine> {
 }
 
 fn Exhibit.carry_out(edit self, deed: Deed) {
-  (ring, dials) = (copy @machine.track.layout, copy @machine.track.knobs)
+  (layout, dials) = (copy @machine.track.layout, copy @machine.track.knobs)
   match deed {
     :inject => @inject(size: small_bunch)
     :nudge => @nudge()
-    :build(change) => @keep_up_with(Track(samples.edited(ring, [change]), knobs: dials))
-    :turn(turned) => @keep_up_with(Track(ring, knobs: turned))
+    :build(change) => @keep_up_with(Track(samples.edited(layout, [change]), knobs: dials))
+    :turn(turned) => @keep_up_with(Track(layout, knobs: turned))
   }
 }
 

@@ -1,7 +1,7 @@
 // What the panel says about the machine.
 import ./logbook/run { Entry }
 import ./physics/machine { Machine }
-import ./physics/optics { Optics, Resonance }
+import ./physics/optics { Optics, Resonance, resonance_near }
 import ./physics/track { Track, full_speed }
 
 pub type Readings {
@@ -45,20 +45,20 @@ pub fn Readings.at(entry: Entry) -> Readings {
   }
 }
 
-pub fn verdict(ring: Optics) -> Text {
-  claim (result == "Unstable") == (ring is :unstable(_))
+pub fn verdict(optics: Optics) -> Text {
+  claim (result == "Unstable") == (optics is :unstable(_))
 
-  match ring.lamp() {
+  match optics.lamp() {
     :green => "Stable"
     :amber(_) => "Near a resonance"
     :red => "Unstable"
   }
 }
 
-pub fn explanation(ring: Optics) -> Text {
-  match ring {
+pub fn explanation(optics: Optics) -> Text {
+  match optics {
     :stable(weave) => {
-      trouble = optics.resonance_near(weave.tune).map(trouble_with) else "so errors cancel out"
+      trouble = resonance_near(weave.tune).map(trouble_with) else "so errors cancel out"
       "Particles weave {weave.tune.to_fixed(2)} times a lap, {trouble}."
     }
     :unstable(growth) if growth < 1.005 => "Nothing brings a stray back to the middle."

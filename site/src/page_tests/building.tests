@@ -6,11 +6,11 @@ import ./visitor { beside, open_own_ring, open_page, put_in_socket, select_socke
 with test_tabs
 
 test "a part can be added, adjusted, removed and brought back" {
-  (tab, ring) = (open_page(), challenges.layout_of(:bare_floor))
+  (tab, layout) = (open_page(), challenges.layout_of(:bare_floor))
   tab.type("Challenge", "Free play: Bare floor")
   tab.click("Pause")
   tab.click("Push")
-  tap(tab, beside(ring, 9, 0.0))
+  tap(tab, beside(layout, 9, 0.0))
   too_sharp = "The sharpest bend will give way at 1.53× speed."
   expect tab.value("Strength") == "50" and tab.is_visible(too_sharp)
   tab.type("Strength", "0")
@@ -18,10 +18,10 @@ test "a part can be added, adjusted, removed and brought back" {
   tab.click("Undo")
   expect tab.is_visible(too_sharp)
 
-  tap(tab, beside(ring, 9, 0.0))
+  tap(tab, beside(layout, 9, 0.0))
   tab.click("Remove")
   expect not tab.is_visible(too_sharp)
-  tap(tab, beside(ring, 13, 0.0))
+  tap(tab, beside(layout, 13, 0.0))
   tab.click("Remove")
   expect tab.is_visible("The ring wouldn't close without a bend near there.")
   expect tab.value("Reach") == "90"

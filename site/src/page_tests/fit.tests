@@ -102,10 +102,10 @@ test "at 1100 by 680, Wipe needs no scrolling in any challenge, with a bend sele
   set_time_limit(3m)
   tab = open_page(window: (1100, 680), frame_rate: 1)
   for challenge in challenges.Challenge.all {
-    ring = challenges.layout_of(challenge)
+    layout = challenges.layout_of(challenge)
     (socket, _) =
-      ring.placed().first_where(((_, part)) => part.kind is :bend) else panic("it has one")
-    tap(tab, beside(ring, socket, 0.0))
+      layout.placed().first_where(((_, part)) => part.kind is :bend) else panic("it has one")
+    tap(tab, beside(layout, socket, 0.0))
     expect tab.value("Challenge") == challenge.name and tab.is_visible("Reach")
     expect_in_view(tab, bottom_buttons, 1100, 680)
     expect_in_view(tab, ["Wipe"], 1100, tab.bounding_box(css(".scroller")).height.to_int_clamped())

@@ -67,11 +67,11 @@ test "each challenge keeps its own last five runs, and its best" {
 
 test "nothing can be built, undone, nudged, injected or set running while the logbook is open" {
   set_time_limit(3m)
-  (tab, ring) = (open_running_fast("1. Three arms"), challenges.layout_of(:three_arms))
+  (tab, layout) = (open_running_fast("1. Three arms"), challenges.layout_of(:three_arms))
   pace = each("Slow", "Pause")
   run_to_lap(tab, 3)
   tab.type("Timing", "40")
-  tap(tab, beside(ring, 8, 0.0))
+  tap(tab, beside(layout, 8, 0.0))
   tab.click(role(:button, pace))
   wait(100ms)
   before = tab.texts(css(".scroller"))
@@ -83,7 +83,7 @@ test "nothing can be built, undone, nudged, injected or set running while the lo
     tab.press(key)
   }
 
-  drag(tab, beside(ring, 6, 0.0), beside(ring, 6, -2.0))
+  drag(tab, beside(layout, 6, 0.0), beside(layout, 6, -2.0))
   for _ in 0..4 { tap(tab, vec2(0.0, -4.0)) }
   expect ["Pause", "Slow", "Normal", "Fast"].all(button => tab.is_disabled(role(:button, button)))
   expect tab.texts(css(".transport > button")) == ["Use this ring", "Logbook"]
@@ -102,21 +102,21 @@ test "nothing can be built, undone, nudged, injected or set running while the lo
 }
 
 test "opening the logbook lets go of a bend or a knob, as one step" {
-  (tab, ring) = (open_running_fast("1. Three arms"), challenges.layout_of(:three_arms))
+  (tab, layout) = (open_running_fast("1. Three arms"), challenges.layout_of(:three_arms))
   given = tab.texts(css(".lamp"))
   if each(true, false) {
     hold_through(tab, "Focus knob", [0.59, 0.3])
   } else {
-    point_at(tab, beside(ring, 6, 0.0))
+    point_at(tab, beside(layout, 6, 0.0))
     tab.pointer_down()
-    point_at(tab, beside(ring, 6, -2.0))
+    point_at(tab, beside(layout, 6, -2.0))
   }
 
   held = tab.texts(css(".lamp"))
   open_logbook(tab)
   tab.pointer_up()
   tab.press("l")
-  point_at(tab, beside(ring, 6, 0.0))
+  point_at(tab, beside(layout, 6, 0.0))
   expect tab.texts(css(".lamp")) == held and held != given
   tab.click("Undo")
   expect tab.texts(css(".lamp")) == given and tab.is_disabled("Undo")
@@ -279,7 +279,7 @@ test "a stopped run ends with its own ring, and not the one that replaced it" {
 
 test "the stage shows the lap's own ring, lamp and portrait, and no live bunch" {
   set_time_limit(3m)
-  (tab, ring) = (open_page(has_gpu: true), challenges.layout_of(:three_arms))
+  (tab, layout) = (open_page(has_gpu: true), challenges.layout_of(:three_arms))
 
   // The bunch is then at socket 18, in its second lap.
   wait(2570ms)
@@ -287,7 +287,7 @@ test "the stage shows the lap's own ring, lamp and portrait, and no live bunch" 
   put_in_socket(tab, 3, :push)
   tab.type("Focus knob", "1000")
   draw_frames(tab)
-  (bunch, push, floor) = (beside(ring, 18, 0.0), beside(ring, 3, 1.18), vec2(-13.0, 0.0))
+  (bunch, push, floor) = (beside(layout, 18, 0.0), beside(layout, 3, 1.18), vec2(-13.0, 0.0))
   live_colors = [bunch, push, floor].map(at => color_at(tab, at))
   expect brightness(live_colors[0]) > 600 and live_colors[2].b > live_colors[2].r
 

@@ -85,11 +85,11 @@ const crowded = "Two bends need a socket between them."
 
 test "three refusals leave one message, and the next click builds" {
   tab = open_page(window: (1100, 680), frame_rate: 10)
-  ring = challenges.layout_of(:hairpins)
+  layout = challenges.layout_of(:hairpins)
   tab.type("Challenge", "3. Hairpins")
   for socket in [5, 10, 12] {
     wait(500ms)
-    tap(tab, beside(ring, socket, 0.0))
+    tap(tab, beside(layout, socket, 0.0))
   }
 
   expect messages_in(tab) == [crowded] and tab.is_disabled("Undo")
@@ -165,14 +165,14 @@ test "a score replaces a refusal, and a refusal replaces a score" {
 test "in any window, every socket and bottom button takes its press while a message shows" {
   set_time_limit(3m)
   tab = open_page(window: (1100, 680), has_touch: each(false, true), frame_rate: 10)
-  ring = challenges.layout_of(:roller_coaster)
+  layout = challenges.layout_of(:roller_coaster)
   tab.type("Challenge", "Free play: Roller coaster")
   tab.focus("Next")
   select_socket(tab, 1)
   for _ in 0..3 { tab.press(key_for(:bend)) }
   for (width, height) in windows(drawn: 2) {
     tab.resize(width, height)
-    for socket in 0..socket_count { point_at(tab, beside(ring, socket, 0.0)) }
+    for socket in 0..socket_count { point_at(tab, beside(layout, socket, 0.0)) }
     for button in bottom_buttons { tab.point_at(role(:button, button), 10.0, 2.0) }
     expect tab.is_visible(crowded) and tab.is_visible("This page needs WebGPU.")
   }

@@ -16,18 +16,18 @@ with test_tabs
 
 test "the pipe and the parts are drawn where the layout has them" {
   set_time_limit(3m)
-  (tab, ring) = (open_page(has_gpu: true), challenges.layout_of(:three_arms))
+  (tab, layout) = (open_page(has_gpu: true), challenges.layout_of(:three_arms))
   draw_frames(tab)
 
-  (wall, bore) = (color_at(tab, beside(ring, 3, 0.76)), color_at(tab, beside(ring, 3, 0.0)))
+  (wall, bore) = (color_at(tab, beside(layout, 3, 0.76)), color_at(tab, beside(layout, 3, 0.0)))
   expect brightness(wall) > brightness(bore) + 100
-  bend = color_at(tab, beside(ring, 6, 1.08))
+  bend = color_at(tab, beside(layout, 6, 1.08))
   expect bend.b > 130 and bend.b > bend.r + 60
-  focus = color_at(tab, beside(ring, 8, 1.0))
+  focus = color_at(tab, beside(layout, 8, 1.0))
   expect focus.g > 130 and focus.g > focus.r + 60
-  twist = color_at(tab, beside(ring, 13, 0.0))
+  twist = color_at(tab, beside(layout, 13, 0.0))
   expect twist.r > twist.g + 40
-  push = color_at(tab, beside(ring, 9, 1.18))
+  push = color_at(tab, beside(layout, 9, 1.18))
   expect push.r > 130 and push.r > push.b + 50
 
   expect color_at(tab, stage.source_at.to_f64()).b > 220
@@ -41,13 +41,13 @@ test "the pipe and the parts are drawn where the layout has them" {
 // At 44 meters a second, the bunch takes 0.39 s to reach the station and 0.76 s more to socket 18.
 test "the bunch goes clockwise round the pipe, and leaves threads behind it" {
   set_time_limit(3m)
-  (tab, ring) = (open_page(has_gpu: true), challenges.layout_of(:three_arms))
+  (tab, layout) = (open_page(has_gpu: true), challenges.layout_of(:three_arms))
   wait(800ms)
   draw_frames(tab, time: 250ms)
 
-  behind = brightness(color_at(tab, beside(ring, 14, 0.0)))
-  bunch = brightness(color_at(tab, beside(ring, 18, 0.0)))
-  ahead = brightness(color_at(tab, beside(ring, 26, 0.0)))
+  behind = brightness(color_at(tab, beside(layout, 14, 0.0)))
+  bunch = brightness(color_at(tab, beside(layout, 18, 0.0)))
+  ahead = brightness(color_at(tab, beside(layout, 26, 0.0)))
   expect bunch > 600 and bunch > behind + 100 and behind > ahead + 100
 }
 
@@ -170,35 +170,35 @@ test "a delivery lights the target's rim as far round as the score, and bursts t
 
 test "a bend that's too sharp has a red rim, and the run outlasts the loss of the GPU" {
   set_time_limit(3m)
-  (tab, ring) = (open_page(has_gpu: true), challenges.layout_of(:hairpins))
+  (tab, layout) = (open_page(has_gpu: true), challenges.layout_of(:hairpins))
   tab.type("Challenge", "3. Hairpins")
   tab.lose_gpu(missing_for: 1s)
   wait(2500ms)
   draw_frames(tab)
-  rim = color_at(tab, beside(ring, 11, 1.31))
+  rim = color_at(tab, beside(layout, 11, 1.31))
   expect rim.r > 150 and rim.r > rim.b + 30
   expect tab.is_visible("Lap 2") and tally(tab).3 == 2400
 }
 
 test "dragging one magnet onto another swaps them, and turns the lamp from red to green" {
   set_time_limit(3m)
-  (tab, ring) = (open_page(has_gpu: true), challenges.layout_of(:out_of_order))
+  (tab, layout) = (open_page(has_gpu: true), challenges.layout_of(:out_of_order))
   tab.type("Challenge", "5. Out of order")
   tab.click("Pause")
   draw_frames(tab)
-  (red, spread) = (lamp_color(tab), color_at(tab, beside(ring, 15, 1.1)))
+  (red, spread) = (lamp_color(tab), color_at(tab, beside(layout, 15, 1.1)))
   expect tab.is_visible("Unstable") and red.r > red.g + 80
   expect spread.b > spread.r > spread.g
 
-  drag(tab, beside(ring, 12, 0.0), beside(ring, 15, 0.0))
+  drag(tab, beside(layout, 12, 0.0), beside(layout, 15, 0.0))
   draw_frames(tab)
-  (green, focus) = (lamp_color(tab), color_at(tab, beside(ring, 15, 1.0)))
+  (green, focus) = (lamp_color(tab), color_at(tab, beside(layout, 15, 1.0)))
   expect tab.is_visible("Stable") and green.g > green.r + 80
   expect focus.g > focus.r + 60
 
   // The frame of the selection has gone with it.
-  expect brightness(color_at(tab, beside(ring, 15, 1.58))) > 350
-  expect brightness(color_at(tab, beside(ring, 12, 1.58))) < 200
+  expect brightness(color_at(tab, beside(layout, 15, 1.58))) > 350
+  expect brightness(color_at(tab, beside(layout, 12, 1.58))) < 200
 }
 
 test "a browser with no GPU is told so" { expect open_page().is_visible("This page needs WebGPU.") }

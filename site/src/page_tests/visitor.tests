@@ -93,8 +93,8 @@ pub fn lamp_color(tab: BrowserTab) -> TestColor {
 }
 
 // The place that's this far out from the middle of the pipe, at a socket.
-pub fn beside(ring: Layout, socket: Socket, meters_out: F64) -> Point {
-  node = Shape.of(ring).socket(socket)
+pub fn beside(layout: Layout, socket: Socket, meters_out: F64) -> Point {
+  node = Shape.of(layout).socket(socket)
   node.at + node.outward * meters_out
 }
 

@@ -153,8 +153,8 @@ test "a wipe isn't lost if the logbook opens before the next frame" {
 // How many of 48 places on the two walls are orange or white-hot, and not the steel's own blue.
 fn glows_in(tab: BrowserTab, challenge: Challenge) -> Int {
   draw_frames(tab, time: 2 * one_frame)
-  ring = Shape.of(challenges.layout_of(challenge))
-  places = List.filled_by(48, k => scars.place_of(beam.middle_of(k * 36 + 12), ring))
+  shape = Shape.of(challenges.layout_of(challenge))
+  places = List.filled_by(48, k => scars.place_of(beam.middle_of(k * 36 + 12), shape))
   places.map(at => color_at(tab, at)).count(color => color.r > color.b + 30)
 }
 

@@ -33,7 +33,7 @@ pub view OpenLogbook(record: Record, shown: Flashback) {
     />
   </div>
   <p class="events">{words.events(shown.entry)}</p>
-  <Status magnets={shown.track} ring={shown.optics} now={Readings.at(shown.entry)}/>
+  <Status track={shown.track} optics={shown.optics} now={Readings.at(shown.entry)}/>
   <p class="settings">
     for setting in words.settings(shown.track.knobs) { <span>{setting}</span> }
   </p>

@@ -5,13 +5,13 @@ import ../physics/track { Track, full_speed }
 import ../readings { Readings }
 import ../wishes
 
-pub view Status(magnets: Track, ring: Optics, now: Readings) {
-  live lamp = ring.lamp()
+pub view Status(track: Track, optics: Optics, now: Readings) {
+  live lamp = optics.lamp()
 
   <section class="lamp" class.amber={@lamp is :amber(_)} class.red={@lamp is :red}>
-    <h2 role="status">{readings.verdict(ring)}</h2>
-    <p>{readings.explanation(ring)}</p>
-    if readings.warning(magnets) is some(why) { <p class="warning">{why}</p> }
+    <h2 role="status">{readings.verdict(optics)}</h2>
+    <p>{readings.explanation(optics)}</p>
+    if readings.warning(track) is some(why) { <p class="warning">{why}</p> }
   </section>
   <Tally now={now}/>
 }

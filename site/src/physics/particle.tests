@@ -84,9 +84,9 @@ test "in any ring and at any pace, a loss is on the very step where a plain lap 
 // The first straight's segments are 0.222 m long, so this slope is 462.5 units for each step.
 test "a sidestep that's halfway between two units is rounded as in a plain lap" {
   near = Part { kind: :bend, setting: 8 }
-  ring = samples.regular(40, [(35, near), (5, near)]).with_part(1, none)
-  expect Track(ring).shape.nodes[0].length.is_near(0.222, 1e-12)
-  expect_a_plain_lap(Track(ring), at_station(0.0, slope: 0.006), 0.05)
+  layout = samples.regular(40, [(35, near), (5, near)]).with_part(1, none)
+  expect Track(layout).shape.nodes[0].length.is_near(0.222, 1e-12)
+  expect_a_plain_lap(Track(layout), at_station(0.0, slope: 0.006), 0.05)
 }
 
 // The share of a lap that the pacer has gone by the time that a sweep has lost this particle.

@@ -22,8 +22,8 @@ pub fn regular(focus: Setting, others: [(Socket, Part)] = []) -> Layout {
 pub data Edit { socket: Socket, kind: Kind?, setting: Setting }
 
 // What a visitor would have after trying each of these edits, some of which may be refused.
-pub fn edited(take ring: Layout, edits: [Edit]) -> Layout {
-  var result = ring
+pub fn edited(take layout: Layout, edits: [Edit]) -> Layout {
+  var result = layout
   for change in edits {
     part = change.kind.map(kind => Part { kind, setting: change.setting })
     result = result.with_part(change.socket, part) catch _ { continue }

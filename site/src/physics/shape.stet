@@ -27,8 +27,8 @@ pub data Node { at: Point, outward: Point, turn: F64, length: F64, distance: F64
 pub type Shape { pub readonly nodes: List<Node>, pub readonly length: F64 }
   where nodes.size == segment_count
 
-pub fn Shape.of(ring: Layout) -> Shape {
-  points = outline(ring)
+pub fn Shape.of(layout: Layout) -> Shape {
+  points = outline(layout)
   var nodes = List<Node>(), distance = 0.0
   for k, at in points {
     (arriving, leaving) = (at - points[wrap(k - 1)], points[wrap(k + 1)] - at)
@@ -46,8 +46,8 @@ pub fn Shape.of(ring: Layout) -> Shape {
 pub fn wrap(node: Int) -> Int { node.floor_mod(segment_count) }
 
 // A polygon with a rounded corner at each bend.
-fn outline(ring: Layout) -> List<Point> {
-  bends = ring.placed().filter(((_, part)) => part.kind is :bend)
+fn outline(layout: Layout) -> List<Point> {
+  bends = layout.placed().filter(((_, part)) => part.kind is :bend)
   tips = bends.map(((socket, part)) => corner(socket, part.setting))
   var points = List.filled(segment_count, vec2(0.0, 0.0))
   for k, (socket, _) in bends {

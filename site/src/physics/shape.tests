@@ -14,8 +14,8 @@ test "the beam leaves the station at the top, heading right, with the outer wall
 
 test "a bend that's pulled inside its neighbors turns the other way" {
   far = Part { kind: :bend, setting: 100 }
-  ring = samples.square([(6, far), (8, Part { kind: :bend, setting: 0 }), (10, far)])
-  expect Shape.of(ring).bend_angle(8) < -1.0
+  layout = samples.square([(6, far), (8, Part { kind: :bend, setting: 0 }), (10, far)])
+  expect Shape.of(layout).bend_angle(8) < -1.0
 }
 
 test "a corner is found again from where it is" (socket: Socket, reach: Setting) {
@@ -23,14 +23,14 @@ test "a corner is found again from where it is" (socket: Socket, reach: Setting)
 }
 
 test "any ring turns once round, and only inside its bends" (edits: List<Edit>) {
-  ring = samples.edited(samples.square(), edits)
-  shape = Shape.of(ring)
-  bends = ring.placed().filter(((_, part)) => part.kind is :bend)
+  layout = samples.edited(samples.square(), edits)
+  shape = Shape.of(layout)
+  bends = layout.placed().filter(((_, part)) => part.kind is :bend)
   expect bends.sum(((socket, _)) => shape.bend_angle(socket)).is_near(tau, 1e-6)
 }
 
-fn expect_smooth_walls(ring: Layout) {
-  nodes = Shape.of(ring).nodes
+fn expect_smooth_walls(layout: Layout) {
+  nodes = Shape.of(layout).nodes
   for k, from in nodes {
     to = nodes[wrap(k + 1)]
     expect from.length > from.turn.abs() * pipe.half_width_meters

@@ -48,11 +48,11 @@ pub type Track {
   }
 
 // How hard the layout squeezes the beam at a node. Only a focus or a spread does so at all.
-pub spec fn lens_at(ring: Layout, knobs: Knobs, node: Int) -> F64 {
+pub spec fn lens_at(layout: Layout, knobs: Knobs, node: Int) -> F64 {
   require 0 <= node < segment_count
 
   if node % nodes_per_socket != 0 { return 0.0 }
-  part = ring.parts[node / nodes_per_socket] else return 0.0
+  part = layout.parts[node / nodes_per_socket] else return 0.0
   strength = F64(part.setting) / 100.0 * strongest_lens * F64(knobs.focus) / 1000.0
   match part.kind {
     :focus => strength
@@ -61,20 +61,20 @@ pub spec fn lens_at(ring: Layout, knobs: Knobs, node: Int) -> F64 {
   }
 }
 
-pub fn Track.new(ring: Layout, knobs: Knobs = Knobs {}) -> Track {
-  claim result.layout == ring and result.knobs == knobs
+pub fn Track.new(layout: Layout, knobs: Knobs = Knobs {}) -> Track {
+  claim result.layout == layout and result.knobs == knobs
 
-  path = Shape.of(ring)
+  path = Shape.of(layout)
   var kicks = List.filled(segment_count, Kick {})
   for socket in 0..socket_count {
     invariant every node in 0..segment_count {
       identical(
         kicks[node].focus,
-        if node < socket * nodes_per_socket { lens_at(ring, knobs, node) } else { 0.0 },
+        if node < socket * nodes_per_socket { lens_at(layout, knobs, node) } else { 0.0 },
       )
     }
 
-    part = ring.parts[socket] else continue
+    part = layout.parts[socket] else continue
     middle = socket * nodes_per_socket
     kicks[middle] = kick_of(part, knobs)
     if part.kind is not :push { kicks[middle].add_flaws(socket, knobs) }
@@ -86,7 +86,7 @@ pub fn Track.new(ring: Layout, knobs: Knobs = Knobs {}) -> Track {
     }
   }
 
-  Track { layout: ring, knobs, shape: path, kicks }
+  Track { layout, knobs, shape: path, kicks }
 }
 
 pub fn Track.of(design: Design) -> Track {

@@ -67,14 +67,14 @@ pub fn threads(edit frame: Frame, machine: Machine, meters: F64) -> Texture {
 
 fn streaks(machine: Machine, meters: F64) -> List<Streak> {
   var all = List<Streak>()
-  ring = machine.track.shape
+  shape = machine.track.shape
   for particle in machine.beam.circulating {
     if particle.sparkle < least_sparkle or not particle.is_in_ring() { continue }
     to = vec2(
-      F32(ring.distance_to(particle.spot.along) / ring.length),
+      F32(shape.distance_to(particle.spot.along) / shape.length),
       F32(particle.spot.meters_out()),
     )
-    from = to - vec2(F32(meters / ring.length), F32(meters * particle.slope))
+    from = to - vec2(F32(meters / shape.length), F32(meters * particle.slope))
     color = colors.of_particle(particle.hue) * (0.005 + particle.sparkle.powi(120) * 0.32)
     all.push(Streak { from, to, color })
 
@@ -87,8 +87,8 @@ fn streaks(machine: Machine, meters: F64) -> List<Streak> {
   all
 }
 
-pub fn draw_threads(edit pass: RenderPass, ring: [Rib], picture: Texture) {
-  ribbon.draw(edit pass, ring, bore, strand => {
+pub fn draw_threads(edit pass: RenderPass, ribs: [Rib], picture: Texture) {
+  ribbon.draw(edit pass, ribs, bore, strand => {
     picture.sample(vec2(strand.along, strand.across / bore / 2 + 0.5)).rgb().with_alpha(0)
   })
 }

@@ -12,10 +12,10 @@ import ./stage { Viewport, box_distance }
 // there.
 data Outline { at: Vec2, outward: Vec2, half_length: F32, color: Rgb, has_plus: Bool }
 
-pub fn draw(edit pass: RenderPass, work: Bench, ring: Shape, viewport: Viewport) {
+pub fn draw(edit pass: RenderPass, work: Bench, shape: Shape, viewport: Viewport) {
   var outlines = List<Outline>()
-  if work.hovered is some(socket) { outlines.push(outline_of(socket, work, ring, 0.35)) }
-  if work.selected is some(socket) { outlines.push(outline_of(socket, work, ring, 1)) }
+  if work.hovered is some(socket) { outlines.push(outline_of(socket, work, shape, 0.35)) }
+  if work.selected is some(socket) { outlines.push(outline_of(socket, work, shape, 1)) }
   pass.draw_quads(
     gpu.Buffer.of(outlines),
     :add,
@@ -29,8 +29,8 @@ pub fn draw(edit pass: RenderPass, work: Bench, ring: Shape, viewport: Viewport)
   )
 }
 
-fn outline_of(socket: Socket, work: Bench, ring: Shape, brightness: F32) -> Outline {
-  (node, part) = (ring.socket(socket), work.design.layout.parts[socket])
+fn outline_of(socket: Socket, work: Bench, shape: Shape, brightness: F32) -> Outline {
+  (node, part) = (shape.socket(socket), work.design.layout.parts[socket])
   Outline {
     at: node.at.to_f32(),
     outward: node.outward.to_f32(),

@@ -20,15 +20,15 @@ table color_of(lamp: Lamp) -> Rgb {
 // An unstable ring has no tune, and so no needle.
 data Dial { color: Rgb, needle: Vec2? }
 
-pub fn draw(edit pass: RenderPass, ring: Optics, viewport: Viewport) {
-  needle = if ring is :stable(weave) {
+pub fn draw(edit pass: RenderPass, optics: Optics, viewport: Viewport) {
+  needle = if optics is :stable(weave) {
     some(direction(F32((weave.tune - 0.25) * tau)))
   } else {
     none
   }
 
   pass.draw_quads(
-    gpu.Buffer.of([Dial { color: color_of(ring.lamp()), needle }]),
+    gpu.Buffer.of([Dial { color: color_of(optics.lamp()), needle }]),
     :premultiplied,
     _ => Quad.square(lamp_at, radius + 0.1),
     (pixel, dial) => dial.color_at(pixel.position_2d() - lamp_at, viewport),

@@ -20,19 +20,19 @@ pub fn draw(canvas: HTMLCanvasElement, shown: Flashback) {
 
   var frame = Frame.new(canvas)
   viewport = Viewport.fitting(F64(frame.width), F64(frame.height))
-  (entry, ring) = (shown.entry, shown.track.shape)
+  (entry, shape) = (shown.entry, shown.track.shape)
   pacer = if entry.circulating == 0 { none } else { some(entry.pacer) }
   picture = frame.render_to_texture(frame.width, frame.height, transparent, (edit pass) => {
     pass.camera = viewport.camera
     pass.fill(pixel => sepia(floor.color_at(pixel.position_2d(), viewport)))
-    shown.portrait.draw(edit pass, ring, viewport)
+    shown.portrait.draw(edit pass, shape, viewport)
     lamp.draw(edit pass, shown.optics, viewport)
     surf.draw(edit pass, shown.track, entry.pacer, viewport)
-    sidings.draw_pipes(edit pass, ring, viewport)
-    tube.draw(edit pass, tube.ribs(ring, shown.optics), viewport)
+    sidings.draw_pipes(edit pass, shape, viewport)
+    tube.draw(edit pass, tube.ribs_of(shape, shown.optics), viewport)
     magnets.draw(edit pass, shown.track, pacer, 0, viewport)
-    sidings.draw_buildings(edit pass, ring, pacer, entry.score, viewport)
-    scars.draw_past(edit pass, shown.scars, entry.marks, ring)
+    sidings.draw_buildings(edit pass, shape, pacer, entry.score, viewport)
+    scars.draw_past(edit pass, shown.scars, entry.marks, shape)
   })
 
   film.develop(frame, picture)

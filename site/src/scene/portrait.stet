@@ -42,8 +42,8 @@ pub fn Portrait.add(edit self, passing: [Particle], machine: Machine) {
   }
 }
 
-fn scale_of(ring: Optics) -> F64 {
-  wall_circle / half_width_meters * (ring.widest_beta() / ring.ellipse().beta).sqrt()
+fn scale_of(optics: Optics) -> F64 {
+  wall_circle / half_width_meters * (optics.widest_beta() / optics.ellipse().beta).sqrt()
 }
 
 fn place_of(particle: Particle, machine: Machine) -> Vec2 {
@@ -53,13 +53,13 @@ fn place_of(particle: Particle, machine: Machine) -> Vec2 {
 }
 
 // The portrait takes up as much room as the ring leaves it.
-pub fn radius_in(ring: Shape) -> F32 {
-  nearest = ring.nodes.map(node => node.at.length()).min() else panic("a ring has nodes")
+pub fn radius_in(shape: Shape) -> F32 {
+  nearest = shape.nodes.map(node => node.at.length()).min() else panic("a ring has nodes")
   F32(min(nearest - 1.6 - (nearest - 5.0) * 0.25, 6.5))
 }
 
-pub fn Portrait.draw(self, edit pass: RenderPass, ring: Shape, viewport: Viewport) {
-  (radius, lap) = (radius_in(ring), @lap)
+pub fn Portrait.draw(self, edit pass: RenderPass, shape: Shape, viewport: Viewport) {
+  (radius, lap) = (radius_in(shape), @lap)
   pass.draw_quads(
     gpu.Buffer.of([radius]),
     :premultiplied,

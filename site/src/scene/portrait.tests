@@ -28,9 +28,9 @@ test "in a flawless ring, a lone particle's marks lie on a circle" {
 }
 
 test "the portrait is clear of the magnets in any ring" (edits: List<Edit>) {
-  ring = Shape.of(samples.edited(samples.square(), edits))
-  radius = F64(radius_in(ring))
-  expect radius > 3.5 and ring.nodes.all(node => node.at.length() > radius + 1.5)
+  shape = Shape.of(samples.edited(samples.square(), edits))
+  radius = F64(radius_in(shape))
+  expect radius > 3.5 and shape.nodes.all(node => node.at.length() > radius + 1.5)
 }
 
 fn Portrait.arms(self) -> List<Mark> {

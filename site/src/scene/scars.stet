@@ -26,40 +26,40 @@ pub fn Heat.cool(edit self, seconds: F64) {
   for edit hits in @recent { hits *= kept }
 }
 
-pub fn place_of(hit: Hit, ring: Shape) -> Point {
-  ring.place(hit.along, if hit.wall is :outer { half_width_meters } else { -half_width_meters })
+pub fn place_of(hit: Hit, shape: Shape) -> Point {
+  shape.place(hit.along, if hit.wall is :outer { half_width_meters } else { -half_width_meters })
 }
 
 data Glow { at: Vec2, outward: Vec2, color: Rgb }
 
 // The middle of a patch of wall, on the floor.
-spec fn center_of(patch: Int, ring: Shape) -> Vec2 {
+spec fn center_of(patch: Int, shape: Shape) -> Vec2 {
   require 0 <= patch < patch_count
 
   middle = beam.middle_of(patch)
-  ring.place(middle.along, if middle.wall is :outer { 0.72 } else { -0.72 }).to_f32()
+  shape.place(middle.along, if middle.wall is :outer { 0.72 } else { -0.72 }).to_f32()
 }
 
-fn glows_of(scars: [Int], ring: Shape, color_of: fn(Int) -> Rgb) -> List<Glow> {
+fn glows_of(scars: [Int], shape: Shape, color_of: fn(Int) -> Rgb) -> List<Glow> {
   require scars.size == patch_count
 
   // Each patch that has a mark gets one glow, at its middle, and no other place gets any.
   spec scarred = range_list(0, patch_count).filter(patch => scars[patch] != 0)
   claim result.size == scarred.size
-  claim every k, glow in result { identical(glow.at, center_of(scarred[k], ring)) }
+  claim every k, glow in result { identical(glow.at, center_of(scarred[k], shape)) }
 
   var glows = List<Glow>()
   for patch, count in scars {
     spec done = range_list(0, patch).filter(earlier => scars[earlier] != 0)
 
     invariant glows.size == done.size
-    invariant every k, glow in glows { identical(glow.at, center_of(done[k], ring)) }
+    invariant every k, glow in glows { identical(glow.at, center_of(done[k], shape)) }
 
     if count == 0 { continue }
     middle = beam.middle_of(patch)
     glows.push(Glow {
-      at: place_of(middle, ring).to_f32(),
-      outward: ring.nodes[pipe.segment_of(middle.along)].outward.to_f32(),
+      at: place_of(middle, shape).to_f32(),
+      outward: shape.nodes[pipe.segment_of(middle.along)].outward.to_f32(),
       color: color_of(patch),
     })
   }
@@ -67,15 +67,15 @@ fn glows_of(scars: [Int], ring: Shape, color_of: fn(Int) -> Rgb) -> List<Glow> {
   glows
 }
 
-fn Heat.glows(self, marked: Beam, ring: Shape) -> List<Glow> {
-  glows_of(marked.scars, ring, patch => {
+fn Heat.glows(self, marked: Beam, shape: Shape) -> List<Glow> {
+  glows_of(marked.scars, shape, patch => {
     ember * (0.35 + ln(F32(marked.scars[patch])) * 0.2) + flash * (ln(1 + @recent[patch]) * 1.2)
   })
 }
 
 // Of a run's `scars`, those that are one lap's `own` are white-hot, and the rest are a dull red.
-fn past_glows(scars: [Int], own: [Int], ring: Shape) -> List<Glow> {
-  glows_of(scars, ring, patch => {
+fn past_glows(scars: [Int], own: [Int], shape: Shape) -> List<Glow> {
+  glows_of(scars, shape, patch => {
     if own[patch] > 0 {
       white_heat * (1.8 + ln(F32(own[patch])) * 0.6)
     } else {
@@ -88,8 +88,8 @@ pub fn Heat.draw(self, edit pass: RenderPass, machine: Machine) {
   draw_glows(edit pass, @glows(machine.beam, machine.track.shape))
 }
 
-pub fn draw_past(edit pass: RenderPass, scars: [Int], own: [Int], ring: Shape) {
-  draw_glows(edit pass, past_glows(scars, own, ring))
+pub fn draw_past(edit pass: RenderPass, scars: [Int], own: [Int], shape: Shape) {
+  draw_glows(edit pass, past_glows(scars, own, shape))
 }
 
 fn draw_glows(edit pass: RenderPass, glows: [Glow]) {

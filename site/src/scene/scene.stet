@@ -66,7 +66,7 @@ pub fn Scene.draw(edit self, canvas: HTMLCanvasElement, machine: Machine, work: 
 
   var frame = Frame.new(canvas)
   viewport = Viewport.fitting(F64(frame.width), F64(frame.height))
-  ring = tube.ribs(machine.track.shape, machine.optics)
+  ribs = tube.ribs_of(machine.track.shape, machine.optics)
   pacer = if machine.is_empty() { none } else { some(machine.pacer) }
   threads = bunch.threads(edit frame, machine, replace(edit @meters_undrawn, 0.0))
   picture = frame.render_to_texture(frame.width, frame.height, transparent, (edit pass) => {
@@ -76,8 +76,8 @@ pub fn Scene.draw(edit self, canvas: HTMLCanvasElement, machine: Machine, work: 
     lamp.draw(edit pass, machine.optics, viewport)
     surf.draw(edit pass, machine.track, machine.pacer, viewport)
     sidings.draw_pipes(edit pass, machine.track.shape, viewport)
-    tube.draw(edit pass, ring, viewport)
-    bunch.draw_threads(edit pass, ring, threads)
+    tube.draw(edit pass, ribs, viewport)
+    bunch.draw_threads(edit pass, ribs, threads)
     magnets.draw(edit pass, machine.track, pacer, F32(@time), viewport)
     sidings.draw_buildings(edit pass, machine.track.shape, pacer, machine.score(), viewport)
     @heat.draw(edit pass, machine)

@@ -13,9 +13,9 @@ test "each loss that's reported flashes on its own patch, and throws a spark fro
   expect scene.heat.recent[5] == 1 and scene.heat.recent[beam.patches_per_wall + 70] == 1
   expect scene.heat.recent.count(heat => heat > 0) == 2
 
-  ring = machine.track.shape
+  shape = machine.track.shape
   expect scene.dots(machine).map(dot => dot.at)
-    == [ring.place(5500, -0.72).to_f32(), ring.place(70_200, 0.72).to_f32()]
+    == [shape.place(5500, -0.72).to_f32(), shape.place(70_200, 0.72).to_f32()]
 }
 
 test "a wipe takes a loss's flash and spark, and leaves the deliveries" {

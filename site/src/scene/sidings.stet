@@ -19,20 +19,20 @@ const rib_count = 40
 // A Bézier curve, which leaves `from` toward `first` and comes to `to` from `second`.
 pub data Siding { from: Vec2, first: Vec2, second: Vec2, to: Vec2 }
 
-pub fn feed(ring: Shape) -> Siding {
-  (at, heading) = station_of(ring)
+pub fn feed(shape: Shape) -> Siding {
+  (at, heading) = station_of(shape)
   from = stage.source_at
   Siding { from, first: from + vec2(9, 0), second: at - heading * 3.5, to: at }
 }
 
-pub fn exit(ring: Shape) -> Siding {
-  (at, heading) = station_of(ring)
+pub fn exit(shape: Shape) -> Siding {
+  (at, heading) = station_of(shape)
   to = stage.target_at
   Siding { from: at, first: at + heading * 3.5, second: to - vec2(9, 0), to }
 }
 
-fn station_of(ring: Shape) -> (Vec2, Vec2) {
-  node = ring.socket(station)
+fn station_of(shape: Shape) -> (Vec2, Vec2) {
+  node = shape.socket(station)
   (node.at.to_f32(), node.outward.perpendicular().to_f32())
 }
 
@@ -44,8 +44,8 @@ pub fn Siding.rib(self, t: F32) -> Rib {
 }
 
 // The pipes go under the ring, so they're drawn before it.
-pub fn draw_pipes(edit pass: RenderPass, ring: Shape, viewport: Viewport) {
-  for siding in [feed(ring), exit(ring)] {
+pub fn draw_pipes(edit pass: RenderPass, shape: Shape, viewport: Viewport) {
+  for siding in [feed(shape), exit(shape)] {
     ribs = List.filled_by(rib_count + 1, k => siding.rib(F32(k) / F32(rib_count)))
     ribbon.draw(edit pass, ribs, bore + 0.6, strand => {
       tube.color_at(strand.across, bore, viewport) * rgba(0.55, 0.55, 0.55, 1)
@@ -61,12 +61,12 @@ data Placed { building: Building, at: Vec2, heading: Vec2 = vec2(1, 0), level: F
 // An empty ring has no pacer.
 pub fn draw_buildings(
   edit pass: RenderPass,
-  ring: Shape,
+  shape: Shape,
   pacer: Pacer?,
   score: Int,
   viewport: Viewport,
 ) {
-  (at, heading) = station_of(ring)
+  (at, heading) = station_of(shape)
   is_feeding = pacer is some(it) and it.laps < 0.0
   is_open = pacer is some(it) and it.is_at_full_speed()
   buildings = [

@@ -25,13 +25,13 @@ pub type Sparks { flying: List<Spark> = [], riders: List<Leaver> = [], rng: Rng 
 pub fn Sparks.new() -> Sparks { Sparks {} }
 
 // A particle only grazes the wall, so its spark carries on forward.
-pub fn Sparks.add_loss(edit self, hit: Hit, ring: Shape) {
-  outward = ring.nodes[pipe.segment_of(hit.along)].outward.to_f32()
+pub fn Sparks.add_loss(edit self, hit: Hit, shape: Shape) {
+  outward = shape.nodes[pipe.segment_of(hit.along)].outward.to_f32()
   away = if hit.wall is :outer { outward } else { outward * -1 }
   (forward, sideways) = @rng.float32_pair()
   velocity =
     outward.perpendicular() * (0.5 + forward * 5) + away * (0.3 + sideways * sideways * 3.5)
-  @launch(scars.place_of(hit, ring).to_f32(), velocity, rgb(2.2, 0.75, 0.12), is_loss: true)
+  @launch(scars.place_of(hit, shape).to_f32(), velocity, rgb(2.2, 0.75, 0.12), is_loss: true)
 }
 
 pub fn Sparks.remove_losses(edit self) { @flying.retain(spark => not spark.is_loss) }
@@ -65,12 +65,12 @@ fn Sparks.burst(edit self, rider: Leaver) {
   @launch(stage.target_at, direction(hue * F32(tau)) * speed, colors.of_particle(hue) * 2.2)
 }
 
-pub fn Sparks.add_dots(self, edit all: List<Dot>, ring: Shape) {
+pub fn Sparks.add_dots(self, edit all: List<Dot>, shape: Shape) {
   for spark in @flying {
     all.push(Dot { at: spark.at, radius: 0.045, color: spark.color * spark.life * spark.life })
   }
 
-  exit = sidings.exit(ring)
+  exit = sidings.exit(shape)
   for rider in @riders {
     rib = exit.rib(min(F32(rider.meters_gone) / sidings.length, 1))
     out = F32(rider.particle.spot.meters_out()) * 0.6

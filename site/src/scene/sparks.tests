@@ -9,12 +9,12 @@ fn dots_of(sparks: Sparks) -> List<Dot> {
 }
 
 test "a spark starts on the wall that was hit, flies away from the pipe, and dies out" {
-  ring = Shape.of(samples.square())
+  shape = Shape.of(samples.square())
   (wall, upward) = each((pipe.Wall.outer, 1.0), (pipe.Wall.inner, -1.0))
   var sparks = Sparks()
-  sparks.add_loss(Hit { along: 0, wall }, ring)
+  sparks.add_loss(Hit { along: 0, wall }, shape)
   start = dots_of(sparks)[0].at.to_f64()
-  expect (start - ring.place(0, 0.72 * upward)).length() < 1e-4
+  expect (start - shape.place(0, 0.72 * upward)).length() < 1e-4
 
   sparks.age(0.1, 0.0)
   expect (start.y - F64(dots_of(sparks)[0].at.y)) * upward > 0.0

@@ -14,17 +14,17 @@ const wall_thickness: F32 = 0.12
 
 // Ribs all round the ring. Each one's `along` is its fraction of a lap, and its `value` is how far
 // a new bunch should spread there, or 0.0 if the ring is unstable.
-pub fn ribs(ring: Shape, lenses: Optics) -> List<Rib> {
+pub fn ribs_of(shape: Shape, optics: Optics) -> List<Rib> {
   List.filled_by(segment_count + 1, node => {
-    beta = if lenses is :stable(weave) { weave.betas[node] } else { 0.0 }
+    beta = if optics is :stable(weave) { weave.betas[node] } else { 0.0 }
     spread = 3.0 * (beta * source.emittance).sqrt()
-    along = if node == segment_count { 1.0 } else { ring.nodes[node].distance / ring.length }
-    ribbon.rib_at(ring, node, along, value: spread)
+    along = if node == segment_count { 1.0 } else { shape.nodes[node].distance / shape.length }
+    ribbon.rib_at(shape, node, along, value: spread)
   })
 }
 
-pub fn draw(edit pass: RenderPass, ring: [Rib], viewport: Viewport) {
-  ribbon.draw(edit pass, ring, bore + 0.6, strand => {
+pub fn draw(edit pass: RenderPass, ribs: [Rib], viewport: Viewport) {
+  ribbon.draw(edit pass, ribs, bore + 0.6, strand => {
     light(color_at(strand.across, bore, viewport), outline_of_beam(strand, viewport))
   })
 }
