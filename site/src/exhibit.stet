@@ -73,7 +73,7 @@ pub fn Exhibit.nudge(edit self) {
 // The run's record has its own counts and marks, so it isn't told.
 pub fn Exhibit.wipe(edit self) {
   claim @machine.beam.delivered == 0 and @machine.beam.lost == 0
-  claim every count in @machine.beam.scars { count == 0 }
+  claim every count in @machine.beam.marks { count == 0 }
 
   // It costs the visitor no particle, no score and none of the record, and holds nothing up.
   claim identical(@machine.beam.circulating, old @machine.beam.circulating)
@@ -99,10 +99,10 @@ fn Exhibit.run_so_far(self) -> Run {
 
 // Returns the run if it has just ended.
 pub fn Exhibit.advance(edit self, real_seconds: F64, pace: Pace) -> Run? {
-  // The magnets stay as they are, and no scar fades, even as one run gives way to the next.
+  // The magnets stay as they are, and no mark fades, even as one run gives way to the next.
   claim identical(@machine.track, old @machine.track)
   claim every patch in 0..patch_count {
-    @machine.beam.scars[patch] >= old @machine.beam.scars[patch]
+    @machine.beam.marks[patch] >= old @machine.beam.marks[patch]
   }
 
   // Each run is followed by a whole rest, however it began.

@@ -132,7 +132,7 @@ test "in lap 150 of Pinwheel, laps 1 to 50 are one entry" {
   expect entries.map(entry => entry.lap) == List.filled_by(101, k => 50 + k)
   expect is_about(entries[0].losses, 215) and is_about(entries[100].lost, 800)
   expect List.filled_by(patch_count, at => entries.sum(entry => entry.marks[at]))
-    == exhibit.machine.beam.scars
+    == exhibit.machine.beam.marks
 }
 
 test "each lap keeps the portrait as it stood at its end, though an Inject wipes it" {
@@ -190,7 +190,7 @@ fn Diary.expect_to_match(self, run: Run) {
     expect entry.circulating == end.beam.circulating.size
     expect entry.losses == end.beam.lost - start.beam.lost
     expect entry.marks
-      == List.filled_by(patch_count, at => end.beam.scars[at] - start.beam.scars[at])
+      == List.filled_by(patch_count, at => end.beam.marks[at] - start.beam.marks[at])
     expect entry.design.layout == end.track.layout and entry.design.knobs == end.track.knobs
     expect entry.pacer == end.pacer and entry.score == end.score()
     expect Flag.all.all(flag => entry.flags.has(flag) == @laps[k].1.has(flag))
@@ -306,8 +306,8 @@ fn expect_only_to_clean(visit: [(Deed?, Int)]) -> List<Machine> {
     expect panel.delivered == whole.beam.delivered - start.delivered
     expect panel.lost == whole.beam.lost - start.lost
     expect panel.injected == whole.beam.injected - start.injected + start.circulating.size
-    expect seen.beam.scars
-      == List.filled_by(patch_count, at => whole.beam.scars[at] - start.scars[at])
+    expect seen.beam.marks
+      == List.filled_by(patch_count, at => whole.beam.marks[at] - start.marks[at])
   }
 
   at_wipes

@@ -20,7 +20,7 @@ pub fn Readings.new() -> Readings { Readings {} }
 pub fn Readings.of(machine: Machine) -> Readings {
   claim result.injected == machine.beam.injected
     and result.circulating == machine.beam.circulating.size
-  claim result.delivered == machine.beam.delivered and result.lost == machine.beam.scars.sum()
+  claim result.delivered == machine.beam.delivered and result.lost == machine.beam.marks.sum()
 
   Readings {
     injected: machine.beam.injected,

@@ -5,12 +5,12 @@ import ../physics/track { Track }
 import ../scene/portrait { Portrait }
 import ./run { Entry, Run }
 
-// `scars` counts the run's losses so far on each patch of wall.
+// `marks_so_far` counts the run's losses so far on each patch of wall.
 pub type Flashback {
   pub readonly entry: Entry,
   pub readonly track: Track,
   pub readonly optics: Optics,
-  pub readonly scars: List<Int>,
+  pub readonly marks_so_far: List<Int>,
   pub readonly portrait: Portrait,
 }
   // The magnets are the lap's own, and the lamp is worked out from them.
@@ -23,13 +23,13 @@ pub fn Flashback.of(kept: Run, position: Int) -> Flashback {
   claim identical(result.entry, kept.entries[position])
 
   (entry, so_far) = (kept.entries[position], kept.entries[..position + 1])
-  scars = List.filled_by(patch_count, patch => so_far.sum(it => it.marks[patch]))
+  marks_so_far = List.filled_by(patch_count, patch => so_far.sum(it => it.marks[patch]))
   magnets = Track.of(entry.design)
   Flashback {
     entry,
     optics: Optics.of(magnets),
     track: magnets,
-    scars,
+    marks_so_far,
     portrait: entry.sketch.portrait(),
   }
 }

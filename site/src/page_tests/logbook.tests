@@ -6,7 +6,7 @@ import ../exhibit { Exhibit }
 import ../physics/beam { patch_count }
 import ../physics/shape { Point }
 import ../physics/track { Track }
-import ../scene/scars
+import ../scene/glows
 import ./visitor {
   beside, brightest_near, brightness, color_at, drag, draw_frames, events_in, finish_runs,
   hold_through, lamp_color, open_logbook, open_page, open_running_fast, pace_in, point_at,
@@ -315,7 +315,7 @@ fn worst_wall_in(lap: Int) -> Point {
   while running.machine.pacer.lap() <= lap { _ = running.advance(0.05, :fast) }
   so_far = running.run_under_way() else panic("it has 41 laps")
   patch = List.filled_by(patch_count, at => at).max_by(at => so_far.entries[lap - 1].marks[at])
-  scars.place_of(beam.middle_of(patch else panic("there are walls")), magnets.shape)
+  glows.place_of(beam.middle_of(patch else panic("there are walls")), magnets.shape)
 }
 
 test "a loss is white-hot in its own lap, an ember after it, and not there before or in another run" {

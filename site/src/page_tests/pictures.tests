@@ -6,7 +6,7 @@ import ../physics/beam
 import ../physics/machine { Machine }
 import ../physics/shape { Point }
 import ../physics/track { Track }
-import ../scene/scars
+import ../scene/glows
 import ../scene/stage
 import ./visitor {
   beside, brightest_near, brightness, color_at, drag, draw_frames, lamp_color, open_page, tally,
@@ -80,14 +80,14 @@ fn worst_and_best_wall(challenge: challenges.Challenge) -> (Point, Point) {
   machine.inject()
   while not machine.is_empty() { _ = machine.step(0.7) }
 
-  counts = machine.beam.scars
+  counts = machine.beam.marks
   places = List.filled_by(counts.size, patch => {
-    (counts[patch], scars.place_of(beam.middle_of(patch), machine.track.shape))
+    (counts[patch], glows.place_of(beam.middle_of(patch), machine.track.shape))
   })
 
-  scarred = places.filter(((count, _)) => count > 0)
-  worst = scarred.max_by(((count, _)) => count) else panic("there were losses")
-  best = places.max_by(((_, at)) => scarred.map(((_, scar)) => (scar - at).length()).min() else 0.0)
+  marked = places.filter(((count, _)) => count > 0)
+  worst = marked.max_by(((count, _)) => count) else panic("there were losses")
+  best = places.max_by(((_, at)) => marked.map(((_, mark)) => (mark - at).length()).min() else 0.0)
   (worst.1, best?.1 else panic("there are walls"))
 }
 

@@ -4,7 +4,7 @@ import vectors { vec2 }
 import ../challenges { Challenge }
 import ../physics/beam
 import ../physics/shape { Shape }
-import ../scene/scars
+import ../scene/glows
 import ./visitor {
   brightness, color_at, draw_frames, finish_runs, open_logbook, open_running_fast, pace_in,
   run_to_lap, select_socket, tally,
@@ -154,7 +154,7 @@ test "a wipe isn't lost if the logbook opens before the next frame" {
 fn glows_in(tab: BrowserTab, challenge: Challenge) -> Int {
   draw_frames(tab, time: 2 * one_frame)
   shape = Shape.of(challenges.layout_of(challenge))
-  places = List.filled_by(48, k => scars.place_of(beam.middle_of(k * 36 + 12), shape))
+  places = List.filled_by(48, k => glows.place_of(beam.middle_of(k * 36 + 12), shape))
   places.map(at => color_at(tab, at)).count(color => color.r > color.b + 30)
 }
 

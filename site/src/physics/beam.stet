@@ -24,31 +24,31 @@ pub fn middle_of(patch: Int) -> Hit {
   Hit { along, wall: if patch >= patches_per_wall { :outer } else { :inner } }
 }
 
-// `scars` counts the particles that have been lost on each patch of wall. Like the other counts, it
+// `marks` counts the particles that have been lost on each patch of wall. Like the other counts, it
 // goes back only to the last wipe.
 pub type Beam {
   pub readonly circulating: List<Particle> = [],
   pub readonly injected: Int = 0,
   pub readonly delivered: Int = 0,
   pub readonly lost: Int = 0,
-  pub readonly scars: List<Int>,
+  pub readonly marks: List<Int>,
 }
   claim @circulating.size + @delivered + @lost == @injected
   claim @delivered >= 0 and @lost >= 0
   // Every loss has left one mark.
-  claim @scars.size == patch_count and @scars.sum() == @lost
-  claim every count in @scars { count >= 0 }
+  claim @marks.size == patch_count and @marks.sum() == @lost
+  claim every count in @marks { count >= 0 }
 
 pub fn Beam.new() -> Beam {
   claim result.injected == 0
 
-  Beam { scars: List.filled(patch_count, 0) }
+  Beam { marks: List.filled(patch_count, 0) }
 }
 
 pub fn Beam.inject(edit self, bunch: [Particle]) {
   claim @injected == old @injected + bunch.size
     and @circulating.size == old @circulating.size + bunch.size
-  claim @delivered == old @delivered and @scars == old @scars
+  claim @delivered == old @delivered and @marks == old @marks
   claim identical(@circulating, old @circulating + bunch)
 
   @circulating.extend(bunch)
@@ -59,10 +59,10 @@ pub fn Beam.inject(edit self, bunch: [Particle]) {
 pub fn Beam.wipe(edit self) {
   claim identical(@circulating, old @circulating)
   claim @delivered == 0 and @lost == 0 and @injected == @circulating.size
-  claim every count in @scars { count == 0 }
+  claim every count in @marks { count == 0 }
 
   (@injected, @delivered, @lost) = (@circulating.size, 0, 0)
-  @scars = List.filled(patch_count, 0)
+  @marks = List.filled(patch_count, 0)
 }
 
 // What happened in one tick. `passing` has the particles that passed the station, as they were
@@ -110,7 +110,7 @@ pub fn Beam.advance(edit self, track: Track, tick: Tick) -> Report {
 
   // Each hit marks its own patch of wall. Nothing else does, and no mark is ever taken away.
   claim every patch in 0..patch_count {
-    @scars[patch] == old @scars[patch] + result.hits.count(hit => patch_of(hit) == patch)
+    @marks[patch] == old @marks[patch] + result.hits.count(hit => patch_of(hit) == patch)
   }
 
   // A hit is only ever marked where the particle's own flight said that it was.
@@ -143,7 +143,7 @@ pub fn Beam.advance(edit self, track: Track, tick: Tick) -> Report {
       :lost(hit) => {
         _ = @circulating.swap_remove(k)
         report.hits.push(hit)
-        @scars[patch_of(hit)] += 1
+        @marks[patch_of(hit)] += 1
         @lost += 1
       }
     }
@@ -159,7 +159,7 @@ pub fn Beam.advance(edit self, track: Track, tick: Tick) -> Report {
 // only way for a force to act on the beam, and it can't move a particle or take one away.
 pub fn Beam.deflect(edit self, change: fn(Particle) -> (F64, F64)) {
   claim @injected == old @injected and @circulating.size == old @circulating.size
-  claim @delivered == old @delivered and @scars == old @scars
+  claim @delivered == old @delivered and @marks == old @marks
   claim every k, particle in @circulating { particle.is_at_place_of((old @circulating)[k]) }
 
   for edit particle in @circulating {

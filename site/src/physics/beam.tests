@@ -13,7 +13,7 @@ test "losses are marked on the wall that was hit, and the rest are delivered" {
   expect (beam.circulating.size, beam.delivered, beam.lost, first.passing.size) == (2, 0, 3, 2)
 
   // This straight is 11.3 m long and has 176 patches. The hits are 1 m and 2 m from the station.
-  expect beam.scars[15] == 1 and beam.scars[patches_per_wall + 31] == 2
+  expect beam.marks[15] == 1 and beam.marks[patches_per_wall + 31] == 2
 
   second = beam.advance(track, Tick { pacer: Pacer {}, stride: 70.0, is_exit_open: true })
   expect (beam.circulating.size, beam.delivered, beam.lost, second.leaving.size) == (0, 2, 3, 2)

@@ -63,7 +63,7 @@ pub fn Machine.has_room(self) -> Bool { @beam.circulating.size + source.bunch_si
 // This turns the magnets down to suit the new bunch, which is hard on any that's already fast.
 pub fn Machine.inject(edit self, size: Size = source.bunch_size) {
   claim @beam.injected == old @beam.injected + (if old @has_room() { size } else { 0 })
-  claim @beam.delivered == old @beam.delivered and @beam.scars == old @beam.scars
+  claim @beam.delivered == old @beam.delivered and @beam.marks == old @beam.marks
   claim has_moved_none(old @beam, @beam)
   claim @sweep is :idle
 
@@ -77,7 +77,7 @@ pub fn Machine.inject(edit self, size: Size = source.bunch_size) {
 
 pub fn Machine.nudge(edit self) {
   claim @beam.injected == old @beam.injected
-  claim @beam.delivered == old @beam.delivered and @beam.scars == old @beam.scars
+  claim @beam.delivered == old @beam.delivered and @beam.marks == old @beam.marks
   claim has_moved_none(old @beam, @beam)
   claim identical(@sweep, old @sweep) and identical(@pacer, old @pacer)
 
@@ -99,8 +99,8 @@ pub fn Machine.step(edit self, stride: F64) -> Report {
   claim @beam.injected == old @beam.injected
   claim @beam.delivered == old @beam.delivered + result.leaving.size
   claim every patch in 0..patch_count {
-    @beam.scars[patch]
-      == old @beam.scars[patch] + result.hits.count(hit => beam.patch_of(hit) == patch)
+    @beam.marks[patch]
+      == old @beam.marks[patch] + result.hits.count(hit => beam.patch_of(hit) == patch)
   }
 
   // Nothing is delivered before full speed.

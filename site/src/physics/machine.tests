@@ -82,7 +82,7 @@ test "24 particles are swept after three laps, and each leaves its mark, but 25 
   machine.run_for(3.0)
   expect machine.beam.lost == 0
   machine.run_for(1.0)
-  expect machine.beam.lost == swept and machine.beam.scars.sum() == swept
+  expect machine.beam.lost == swept and machine.beam.marks.sum() == swept
   machine.run_for(20.0)
   expect machine.beam.circulating.size == size - swept
 }

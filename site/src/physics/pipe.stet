@@ -1,7 +1,7 @@
 // The inside of the pipe, in whole numbers, and the rule for where a particle hits its wall.
 //
 // A place is given by how far it is round the ring and how far it is from the middle of the pipe.
-// Neither depends on the ring's shape, so particles and scars stay in place as the ring is rebuilt.
+// Neither depends on the ring's shape, so particles and marks stay in place as the ring is rebuilt.
 
 // The ring is made of short straight segments, and each is crossed in many tiny steps.
 pub const segment_count = 216

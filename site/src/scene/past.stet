@@ -6,9 +6,9 @@ import shading { Rgb, rgb, transparent }
 import ../logbook/flashback { Flashback }
 import ./film
 import ./floor
+import ./glows
 import ./lamp
 import ./magnets
-import ./scars
 import ./sidings
 import ./stage { Viewport }
 import ./surf
@@ -32,7 +32,7 @@ pub fn draw(canvas: HTMLCanvasElement, shown: Flashback) {
     tube.draw(edit pass, tube.ribs_of(shape, shown.optics), viewport)
     magnets.draw(edit pass, shown.track, pacer, 0, viewport)
     sidings.draw_buildings(edit pass, shape, pacer, entry.score, viewport)
-    scars.draw_past(edit pass, shown.scars, entry.marks, shape)
+    glows.draw_past(edit pass, shown.marks_so_far, entry.marks, shape)
   })
 
   film.develop(frame, picture)

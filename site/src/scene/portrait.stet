@@ -16,13 +16,13 @@ import ./stage { Viewport, repeat_distance }
 // A particle that stays outside this circle will touch the wall where the beam is widest. The rim
 // of the portrait is at 1.0.
 const wall_circle = 0.86
-const most_marks = 14_000
+const most_specks = 14_000
 
-// `lap` is the pacer's lap when the mark was made.
-data Mark { at: Vec2, hue: F32, lap: F32 }
+// The dot that one particle leaves as it passes. `lap` is the pacer's lap when it was made.
+data Speck { at: Vec2, hue: F32, lap: F32 }
 
-// Once `marks` is full, each new one replaces the oldest, which is at `next`.
-pub type Portrait { marks: List<Mark> = [], next: Int = 0, lap: F32 = 0.0 }
+// Once `specks` is full, each new one replaces the oldest, which is at `next`.
+pub type Portrait { specks: List<Speck> = [], next: Int = 0, lap: F32 = 0.0 }
 
 pub fn Portrait.new() -> Portrait { Portrait {} }
 
@@ -36,9 +36,9 @@ pub fn Portrait.add(edit self, passing: [Particle], machine: Machine) {
 
   scale = F32(scale_of(machine.optics))
   for particle in passing {
-    mark = Mark { at: place_of(particle, machine) * scale, hue: particle.hue, lap }
-    if @marks.size < most_marks { @marks.push(mark) } else { @marks[@next] = mark }
-    @next = (@next + 1) % most_marks
+    speck = Speck { at: place_of(particle, machine) * scale, hue: particle.hue, lap }
+    if @specks.size < most_specks { @specks.push(speck) } else { @specks[@next] = speck }
+    @next = (@next + 1) % most_specks
   }
 }
 
@@ -68,15 +68,15 @@ pub fn Portrait.draw(self, edit pass: RenderPass, shape: Shape, viewport: Viewpo
   )
 
   pass.draw_quads(
-    gpu.Buffer.of(@marks),
+    gpu.Buffer.of(@specks),
     :add,
-    mark => mark.dot(lap, radius).quad(viewport),
-    (pixel, mark) => mark.dot(lap, radius).color_at(pixel.uv, viewport),
+    speck => speck.dot(lap, radius).quad(viewport),
+    (pixel, speck) => speck.dot(lap, radius).color_at(pixel.uv, viewport),
   )
 }
 
 // The latest lap is in color, and the ones before it sink into a blue haze.
-fn Mark.dot(self, lap: F32, radius: F32) -> Dot {
+fn Speck.dot(self, lap: F32, radius: F32) -> Dot {
   age = lap - @lap
   fresh = smoothstep(fresh_laps, 0.85, age) * (1 + exp(-age * 7) * 0.8)
   color = colors.of_particle(@hue) * (fresh * 1.1) + rgb(0.04, 0.12, 0.4) * exp(-age * 0.22)
@@ -100,17 +100,17 @@ fn screen_color(at: Vec2, radius: F32, viewport: Viewport) -> Rgba {
 
 // ## Sketches
 
-// A thinned copy of a portrait. The logbooks can hold thousands, so each mark is just four small
+// A thinned copy of a portrait. The logbooks can hold thousands, so each speck is just four small
 // numbers: its x, y, hue and age, in thousandths.
 pub type Sketch { numbers: List<i16> = [] }
 
-// A mark is in color until it's this many laps old, and too faint to see once it's that many.
+// A speck is in color until it's this many laps old, and too faint to see once it's that many.
 const fresh_laps = 1.3
 const faded_laps = 30.0
 
-// It's the marks in color that show the arms, so a sketch keeps more of those.
-const most_fresh_marks = 2400
-const most_hazy_marks = 1200
+// It's the specks in color that show the arms, so a sketch keeps more of those.
+const most_fresh_specks = 2400
+const most_hazy_specks = 1200
 
 pub fn Sketch.new() -> Sketch { Sketch {} }
 
@@ -118,12 +118,12 @@ pub fn Portrait.sketch(self, machine: Machine) -> Sketch {
   // A new bunch's clean sheet only comes with its first step.
   if F32(machine.pacer.laps) < @lap { return Sketch() }
 
-  seen = @marks.filter(mark => mark.at.length() < 1 and @lap - mark.lap < faded_laps)
-  fresh = thinned(seen.filter(mark => @lap - mark.lap < fresh_laps), most_fresh_marks)
-  hazy = thinned(seen.filter(mark => @lap - mark.lap >= fresh_laps), most_hazy_marks)
+  seen = @specks.filter(speck => speck.at.length() < 1 and @lap - speck.lap < faded_laps)
+  fresh = thinned(seen.filter(speck => @lap - speck.lap < fresh_laps), most_fresh_specks)
+  hazy = thinned(seen.filter(speck => @lap - speck.lap >= fresh_laps), most_hazy_specks)
   var numbers = List.filled(4 * (fresh.size + hazy.size), i16(0))
-  for k, mark in fresh + hazy {
-    for part, number in [mark.at.x, mark.at.y, mark.hue, @lap - mark.lap] {
+  for k, speck in fresh + hazy {
+    for part, number in [speck.at.x, speck.at.y, speck.hue, @lap - speck.lap] {
       numbers[4 * k + part] = i16((number * 1000).round().to_int() else panic("it can be seen"))
     }
   }
@@ -131,16 +131,16 @@ pub fn Portrait.sketch(self, machine: Machine) -> Sketch {
   Sketch { numbers }
 }
 
-fn thinned(marks: [Mark], most: Size) -> List<Mark> {
-  kept = min(marks.size, most)
-  List.filled_by(kept, k => marks[k * marks.size / kept])
+fn thinned(specks: [Speck], most: Size) -> List<Speck> {
+  kept = min(specks.size, most)
+  List.filled_by(kept, k => specks[k * specks.size / kept])
 }
 
 pub fn Sketch.portrait(self) -> Portrait {
-  marks = List.filled_by(@numbers.size / 4, k => {
+  specks = List.filled_by(@numbers.size / 4, k => {
     parts = @numbers[4 * k..4 * k + 4].map(number => F32(number) / 1000)
-    Mark { at: vec2(parts[0], parts[1]), hue: parts[2], lap: -parts[3] }
+    Speck { at: vec2(parts[0], parts[1]), hue: parts[2], lap: -parts[3] }
   })
 
-  Portrait { marks, next: marks.size }
+  Portrait { specks, next: specks.size }
 }

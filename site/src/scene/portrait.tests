@@ -10,7 +10,7 @@ test "outward is to the right, and heading outward is up" {
   expect (place_of(particle, unfocused) - vec2(0.25, -0.125 * 4.5)).length() < 1e-5
 }
 
-test "in a flawless ring, a lone particle's marks lie on a circle" {
+test "in a flawless ring, a lone particle's specks lie on a circle" {
   var machine = Machine(Track(samples.regular(45), knobs: Knobs { flaws: 0, crowding: 0 }))
   var portrait = Portrait(), passing = List<Particle>()
   var lone = Particle { spot: Spot { along: 0, offset: pipe.offset_of(0.2) } }
@@ -21,10 +21,10 @@ test "in a flawless ring, a lone particle's marks lie on a circle" {
   )
   portrait.add(passing, machine)
 
-  radius = portrait.marks[0].at.length()
-  expect portrait.marks.size >= 10 and 0.2 < radius < 0.5
-  expect portrait.marks.all(mark => (mark.at.length() - radius).abs() < 0.001)
-  expect portrait.marks.any(mark => (mark.at - portrait.marks[0].at).length() > radius)
+  radius = portrait.specks[0].at.length()
+  expect portrait.specks.size >= 10 and 0.2 < radius < 0.5
+  expect portrait.specks.all(speck => (speck.at.length() - radius).abs() < 0.001)
+  expect portrait.specks.any(speck => (speck.at - portrait.specks[0].at).length() > radius)
 }
 
 test "the portrait is clear of the magnets in any ring" (edits: List<Edit>) {
@@ -33,8 +33,8 @@ test "the portrait is clear of the magnets in any ring" (edits: List<Edit>) {
   expect radius > 3.5 and shape.nodes.all(node => node.at.length() > radius + 1.5)
 }
 
-fn Portrait.arms(self) -> List<Mark> {
-  @marks.filter(mark => 0.4 < mark.at.length() < 0.97 and @lap - mark.lap < 1)
+fn Portrait.arms(self) -> List<Speck> {
+  @specks.filter(speck => 0.4 < speck.at.length() < 0.97 and @lap - speck.lap < 1)
 }
 
 test "a sketch is thinned, but keeps the arms where they were" {
@@ -44,11 +44,11 @@ test "a sketch is thinned, but keeps the arms where they were" {
   while machine.pacer.laps < 11.0 { whole.add(machine.step(0.8).passing, machine) }
 
   thin = whole.sketch(machine).portrait()
-  expect whole.marks.size == 14_000 and thin.marks.size == 3600
+  expect whole.specks.size == 14_000 and thin.specks.size == 3600
   expect thin.arms().size > whole.arms().size / 2 > 100
-  expect thin.arms().all(kept => whole.marks.any(mark => {
-    (mark.at - kept.at).length() < 0.001
-      and (mark.hue - kept.hue).abs() < 0.001
-      and (whole.lap - mark.lap + kept.lap).abs() < 0.001
+  expect thin.arms().all(kept => whole.specks.any(speck => {
+    (speck.at - kept.at).length() < 0.001
+      and (speck.hue - kept.hue).abs() < 0.001
+      and (whole.lap - speck.lap + kept.lap).abs() < 0.001
   }))
 }

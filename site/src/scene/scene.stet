@@ -10,10 +10,10 @@ import ./cursor
 import ./dots { Dot }
 import ./film
 import ./floor
+import ./glows { Heat }
 import ./lamp
 import ./magnets
 import ./portrait { Portrait }
-import ./scars { Heat }
 import ./sidings
 import ./sparks { Sparks }
 import ./stage { Viewport }

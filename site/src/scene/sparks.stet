@@ -9,7 +9,7 @@ import ../physics/shape { Shape }
 import ./bunch
 import ./colors
 import ./dots { Dot }
-import ./scars
+import ./glows
 import ./sidings
 import ./stage
 
@@ -31,7 +31,7 @@ pub fn Sparks.add_loss(edit self, hit: Hit, shape: Shape) {
   (forward, sideways) = @rng.float32_pair()
   velocity =
     outward.perpendicular() * (0.5 + forward * 5) + away * (0.3 + sideways * sideways * 3.5)
-  @launch(scars.place_of(hit, shape).to_f32(), velocity, rgb(2.2, 0.75, 0.12), is_loss: true)
+  @launch(glows.place_of(hit, shape).to_f32(), velocity, rgb(2.2, 0.75, 0.12), is_loss: true)
 }
 
 pub fn Sparks.remove_losses(edit self) { @flying.retain(spark => not spark.is_loss) }

@@ -40,17 +40,17 @@ spec fn center_of(patch: Int, shape: Shape) -> Vec2 {
   shape.place(middle.along, if middle.wall is :outer { 0.72 } else { -0.72 }).to_f32()
 }
 
-fn glows_of(scars: [Int], shape: Shape, color_of: fn(Int) -> Rgb) -> List<Glow> {
-  require scars.size == patch_count
+fn glows_of(marks: [Int], shape: Shape, color_of: fn(Int) -> Rgb) -> List<Glow> {
+  require marks.size == patch_count
 
   // Each patch that has a mark gets one glow, at its middle, and no other place gets any.
-  spec scarred = range_list(0, patch_count).filter(patch => scars[patch] != 0)
-  claim result.size == scarred.size
-  claim every k, glow in result { identical(glow.at, center_of(scarred[k], shape)) }
+  spec marked = range_list(0, patch_count).filter(patch => marks[patch] != 0)
+  claim result.size == marked.size
+  claim every k, glow in result { identical(glow.at, center_of(marked[k], shape)) }
 
   var glows = List<Glow>()
-  for patch, count in scars {
-    spec done = range_list(0, patch).filter(earlier => scars[earlier] != 0)
+  for patch, count in marks {
+    spec done = range_list(0, patch).filter(earlier => marks[earlier] != 0)
 
     invariant glows.size == done.size
     invariant every k, glow in glows { identical(glow.at, center_of(done[k], shape)) }
@@ -67,19 +67,19 @@ fn glows_of(scars: [Int], shape: Shape, color_of: fn(Int) -> Rgb) -> List<Glow> 
   glows
 }
 
-fn Heat.glows(self, marked: Beam, shape: Shape) -> List<Glow> {
-  glows_of(marked.scars, shape, patch => {
-    ember * (0.35 + ln(F32(marked.scars[patch])) * 0.2) + flash * (ln(1 + @recent[patch]) * 1.2)
+fn Heat.glows(self, struck: Beam, shape: Shape) -> List<Glow> {
+  glows_of(struck.marks, shape, patch => {
+    ember * (0.35 + ln(F32(struck.marks[patch])) * 0.2) + flash * (ln(1 + @recent[patch]) * 1.2)
   })
 }
 
-// Of a run's `scars`, those that are one lap's `own` are white-hot, and the rest are a dull red.
-fn past_glows(scars: [Int], own: [Int], shape: Shape) -> List<Glow> {
-  glows_of(scars, shape, patch => {
+// Of a run's `marks`, those that are one lap's `own` are white-hot, and the rest are a dull red.
+fn past_glows(marks: [Int], own: [Int], shape: Shape) -> List<Glow> {
+  glows_of(marks, shape, patch => {
     if own[patch] > 0 {
       white_heat * (1.8 + ln(F32(own[patch])) * 0.6)
     } else {
-      old_ember * (1 + ln(F32(scars[patch])) * 0.1)
+      old_ember * (1 + ln(F32(marks[patch])) * 0.1)
     }
   })
 }
@@ -88,8 +88,8 @@ pub fn Heat.draw(self, edit pass: RenderPass, machine: Machine) {
   draw_glows(edit pass, @glows(machine.beam, machine.track.shape))
 }
 
-pub fn draw_past(edit pass: RenderPass, scars: [Int], own: [Int], shape: Shape) {
-  draw_glows(edit pass, past_glows(scars, own, shape))
+pub fn draw_past(edit pass: RenderPass, marks: [Int], own: [Int], shape: Shape) {
+  draw_glows(edit pass, past_glows(marks, own, shape))
 }
 
 fn draw_glows(edit pass: RenderPass, glows: [Glow]) {
