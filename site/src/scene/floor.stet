@@ -1,4 +1,5 @@
 // The floor of the hall, which is engraved with the spokes that the bends slide along.
+import graphics { RenderPass }
 import math { tau }
 import shading { Rgb, Vec2, exp, noise, rgb, smoothstep }
 import ../physics/layout { socket_count }
@@ -6,7 +7,18 @@ import ./stage { Viewport, repeat_distance }
 
 const spoke_angle = F32(tau / F64(socket_count))
 
-pub fn color_at(at: Vec2, viewport: Viewport) -> Rgb {
+pub fn draw(edit pass: RenderPass, viewport: Viewport) {
+  pass.fill(pixel => color_at(pixel.position_2d(), viewport))
+}
+
+// Under a lap from the logbook, the floor is as brown as an old photograph.
+pub fn draw_in_sepia(edit pass: RenderPass, viewport: Viewport) {
+  pass.fill(pixel => sepia(color_at(pixel.position_2d(), viewport)))
+}
+
+fn sepia(color: Rgb) -> Rgb { rgb(0.5, 0.32, 0.15) * (color.r + color.g + color.b) }
+
+fn color_at(at: Vec2, viewport: Viewport) -> Rgb {
   radius = at.length()
   pool_of_light = exp(-radius * radius / 260)
   grain = 0.92 + noise(at * 9) * 0.16

@@ -4,7 +4,6 @@ import gpu
 import graphics { RenderPass }
 import shading { Quad, Rgb, Vec2, exp, ln, rgb }
 import ../physics/beam { Beam, patch_count }
-import ../physics/machine { Machine }
 import ../physics/pipe { Hit, half_width_meters }
 import ../physics/shape { Point, Shape }
 
@@ -30,7 +29,7 @@ pub fn place_of(hit: Hit, shape: Shape) -> Point {
   shape.place(hit.along, if hit.wall is :outer { half_width_meters } else { -half_width_meters })
 }
 
-data Glow { at: Vec2, outward: Vec2, color: Rgb }
+pub data Glow { at: Vec2, outward: Vec2, color: Rgb }
 
 // The middle of a patch of wall, on the floor.
 spec fn center_of(patch: Int, shape: Shape) -> Vec2 {
@@ -67,14 +66,14 @@ fn glows_of(marks: [Int], shape: Shape, color_of: fn(Int) -> Rgb) -> List<Glow> 
   glows
 }
 
-fn Heat.glows(self, struck: Beam, shape: Shape) -> List<Glow> {
+pub fn Heat.glows(self, struck: Beam, shape: Shape) -> List<Glow> {
   glows_of(struck.marks, shape, patch => {
     ember * (0.35 + ln(F32(struck.marks[patch])) * 0.2) + flash * (ln(1 + @recent[patch]) * 1.2)
   })
 }
 
 // Of a run's `marks`, those that are one lap's `own` are white-hot, and the rest are a dull red.
-fn past_glows(marks: [Int], own: [Int], shape: Shape) -> List<Glow> {
+pub fn past_glows(marks: [Int], own: [Int], shape: Shape) -> List<Glow> {
   glows_of(marks, shape, patch => {
     if own[patch] > 0 {
       white_heat * (1.8 + ln(F32(own[patch])) * 0.6)
@@ -84,15 +83,7 @@ fn past_glows(marks: [Int], own: [Int], shape: Shape) -> List<Glow> {
   })
 }
 
-pub fn Heat.draw(self, edit pass: RenderPass, machine: Machine) {
-  draw_glows(edit pass, @glows(machine.beam, machine.track.shape))
-}
-
-pub fn draw_past(edit pass: RenderPass, marks: [Int], own: [Int], shape: Shape) {
-  draw_glows(edit pass, past_glows(marks, own, shape))
-}
-
-fn draw_glows(edit pass: RenderPass, glows: [Glow]) {
+pub fn draw(edit pass: RenderPass, glows: [Glow]) {
   pass.draw_quads(
     gpu.Buffer.of(glows),
     :add,

@@ -1,24 +1,16 @@
 // Draws the machine, and keeps whatever is only for show.
 import browser
-import graphics { Frame }
-import shading { transparent }
 import ../bench { Bench }
 import ../physics/beam { Report }
 import ../physics/machine { Machine }
 import ./bunch
-import ./cursor
 import ./dots { Dot }
-import ./film
-import ./floor
 import ./glows { Heat }
 import ./lamp
-import ./magnets
+import ./layers { Present, Subject }
 import ./portrait { Portrait }
-import ./sidings
 import ./sparks { Sparks }
-import ./stage { Viewport }
 import ./surf
-import ./tube
 
 // The clock that animates the scene starts again after this long, since an F32 has so few digits.
 const clock_seconds = 600.0
@@ -64,28 +56,17 @@ pub fn Scene.age(edit self, seconds: F64, meters: F64) {
 pub fn Scene.draw(edit self, canvas: HTMLCanvasElement, machine: Machine, work: Bench) {
   claim before lamp.draw(_, shown, _) { identical(shown, machine.optics) }
 
-  var frame = Frame.new(canvas)
-  viewport = Viewport.fitting(F64(frame.width), F64(frame.height))
-  ribs = tube.ribs_of(machine.track.shape, machine.optics)
-  pacer = if machine.is_empty() { none } else { some(machine.pacer) }
-  threads = bunch.threads(edit frame, machine, replace(edit @meters_undrawn, 0.0))
-  picture = frame.render_to_texture(frame.width, frame.height, transparent, (edit pass) => {
-    pass.camera = viewport.camera
-    pass.fill(pixel => floor.color_at(pixel.position_2d(), viewport))
-    @portrait.draw(edit pass, machine.track.shape, viewport)
-    lamp.draw(edit pass, machine.optics, viewport)
-    surf.draw(edit pass, machine.track, machine.pacer, viewport)
-    sidings.draw_pipes(edit pass, machine.track.shape, viewport)
-    tube.draw(edit pass, ribs, viewport)
-    bunch.draw_threads(edit pass, ribs, threads)
-    magnets.draw(edit pass, machine.track, pacer, F32(@time), viewport)
-    sidings.draw_buildings(edit pass, machine.track.shape, pacer, machine.score(), viewport)
-    @heat.draw(edit pass, machine)
-    dots.draw(edit pass, @dots(machine), viewport)
-    cursor.draw(edit pass, work, machine.track.shape, viewport)
+  meters_undrawn = replace(edit @meters_undrawn, 0.0)
+  layers.draw(canvas, Subject {
+    track: machine.track,
+    optics: machine.optics,
+    portrait: @portrait,
+    pacer: machine.pacer,
+    is_empty: machine.is_empty(),
+    score: machine.score(),
+    glows: @heat.glows(machine.beam, machine.track.shape),
+    present: Present { machine, work, dots: @dots(machine), time: F32(@time), meters_undrawn },
   })
-
-  film.develop(frame, picture)
 }
 
 fn Scene.dots(self, machine: Machine) -> List<Dot> {
