@@ -6,9 +6,8 @@ import ./physics/knobs { Knobs }
 import ./physics/layout { Kind, Layout, Part, Setting, Socket, socket_count, station }
 import ./physics/shape { Node, Point, Shape, nodes_per_socket }
 
-// How near a press has to be to a socket, and how far it has to move to become a drag.
+// How near a press has to be to a socket.
 const reach_meters = 1.7
-const slack_meters = 0.3
 
 // A bend's coils are drawn over this many nodes on each side of its socket. They and the studs of
 // an empty socket are about this far from the middle of the pipe.
@@ -17,13 +16,7 @@ const stud_meters = 1.0
 
 // A part that's being held. Each move starts again from the ring as it was `before`, so the parts
 // that it's dragged past go back to their places.
-data Grip {
-  socket: Socket,
-  part: Part,
-  before: Design,
-  pressed_at: Point,
-  is_dragging: Bool = false,
-}
+data Grip { socket: Socket, part: Part, before: Design, pressed_at: Point }
 
 // A slide becomes one step when it ends. Until then, `before_slide` is the design it started from.
 pub type Bench {
@@ -45,6 +38,42 @@ pub fn Bench.is_holding(self) -> Bool { @grip is not none }
 // Choosing a tool lets go of the selection, so that the panel describes the tool.
 pub fn Bench.choose(edit self, tool: Kind) { (@tool, @selected) = (tool, none) }
 
+// Everything that a visitor can do to the ring.
+pub type Move =
+  | press(Point)
+  | hover(Point)
+  | drag(Point)
+  | release
+  | leave
+  | choose(Kind)
+  | place(Kind)
+  | select_next(is_clockwise: Bool)
+  | adjust(Setting)
+  | turn(Knobs)
+  | end_slide
+  | remove
+  | undo
+  | redo
+
+pub fn Bench.make(edit self, move: Move) {
+  match move {
+    :press(at) => @press(at)
+    :hover(at) => @hover(at)
+    :drag(at) => @drag(at)
+    :release => @release()
+    :leave => @leave()
+    :choose(kind) => @choose(kind)
+    :place(kind) => @place(kind)
+    :select_next(is_clockwise) => @select_next(is_clockwise)
+    :adjust(setting) => @adjust(setting)
+    :turn(knobs) => @turn(knobs)
+    :end_slide => @end_slide()
+    :remove => @remove()
+    :undo => @undo()
+    :redo => @redo()
+  }
+}
+
 // ## The pointer
 
 // Takes hold of the part that's there, after placing one if the socket is empty.
@@ -56,17 +85,17 @@ pub fn Bench.press(edit self, at: Point) {
   @grip = @selected_part().map(part => Grip { socket, part, before: @design, pressed_at: at })
 }
 
-// A part stays at the last place where it fitted.
-pub fn Bench.move_pointer(edit self, at: Point) {
-  if edit @grip is some(grip) {
-    grip.is_dragging = grip.is_dragging or (at - grip.pressed_at).length() > slack_meters
-    if not grip.is_dragging { return }
-    (socket, part) = grip.carried_to(at)
-    @design.layout = grip.before.layout.with_move(grip.socket, socket, part) catch _ { return }
-    (@selected, @hovered) = (socket, none)
-  } else {
-    @hovered = socket_near(@design.layout, at)
-  }
+pub fn Bench.hover(edit self, at: Point) {
+  if @grip is none { @hovered = socket_near(@design.layout, at) }
+}
+
+// A part stays at the last place where it fitted. Even the shortest drag can move it, since it's
+// press.stet that tells a drag from a tap.
+pub fn Bench.drag(edit self, at: Point) {
+  grip = @grip else return @hover(at)
+  (socket, part) = grip.carried_to(at)
+  @design.layout = grip.before.layout.with_move(grip.socket, socket, part) catch _ { return }
+  (@selected, @hovered) = (socket, none)
 }
 
 // Lets go of whatever is held, whether that's a part or a slider.

@@ -2,6 +2,7 @@ import vectors { vec2 }
 import ./physics/knobs { Percent }
 import ./physics/layout { Refusal }
 import ./physics/samples { Edit }
+import ./press { Position, Press }
 
 const lens = Part { kind: :focus, setting: 30 }
 const push = Part { kind: :push }
@@ -26,7 +27,9 @@ test "a tap puts a part in an empty socket, as strong as the others of its kind"
 test "a tap on a part only selects it, even with a shaky hand, and a tap on the floor lets go" {
   var bench = started()
   bench.press(bench.at(4))
-  bench.move_pointer(bench.at(4) + vec2(0.2, 0.1))
+  var press = Press(1, Position { pixel: vec2(0.0, 0.0), place: bench.at(4) }, false)
+  shaken = Position { pixel: vec2(0.0, 0.0), place: bench.at(4) + vec2(0.2, 0.1) }
+  for move in press.move_to(shaken) { bench.make(move) }
   bench.release()
   expect bench.selected == 4
     and bench.design.layout == started().design.layout
@@ -79,9 +82,9 @@ test "a press on the station, or well clear of the pipe, takes no socket" {
 test "a dragged part trades with the one that it ends on, and not with those that it passed" {
   var bench = started()
   bench.press(bench.at(8))
-  bench.move_pointer(bench.at(10))
+  bench.drag(bench.at(10))
   expect bench.design.layout.parts[8] == push and bench.design.layout.parts[10] == lens
-  bench.move_pointer(bench.at(11))
+  bench.drag(bench.at(11))
   bench.release()
   expect bench.design.layout == samples.square([(10, push), (11, lens)]) and bench.selected == 11
   bench.undo()
@@ -92,9 +95,9 @@ test "a bend follows the pointer outward, and stops short of where the ring woul
   var bench = started()
   start = bench.at(4)
   bench.press(start)
-  bench.move_pointer(start + shape.corner(4, 80) - shape.corner(4, 50))
+  bench.drag(start + shape.corner(4, 80) - shape.corner(4, 50))
   expect bench.design.layout.parts[4] == Part { kind: :bend, setting: 80 }
-  bench.move_pointer(start + shape.corner(7, 10) - shape.corner(4, 50))
+  bench.drag(start + shape.corner(7, 10) - shape.corner(4, 50))
   expect bench.design.layout.parts[4] == Part { kind: :bend, setting: 80 }
 }
 
@@ -231,7 +234,7 @@ fn Bench.try_to(edit self, act: Act) {
       @choose(kind)
       @press(@at(socket))
     }
-    :move(x, y) => @move_pointer(vec2(F64(x), F64(y)) / 10.0)
+    :move(x, y) => @drag(vec2(F64(x), F64(y)) / 10.0)
     :release => @release()
     :remove => @remove()
     :adjust(setting) => @adjust(setting)

@@ -3,53 +3,39 @@ import browser
 import ./archive
 import ./operator
 import ./physics/shape { Point }
+import ./press { Position, Press }
 import ./scene/portrait
 import ./scene/stage { Viewport, height, lamp_at, source_at, surf_at, target_at, width }
 import ./wishes
 import ./workshop
 
-// A finger that stays this near to where it landed has only tapped.
-const tap_pixels = 12.0
-
-// A finger that has only tapped so far. Its slips are kept in case they turn out to begin a drag.
-data Tap { landed_at: Point, slips: List<Point> = [] }
-
 pub view Stage() {
   // Only the first finger down can build.
-  var pressing: Int? = none
-  var tapping: Tap? = none
+  var pressing: Press? = none
   live portrait_radius = portrait.radius_in(archive.shown?.track.shape else workshop.track.shape)
 
   fn press(event: PointerEvent) {
     if event.button != 0 or @pressing is not none { return }
-    @pressing = event.id
-    if event.touch { @tapping = Tap { landed_at: window_pixel_of(event) } }
-    wishes.make(:build(:press(place_of(event))))
-    if place_of(event).length() < @portrait_radius and not workshop.work.is_holding() {
+    landing = position_of(event)
+    @pressing = Press(event.id, landing, event.touch)
+    wishes.make(:build(:press(landing.place)))
+    if landing.place.length() < @portrait_radius and not workshop.work.is_holding() {
       wishes.make(:run(:nudge))
     }
   }
 
   fn move(event: PointerEvent) {
-    if (@pressing else event.id) != event.id { return }
-    if edit @tapping is some(so_far) {
-      // A browser rounds a finger's place, which can make a slip of just 12 pixels a hair longer.
-      if (window_pixel_of(event) - so_far.landed_at).length().round_to(2) <= tap_pixels {
-        so_far.slips.push(place_of(event))
-        return
-      }
+    if edit @pressing is some(held) {
+      if held.pointer_id != event.id { return }
+      for step in held.move_to(position_of(event)) { wishes.make(:build(step)) }
+    } else {
+      wishes.make(:build(:hover(position_of(event).place)))
     }
-
-    if @tapping.take() is some(so_far) {
-      for slip in so_far.slips { wishes.make(:build(:point(slip))) }
-    }
-
-    wishes.make(:build(:point(place_of(event))))
   }
 
   fn release(event: PointerEvent) {
-    if @pressing != event.id { return }
-    (@pressing, @tapping) = (none, none)
+    if @pressing?.pointer_id != event.id { return }
+    @pressing = none
     wishes.make(:build(:release))
   }
 
@@ -74,11 +60,13 @@ pub view Stage() {
   </div>
 }
 
-fn window_pixel_of(event: PointerEvent) -> Point { Point { x: event.client_x, y: event.client_y } }
-
-fn place_of(event: PointerEvent) -> Point {
+fn position_of(event: PointerEvent) -> Position {
   viewport = Viewport.fitting(event.width, event.height)
-  viewport.camera.top_left.to_f64() + Point { x: event.x, y: event.y } * F64(viewport.pixel)
+  on_canvas = Point { x: event.x, y: event.y }
+  Position {
+    pixel: Point { x: event.client_x, y: event.client_y },
+    place: viewport.camera.top_left.to_f64() + on_canvas * F64(viewport.pixel),
+  }
 }
 
 // A browser fits a viewBox into its element just as the stage is fitted into the canvas.

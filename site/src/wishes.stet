@@ -2,10 +2,11 @@
 // which is the one place where the open logbook refuses a wish. So a new control needs a case of
 // Wish, and a row in `works_in_logbook`.
 import ./archive
+import ./bench { Move }
 import ./challenges { Challenge }
 import ./exhibit { Pace }
 import ./operator { Order }
-import ./workshop { Move }
+import ./workshop
 
 pub type Wish =
   | build(Move)

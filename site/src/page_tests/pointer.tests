@@ -111,7 +111,8 @@ fn Gesture.path(self) -> List<Point> {
   path
 }
 
-// The model is a bench that's told of the whole path, or of none of it if that was a finger's tap.
+// The model is a bench that's dragged along the path from where that first goes over 30 cm, or not
+// at all if it was a finger's tap.
 test "in any window, a finger that stays within 12 pixels moves nothing, and any other press drags" {
   set_time_limit(8m)
   tab = open_page(window: (390, 800), has_touch: true, frame_rate: 10)
@@ -139,7 +140,11 @@ test "in any window, a finger that stays within 12 pixels moves nothing, and any
       var model = Bench(given)
       model.press((landing - middle) / pixels_a_meter)
       if not (is_finger and farthest <= 12.0) {
-        for pixel in gesture.path() { model.move_pointer((pixel - middle) / pixels_a_meter) }
+        path = gesture.path()
+        start = path.find_where(pixel => (pixel - landing).length() > 0.3 * pixels_a_meter)
+        for pixel in path[(start else path.size)..] {
+          model.drag((pixel - middle) / pixels_a_meter)
+        }
       }
 
       model.release()
