@@ -1,5 +1,5 @@
 // What the logbook says about a run and its laps.
-import ../physics/knobs { Knobs }
+import ../physics/knobs { Knobs, percentage_of }
 import ./logbook { Outcome }
 import ./run { Entry, Flag, Run }
 
@@ -32,7 +32,7 @@ pub fn events(entry: Entry) -> Text {
 
 pub fn settings(dials: Knobs) -> List<Text> {
   [
-    "Focus {(F64(dials.focus) / 10.0).to_fixed(1)}%",
+    "Focus {percentage_of(dials.focus)}",
     "Timing {dials.timing}%",
     "Crowding {dials.crowding}%",
     "Flaws {dials.flaws}%",

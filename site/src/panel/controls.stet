@@ -3,27 +3,27 @@ import icons { Icon }
 import ../archive
 import ../exhibit { Pace }
 import ../operator
-import ../physics/knobs { Gain, Knobs, Percent }
+import ../physics/knobs { Knobs, percentage_of }
 import ../wishes
 import ../workshop
+
+// Beside one of these controls, a tip would hide a knob. The widget only knows the four sides, so
+// they ask for the left, and style.css moves any tip that does so on out to the edge of the stage.
+const out_on_stage = "left"
 
 pub view Dials() {
   live dials = workshop.dials
 
   <section class="dials">
-    <SliderRow label="Focus" reading="{(F64(@dials.focus) / 10.0).to_fixed(1)}%">
-      <input
-        type="range"
-        aria-label="Focus knob"
-        data-tip="Scales every lens at once"
-        data-tip-side="left"
-        min="500"
-        max="1500"
-        step="5"
-        value={@dials.focus}
-        on.input={wishes.make(:build(:turn(Knobs { ..@dials, focus: value })))}
-      />
-    </SliderRow>
+    // A screen reader has to tell this from the Focus tool.
+    <Slider
+      label="Focus"
+      spoken_label="Focus knob"
+      tip="Scales every lens at once"
+      scale={:gain}
+      level={@dials.focus}
+      on.slide={wishes.make(:build(:turn(Knobs { ..@dials, focus: value })))}
+    />
     <Slider
       label="Timing"
       tip="More raises the speed sooner, and less gathers stragglers better"
@@ -49,25 +49,23 @@ pub view Dials() {
   </section>
 }
 
-pub view Slider(label: Str, tip: Str, level: Percent, on.slide: Percent) {
-  <SliderRow label={label} reading="{level}%">
-    <input
-      type="range"
-      aria-label={label}
-      data-tip={tip}
-      data-tip-side="left"
-      min="0"
-      max="100"
-      value={level}
-      on.input={on.slide(value)}
-    />
-  </SliderRow>
+// A slider sets a Percent or a Gain.
+pub table Scale | least: Int | most: Int | step: Int {
+  percent       | 0          | 100       | 1
+  gain          | 500        | 1500      | 5
 }
 
 // A slider reports a change when it's let go, which ends the slide. But it also does so at each
 // repeat of an arrow key, and those would soon crowd everything else out of the history. An
 // interrupted touch reports none, so taking hold ends any earlier slide.
-view SliderRow(label: Str, reading: Str, children: view()) {
+pub view Slider(
+  label: Str,
+  spoken_label: Str? = none,
+  tip: Str,
+  scale: Scale = :percent,
+  level: Int,
+  on.slide: Int,
+) {
   var is_arrow_down = false
 
   fn lift_arrow() {
@@ -83,8 +81,20 @@ view SliderRow(label: Str, reading: Str, children: view()) {
     on.focusout={lift_arrow()}
   >
     <span>{label}</span>
-    children()
-    <output>{reading}</output>
+    <input
+      type="range"
+      aria-label={spoken_label else label}
+      data-tip={tip}
+      data-tip-side={out_on_stage}
+      min={scale.least}
+      max={scale.most}
+      step={scale.step}
+      value={level}
+      on.input={on.slide(value)}
+    />
+    <output>
+      if scale is :gain { {percentage_of(level)} } else { "{level}%" }
+    </output>
   </label>
 }
 
@@ -95,7 +105,7 @@ pub view Transport() {
         <button
           aria-label={pace.label}
           data-tip={pace.label}
-          data-tip-side="left"
+          data-tip-side={out_on_stage}
           aria-pressed={operator.pace == pace}
           disabled={archive.is_open}
           on.click={wishes.make(:set_pace(pace))}
@@ -109,14 +119,14 @@ pub view Transport() {
     } else {
       <button
         data-tip="Knock the bunch sideways"
-        data-tip-side="left"
+        data-tip-side={out_on_stage}
         on.click={wishes.make(:run(:nudge))}
       >
         "Nudge"
       </button>
       <button
         data-tip="Send in a new bunch, and turn the magnets down to suit it"
-        data-tip-side="left"
+        data-tip-side={out_on_stage}
         disabled={not operator.latest.has_room}
         on.click={wishes.make(:run(:inject))}
       >
