@@ -12,7 +12,7 @@
 }
 
 /* The controls take on the blue of the hall. */
-.dark { --secondary: #18233d; --muted: #131c33; --accent: #223155; --input: #5d6f96; --background: #0a1020; --popover: #131c33; }
+.dark { --secondary: #18233d; --muted: #131c33; --accent: #223155; --input: #5d6f96; --background: #0a1020; --popover: var(--muted); }
 
 /* The stage fills whatever the panel leaves. In a tall window the panel goes underneath. */
 main { position: fixed; inset: 0; display: grid; grid-template-columns: minmax(0, 1fr) var(--panel-width); background: #070b17; }
@@ -27,7 +27,7 @@ main { position: fixed; inset: 0; display: grid; grid-template-columns: minmax(0
 .stage .alert { position: absolute; inset: 45% 2rem auto; pointer-events: none; }
 
 /* The bottom buttons stay in view, and the rest of the panel scrolls above them if it has to. */
-aside { --gutter: 1.25rem; display: grid; grid-template: minmax(0, 1fr) auto / minmax(0, 1fr); min-height: 0; background: #0a1020; border-left: 1px solid #1c2742; }
+aside { --gutter: 1.25rem; display: grid; grid-template: minmax(0, 1fr) auto / minmax(0, 1fr); min-height: 0; background: var(--background); border-left: 1px solid #1c2742; }
 .scroller { display: flex; flex-direction: column; gap: 0.7rem; padding: 0.8rem var(--gutter) 0.2rem; overflow-y: auto; }
 aside h1 { flex: 1; font-size: 1.3rem; }
 aside h2 { font-size: 1rem; }
@@ -46,7 +46,7 @@ aside .line { display: flex; align-items: center; gap: 0.5rem; }
   aside { border-left: 0; border-top: 1px solid #1c2742; }
 }
 
-aside select { background-color: #131c33; flex: 1; min-width: 0; font-weight: 600; text-overflow: ellipsis; }
+aside select { background-color: var(--muted); flex: 1; min-width: 0; font-weight: 600; text-overflow: ellipsis; }
 .story .goal { color: var(--delivered); }
 
 /* The lamp's words keep their height, so that a knob doesn't move while it's being turned. */
@@ -63,7 +63,7 @@ aside .counts { align-items: stretch; }
 .tally .circulating { color: var(--circulating); }
 .tally .delivered { color: var(--delivered); }
 .tally .lost { color: var(--lost); }
-.tally .bar { display: flex; height: 0.5rem; border-radius: 1rem; overflow: hidden; background: #131c33; }
+.tally .bar { display: flex; height: 0.5rem; border-radius: 1rem; overflow: hidden; background: var(--muted); }
 .tally .bar span { background: currentColor; }
 .tally dl { flex: 1; container-type: inline-size; display: grid; grid-template-columns: repeat(4, 1fr); gap: 0; text-align: center; }
 .tally dl div { position: relative; display: block; }
@@ -76,8 +76,8 @@ aside .counts { align-items: stretch; }
 .speed progress { flex: 1; min-width: 0; height: 0.3rem; }
 
 .tools { display: grid; grid-template-columns: repeat(5, minmax(0, 1fr)); gap: 0.35rem; }
-.tool { flex-direction: column; gap: 0.1rem; height: auto; padding: 0.4rem 0; font-size: 0.8rem; background: #131c33; }
-.tool[aria-pressed=true] { background: color-mix(in srgb, var(--part) 16%, #131c33); box-shadow: inset 0 0 0 1.5px var(--part); }
+.tool { flex-direction: column; gap: 0.1rem; height: auto; padding: 0.4rem 0; font-size: 0.8rem; background: var(--muted); }
+.tool[aria-pressed=true] { background: color-mix(in srgb, var(--part) 16%, var(--muted)); box-shadow: inset 0 0 0 1.5px var(--part); }
 .tool svg { width: 1.6rem; height: 1.6rem; fill: var(--part); fill-opacity: 0.35; stroke: var(--part); stroke-width: 1.3; stroke-linejoin: round; }
 .tool-bend { --part: #5c9dff; }
 .tool-focus { --part: #3fe0b0; }
@@ -96,7 +96,7 @@ aside .selection { gap: 0; margin-right: calc(-1 * min(0.75rem, var(--gutter)));
 aside .dials { gap: 0.1rem; padding-top: 0.6rem; border-top: 1px solid #1c2742; }
 
 aside .logbook { gap: 0.3rem; }
-.chart { width: 100%; height: 5.6rem; background: #131c33; }
+.chart { width: 100%; height: 5.6rem; background: var(--muted); }
 .chart * { vector-effect: non-scaling-stroke; }
 .chart .chosen { fill: var(--past); fill-opacity: 0.3; }
 .chart .loss { fill: var(--lost); }
@@ -110,10 +110,9 @@ aside .legend, aside .settings { display: flex; flex-wrap: wrap; justify-content
 .past .story p { display: none; }
 aside .events { flex: none; min-height: 2.55rem; color: var(--past); }
 
-/* The logbook's slider stays in view however the panel is scrolled, and no toast lies over it. */
-.rewind { position: sticky; inset-block: -0.2rem; z-index: 1; background: #0a1020; }
+/* The logbook's slider stays in view however the panel is scrolled. */
+.rewind { position: sticky; inset-block: -0.2rem; z-index: 1; background: var(--background); }
 .rewind input { display: block; width: 100%; }
-.past .toasts { visibility: hidden; }
 @media (max-aspect-ratio: 1) {
   .past .scroller > :is(.line, .story) { order: 1; }
 }
@@ -140,20 +139,20 @@ aside .transport { gap: 0.3rem; }
 .help h2 { flex: 1; font-size: 1.3rem; }
 .help h3 { margin: 1rem 0 0.2rem; }
 
-/* A toast lies over the title, at the top of the panel, so it's clear of the ring and the bottom buttons. */
-.toasts { --toasts-inset: 0.25rem 3.5rem auto auto; width: calc(min(var(--panel-width), 100vw) - 4rem); }
-.toast { margin: 0; min-height: 2.375rem; padding-block: 0.125rem; font-size: 0.875rem; line-height: 1.15; }
+/* A message is a toast. It lies over the title, at the top of the panel, so it's clear of the ring and the bottom buttons.
+   Only its × takes a press. Its blank button, and the key for that, are of no use (see messages.stet). It's hidden while
+   the logbook is open, where it could cover the slider. */
+.toasts { --toasts-inset: 0.25rem 3.5rem auto auto; width: calc(min(var(--panel-width), 100vw) - 4rem); pointer-events: none; }
+.toast { margin: 0; min-height: 2.375rem; padding-block: 0.125rem; font-size: 0.875rem; line-height: 1.15; pointer-events: none; }
+.toast button { pointer-events: auto; }
+.toast :is(button:empty, kbd) { display: none; }
+.past .toasts { visibility: hidden; }
 @media (max-aspect-ratio: 1) {
   .toasts { --toasts-inset: calc(var(--tall-stage-height) + 0.9rem) auto auto 0.5rem; }
 }
 
-/* Only a toast's × takes a press. Its blank button, and the key for that, are of no use (see messages.stet). */
-.toasts, .toast { pointer-events: none; }
-.toast button { pointer-events: auto; }
-.toast :is(button:empty, kbd) { display: none; }
-
-/* A tip takes no press. Beside a knob or a bottom button it would hide a knob, so those ask for the left side, and theirs
-   moves on out to the stage. The widget marks the control with aria-describedby, and places the tip by inline styles. */
+/* A tip takes no press. One that asks for the left side goes out on the stage (see out_on_stage in controls.stet).
+   The widget marks the control with aria-describedby, and places the tip by inline styles. */
 .tip { pointer-events: none; }
 @media (max-aspect-ratio: 1) {
   main:has([data-tip-side=left][aria-describedby]) .tip { inset-block: auto calc(100% - var(--tall-stage-height) + 0.25rem) !important; }
