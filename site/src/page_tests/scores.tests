@@ -1,5 +1,5 @@
 // Scores, stars and the way to the next challenge.
-import test_tabs { BrowserTab, css, role, wait }
+import test_tabs { BrowserTab, becomes_true, css, role, wait }
 import ./visitor { finish_runs, messages_in, open_page, open_running_fast, tally }
 
 with test_tabs
@@ -79,4 +79,22 @@ test "a win highlights Next, and a worse run leaves the star, the highlight and 
   expect messages_in(tab) == ["55% delivered."]
   expect starred_in(tab) == ["1. Three arms ★"] and is_next_highlighted(tab)
   expect story_in(tab).ends_with("Your best is {best}%.")
+}
+
+// A visitor may turn the knob during the rest, or once the next bunch is well on its way.
+test "README.md's example solves Three arms" {
+  set_time_limit(5m)
+  tab = open_page()
+  expect tab.value("Challenge") == "three_arms" and tab.is_visible("Near a resonance")
+  tab.click("Fast")
+  expect becomes_true(12s, () => messages_in(tab) == ["55% delivered."])
+
+  wait(each(1s, 8s))
+  expect tab.is_visible("109.0%")
+  tab.type("Focus knob", "1000")
+  expect tab.is_visible("100.0%") and tab.is_visible("Stable")
+  if tally(tab).0 > 0 { finish_runs(tab, 1) }
+  finish_runs(tab, 1)
+  expect messages_in(tab) == ["100% delivered. You solved Three arms!"]
+  expect starred_in(tab) == ["1. Three arms ★"] and is_next_highlighted(tab)
 }
