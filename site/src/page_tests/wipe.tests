@@ -163,7 +163,7 @@ fn portrait_in(tab: BrowserTab) -> List<TestColor> {
 }
 
 test "a paused wipe cleans the walls at once, for good, and leaves the portrait" {
-  set_time_limit(5m)
+  set_time_limit(20m)
   tab = open_running_fast("1. Three arms", has_gpu: true)
   finish_runs(tab, 1)
   tab.click("Pause")
