@@ -2,6 +2,9 @@
 import random
 import test_tabs { BrowserTab, TestColor, css, open_blank_tab, wait }
 import vectors { vec2 }
+
+// A tab loads the page by itself. This tells `stet test` that these are that page's tests.
+import ../app
 import ../physics/layout { Kind, Layout, Socket }
 import ../physics/shape { Point, Shape }
 import ../scene/stage
